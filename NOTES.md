@@ -1,0 +1,51 @@
+# Notes
+
+## Open questions for the owner
+
+1. **When does a style "now last as well"?** The brief gives no number. Here it's when her three latest counted jobs in that style all held as well as the senior's. One that falls short starts the run again.
+2. **Should a head count if the senior's braids came out too?** The brief compares worst with worst, so it's a tie, and counts for the apprentice. Three such heads would show a style as lasting on thin evidence, so the app marks each one "rough wear".
+3. **May a senior rate a head that she braided herself?** Here she may, since a small salon may have only one senior. Each rating shows who gave it.
+4. **Is the salon's owner a senior braider?** Here she is, so she can share a head and rate one.
+5. **Can more than two people share a head?** The brief says "both braiders", so a job has one apprentice and one senior.
+
+## Rules that always hold
+
+Who may do what:
+
+- Only people who were invited can sign in. A visitor sees nothing of the salon.
+- An apprentice logs her own jobs, and can correct them until they're rated. She sees her own jobs, ratings and progress, and never another apprentice's.
+- A senior braider sees every job and every apprentice's progress. She rates jobs, corrects or removes unrated ones, keeps the list of styles, and invites or disables apprentices.
+- An owner is a senior braider who also gives out roles.
+
+Jobs and ratings:
+
+- A client is known by a job number, and no two jobs have the same one.
+- A job has one apprentice and one senior braider, and each braided at least one section.
+- Nobody logs a job in someone else's name, and a job never moves to another apprentice.
+- Apprentices can't enter ratings. Even after a promotion, nobody rates a job on which she was the apprentice.
+- Who braided what is fixed once a rating is saved. So is the rest of the job, and it can't be removed.
+- An apprentice can't remove a job, so she can't drop a head that went badly.
+- A saved rating is never changed or lost. A correction is saved after it, under the name of whoever made it.
+- Only sections that were braided are rated.
+- Nothing is dated in the future, and no client returns before her hair was braided.
+
+Judging:
+
+- A job counts only when every section of both braiders has been rated.
+- A client who never returns is neither a pass nor a failure. Her job doesn't add to a run, or break one.
+- The apprentice's worst section is compared with the senior's worst on the same head. If it's no worse, her work held as well.
+- Rough wear isn't blamed on the learner, and good sections never hide a bad one.
+
+## Other rules that a user would notice
+
+- A head has seven sections. One can be left unbraided, as for a shaved side.
+- A section is rated from 1 (came out) to 5 (like new). A head is "rough wear" if the senior's own worst section is 1 or 2.
+- The job number is the one on the salon's ticket, in digits only, so that it can't be a name. If it's left blank, the job gets one more than the highest so far. An apprentice can therefore tell that a number is in use, though not by whom.
+- A rating can be saved part way and finished later, by any senior. The latest one saved is the one that counts.
+- A rating that was put on the wrong job can be withdrawn. That job then waits for its client again, and stays fixed.
+- "Latest" goes by the day of braiding and then by the job number, and not by when the client came back.
+- After 12 weeks with no rating, a job is listed as "no return". It can still be rated.
+- Only a senior who has accepted her invitation, and isn't disabled, can be put on a job. Jobs that already name her keep her.
+- A job shows who last corrected it, and when.
+- A new salon starts with eight common styles. A style can be renamed or retired, but not deleted, and no two share a name. A retired one isn't offered for new jobs, and its old jobs still count.
+- The server doesn't know the salon's time zone, so it refuses a day as "in the future" only if that day hasn't begun anywhere. The page goes by the device's own date.
