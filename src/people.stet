@@ -1,5 +1,5 @@
-// What staff and admins do to other people's accounts. Each can change those of a lower rank, and
-// admins can also demote or disable each other. Nobody can change their own, so an admin is always
+// What seniors and owners do to other people's accounts. Each can change those of a lower rank, and
+// owners can also demote or disable each other. Nobody can change their own, so an owner is always
 // left.
 //
 // Nothing here sets a password or an address, since whoever can do that can sign in as anyone, and
@@ -7,24 +7,25 @@
 import server/backend { After, Staff, Tx }
 import server/members
 import server/password_reset
+import ./access
 import ./account
 import ./account { UserName }
 import ./account_mail
-import ./roles
-import ./roles { Role }
+import ../share/roles
+import ../share/roles { Role }
 import ./state { database, State }
 import ./styles
 
-// If the role went to whoever joined first, a stranger could take over a new server. If no admin
+// If the role went to whoever joined first, a stranger could take over a new server. If no owner
 // can sign in, a new ADMIN_EMAIL adds another, who can then disable the old ones.
-pub fn add_first_admin() {
+pub fn add_first_owner() {
   members.add_admin_from_env_with(
     "ADMIN_EMAIL",
     "ADMIN_PASSWORD",
     database,
-    Role.admin.rank(),
-    (draft, admin) => {
-      draft.state.names.insert(admin.id, "Admin")
+    Role.owner.rank,
+    (draft, owner) => {
+      draft.state.names.insert(owner.id, "Salon owner")
       styles.add_common_ones(edit draft.state, edit draft.tx)
     },
   )
@@ -49,7 +50,7 @@ export query list(staff: Staff) -> List<Person> {
     is_invited: member.invited,
     is_disabled: member.disabled,
     may_change: member.role < staff.role
-      or (member.role == staff.role and staff.role >= Role.admin.rank() and member.id != staff.id),
+      or (member.role == staff.role and staff.role >= Role.owner.rank and member.id != staff.id),
   })
 }
 
@@ -65,9 +66,9 @@ data Invitation { name: UserName, email: Text, role: Role }
 
 Invitation is backend.Change {
   fn save(self, staff: Staff, edit db: State, edit tx: Tx) {
-    if @role is not :member { roles.check_at_least(staff.role, :admin) }
+    if @role is not :apprentice { access.check_may_give_roles(staff) }
     member = password_reset.invite(edit tx, @email, members.as_staff(staff), database)
-    members.set_role(edit tx, member.id, @role.rank(), members.as_staff(staff), database)
+    members.set_role(edit tx, member.id, @role.rank, members.as_staff(staff), database)
     db.names.put(member.id, @name)
   }
 }
@@ -79,8 +80,8 @@ export mutation withdraw(staff: Staff, edit db: State, edit tx: Tx, id: Text) {
 }
 
 export mutation set_role(staff: Staff, edit _db: State, edit tx: Tx, id: Text, role: Role) {
-  roles.check_at_least(staff.role, :admin)
-  members.set_role(edit tx, id, role.rank(), members.as_staff(staff), database)
+  access.check_may_give_roles(staff)
+  members.set_role(edit tx, id, role.rank, members.as_staff(staff), database)
 }
 
 // For someone who has left. They're signed out and can't sign in, and their rows stay.

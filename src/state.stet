@@ -4,7 +4,7 @@ import unicode
 import server/members
 import server/saved_state
 import server/store
-import ./roles { Role }
+import ../share/roles { Role }
 
 // A form shows the message that follows each `where`.
 pub type UserName = Text
@@ -40,14 +40,14 @@ pub const store_options: saved_state.Options = saved_state.Options {
     names: :confirmed_emails,
     // So that an admin who leaves can be removed by another. Any admin can then demote or disable
     // the rest, so say that in your README.
-    top_role: Role.admin.rank(),
+    top_role: Role.owner.rank,
   },
 }
 
 pub State is saved_state.Stored {
   keeps_members = true
   keeps_jobs = true
-  staff_role = Role.staff.rank()  // The lowest rank for an export that takes `Staff`.
+  staff_role = Role.senior.rank  // The lowest rank for an export that takes `Staff`.
 
   // This runs after every change, whichever mutation, job or sign-up made it. If a rule is broken,
   // nothing is saved. To add a rule, copy one of these, and test it in state.tests.
@@ -57,9 +57,13 @@ pub State is saved_state.Stored {
 
     only_own_name = names.all_changes(before.names, (member_id, _, _) => member_id == tx.user_id)
     tx.guard_rule(
-      "only staff can set someone else's name",
-      only_own_name or tx.role >= Role.staff.rank(),
+      "only a senior can set someone else's name",
+      only_own_name or roles.is_senior(tx.role),
     )
+
+    only_seniors_styles = styles.all_changes(before.styles, (_, _, _) => roles.is_senior(tx.role))
+    kept_style_list = tx.keeps_rule("only a senior changes the styles", only_seniors_styles)
+    proved require kept_style_list
 
     styles_stay = styles.all_changes(before.styles, (_, _, style) => style is not none)
     kept_styles = tx.keeps_rule("a style is never deleted", styles_stay)

@@ -12,12 +12,19 @@ fn is_allowed(user_id: Str, role: Int = 0, make_edit: fn(edit State)) -> Bool {
   tx.broken_rule is none  // It's an Error, whose text() is the rule's message, or else its name.
 }
 
-test "only staff can set someone else's name" {
+test "only a senior can set someone else's name" {
   expect is_allowed("ann", current => current.names.put("ann", "Ann"))
   expect not is_allowed("bo", current => current.names.put("ann", "Ann"))
-  expect is_allowed("bo", Role.staff.rank(), current => current.names.put("ann", "Ann"))
+  expect is_allowed("bo", Role.senior.rank, current => current.names.put("ann", "Ann"))
 }
 
 test "a style is never deleted" {
-  expect not is_allowed("ann", Role.admin.rank(), current => current.styles.remove("box"))
+  expect not is_allowed("ann", Role.owner.rank, current => current.styles.remove("box"))
+}
+
+test "only a senior changes the styles" {
+  id = each("box", "new")
+  locs = Style { name: "Faux locs" }
+  expect is_allowed("ann", Role.senior.rank, current => current.styles.put(id, locs))
+  expect not is_allowed("ann", current => current.styles.put(id, locs))
 }
