@@ -50,7 +50,7 @@ fn set_up_users(name: Str) -> Customer {
     people: [user],
     staff: [copy owner, copy senior],  // They may see every user's data.
     staff_only: ["/_calls/people/*"],
-    refused: [(signed_out, "/_calls/account/my_name"), (senior, only_for_owners)],
+    refused: [(signed_out, "/_calls/account/me"), (senior, only_for_owners)],
     leavers: [(leaver, owner.new_call(Server.people.set_disabled(leaver_id, true)))],
   }
 }

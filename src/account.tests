@@ -80,3 +80,20 @@ test "nobody joins without the code that was mailed to their address" with scena
     expect anonymous().send(Server.account.sign_in("bo@example.com", "a-password")) fails _
   })
 }
+
+test "the first owner gives herself a name, and signing out clears every tab"
+    with scenarios, test_tabs {
+  play(() => {
+    tab = open_tab("/account")
+    sign_in_by_form(tab, "owner", "a-password")
+    expect tab.value("Your name") == "Salon owner"
+    tab.type("Your name", "Adjoa Mensah")
+    tab.click("Save name")
+    expect tab.is_visible("Adjoa Mensah")
+
+    other_tab = open_tab("/")
+    other_tab.click("Your account")
+    other_tab.click("Sign out")
+    expect tab.is_visible("Sign in") and not tab.is_visible("Adjoa Mensah")
+  })
+}

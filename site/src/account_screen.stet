@@ -1,17 +1,45 @@
 // A user's own account.
-import ../../src/account
-import ./layout { Field, Layout }
+import editing { Draft }
+import widgets/toasts
+import ../../src/account { UserName }
+import ./layout { Field, Shell }
 
-view AccountScreen() at "/account" in Layout {
-  live is_senior = await Server.account.is_senior()
-  var is_changed = false
+view AccountScreen() at "/account" in Shell {
+  live me = await Server.account.me()
 
   <title>"Your account"</title>
-  <nav class="row">
-    <a href="/">"Back"</a>
-    if @is_senior { <a href="/people">"People"</a> }
-  </nav>
-  <h1>"Your account"</h1>
+  <hgroup><h1>"Your account"</h1><p>{@me.role.label}</p></hgroup>
+  <div class="columns">
+    <div><NameForm name={@me.name}/></div>
+    <PasswordForm/>
+  </div>
+}
+
+view NameForm(name: UserName) {
+  var draft = Draft.of(name)
+
+  <form
+    class="card"
+    edits={edit @draft}
+    key={1}
+    on.submit={
+      await Server.account.rename(form)
+      toasts.show("Your name has been saved.", kind: :success)
+    }
+  >
+    <Field
+      label="Your name"
+      hint="This is shown on your jobs and ratings."
+      value={edit @draft}
+      required
+    />
+    <button>"Save name"</button>
+  </form>
+}
+
+view PasswordForm() {
+  var is_changed = false
+
   <form
     class="card"
     on.submit={
@@ -35,7 +63,7 @@ view AccountScreen() at "/account" in Layout {
       required
       autocomplete="new-password"
     />
-    <button class="primary">"Change password"</button>
+    <button>"Change password"</button>
     <p role="status">
       if @is_changed { "Your password has been changed." }
     </p>

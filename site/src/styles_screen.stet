@@ -1,15 +1,12 @@
 // The salon's list of styles.
 import ../../src/styles
-import ./layout { Layout }
+import ./layout { Shell }
 
-view StylesScreen() at "/" in Layout {
+view StylesScreen() at "/" in Shell {
   live all_styles = await Server.styles.list()
 
   <title>"Styles"</title>
-  <header>
-    <h1>"Styles"</h1>
-    <button on.click={Server.sign_out("/")}>"Sign out"</button>
-  </header>
+  <h1>"Styles"</h1>
   <ul class="list">
     for style in @all_styles { <li>{style.name}</li> }
   </ul>
