@@ -3,7 +3,8 @@
 import calls
 import server/backend { Staff, User }
 import ../share/roles { Role }
-import ./state { State, Style }
+import ./rows { Style }
+import ./state { State }
 
 pub fn check_may_give_roles(staff: Staff) {
   if staff.role < Role.owner.rank { fail calls.forbidden("Only an owner can give out roles.") }
@@ -12,4 +13,8 @@ pub fn check_may_give_roles(staff: Staff) {
 // Everyone who is signed in may see the styles. They come with their ids, in order of name.
 pub fn styles(db: State, _user: User) -> List<(Text, Style)> {
   db.styles.all_by(it => it.name).to_list()
+}
+
+pub fn check_may_log(user: User) {
+  if roles.is_senior(user.role) { fail calls.forbidden("A job is logged by its apprentice.") }
 }

@@ -1,9 +1,13 @@
 import server/access_test { Customer }
 import server/scenarios { anonymous }
 import server/two_worlds
+import ../share/dates { day }
+import ../share/head { sections_of }
 import ./account { joined, signed_in }
+import ./jobs { Details }
 import ./main { play }
 import ./people { invited }
+import ./styles
 
 // This fails if a user can see or change what's another's, or use what's only for staff. It finds
 // each export by itself, so keep it when you replace the example. If the app is meant to share
@@ -44,8 +48,19 @@ const only_for_owners = """
 fn set_up_users(name: Str) -> Customer {
   (user, signed_out, owner) = (joined(name), joined("old-{name}"), signed_in("owner"))
   expect signed_out.post("/_calls/sign_out", "").status() == 204
-  ((senior, _), (leaver, leaver_id)) =
+  ((senior, senior_id), (leaver, leaver_id)) =
     (invited("senior-{name}", :senior), invited("left-{name}", :senior))
+  details = Details {
+    number: none,
+    style_id: user.send(Server.styles.list())[0].id,
+    braided_on: day("2027-02-01"),
+    senior_id,
+    sections: sections_of("aaassss"),
+    notes: "Notes by {name}",
+  }
+
+  _ = user.send(Server.jobs.log(details))
+
   Customer {
     people: [user],
     staff: [copy owner, copy senior],  // They may see every user's data.

@@ -3,6 +3,7 @@ import server/backend
 import server/http
 import ./account
 import ./account_mail
+import ./jobs
 import ./people
 import ./reset
 import ./state { database }
@@ -18,9 +19,10 @@ pub fn config() -> http.Config {
 // A file's add_routes serves its queries and mutations.
 pub fn add(edit router: backend.Router) {
   account.add_routes(edit router)
-  styles.add_routes(edit router)
+  jobs.add_routes(edit router)
   people.add_routes(edit router)
   reset.add_routes(edit router)
+  styles.add_routes(edit router)
   backend.add_sign_out(edit router, database)
   router.background(() => account_mail.send_codes(database))
   router.background(() => account_mail.send_links(database))

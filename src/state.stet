@@ -1,32 +1,17 @@
 // What the server saves, and the rules that it follows. Rows are held in memory, and each change is
 // synced to a log on disk before the reply is sent.
-import unicode
 import server/members
 import server/saved_state
 import server/store
+import ../share/dates
 import ../share/roles { Role }
-
-// A form shows the message that follows each `where`.
-pub type UserName = Text
-  where not it.is_blank() and it.char_count() <= 100, "Enter a name of up to 100 characters."
-
-pub type StyleName = Text
-  where not unicode.trim(it).is_empty() and it.char_count() <= 40,
-    "Enter a name of up to 40 characters."
-
-// A retired style isn't offered for new jobs.
-pub data Style { name: StyleName, is_retired: Bool = false }
-
-pub data StyleIndexes { name: store.Index<Text> }
-
-pub StyleIndexes is store.Indexes<Text, Style> {
-  fn add_keys(edit self, _id: Text, style: Style) { @name.add_unique(unicode.name_key(style.name)) }
-}
+import ./rows { Job, JobIndexes, Style, StyleIndexes, UserName }
 
 pub type State {
   // By user id. Show these to others, and not email addresses.
   pub names: store.Table<Text, UserName> = store.Table(),
   pub styles: store.Table<Text, Style, store.InMemory, StyleIndexes> = store.Table(),  // by id
+  pub jobs: store.Table<Text, Job, store.InMemory, JobIndexes> = store.Table(),        // by id
 }
 
 pub State is store.Tables
@@ -53,20 +38,63 @@ pub State is saved_state.Stored {
   // nothing is saved. To add a rule, copy one of these, and test it in state.tests.
   fn rules(before: State, after: State, edit tx: saved_state.Tx) {
     // A new table won't compile until it's listed here. Give it a rule, or write `name: _`.
-    State { names, styles } = after
+    State { names, styles, jobs } = after
+    is_senior = roles.is_senior(tx.role)
 
     only_own_name = names.all_changes(before.names, (member_id, _, _) => member_id == tx.user_id)
-    tx.guard_rule(
-      "only a senior can set someone else's name",
-      only_own_name or roles.is_senior(tx.role),
-    )
+    tx.guard_rule("only a senior can set someone else's name", only_own_name or is_senior)
 
-    only_seniors_styles = styles.all_changes(before.styles, (_, _, _) => roles.is_senior(tx.role))
+    only_seniors_styles = styles.all_changes(before.styles, (_, _, _) => is_senior)
     kept_style_list = tx.keeps_rule("only a senior changes the styles", only_seniors_styles)
     proved require kept_style_list
 
     styles_stay = styles.all_changes(before.styles, (_, _, style) => style is not none)
     kept_styles = tx.keeps_rule("a style is never deleted", styles_stay)
     proved require kept_styles
+
+    in_own_name = jobs.all_changes(before.jobs, (_, old_job, new_job) => {
+      job = new_job else return true
+      match old_job {
+        some(earlier) => job.apprentice_id == earlier.apprentice_id
+        none => job.apprentice_id == tx.user_id and not is_senior
+      }
+    })
+
+    kept_apprentice =
+      tx.keeps_rule("a job is logged by its apprentice, and stays hers", in_own_name)
+    proved require kept_apprentice
+
+    possible_days = jobs.all_new_values(
+      before.jobs,
+      job => (job.braided_on, job.logged_at),
+      ((day, logged_at)) => dates.has_begun(day, tx.now)
+        and not dates.is_too_old_to_log(day, logged_at),
+    )
+    kept_days =
+      tx.keeps_rule("a job is logged soon after it's braided, and never before", possible_days)
+    proved require kept_days
+
+    has_senior = jobs.all_new_values(
+      before.jobs,
+      job => job.senior_id,
+      id => is_working_senior(tx.members.get(id)),
+    )
+    tx.guard_rule("a job is shared with a senior braider who works here", has_senior)
   }
+
+  // A release also tests these on the rows that it starts with.
+  fn invariants(before: State, after: State, edit checks: saved_state.Checks) {
+    State { styles, jobs, .. } = after
+    has_style = jobs.all_new_values(before.jobs, job => job.style_id, id => styles.has(id))
+    kept_style = checks.keeps_rule("a job's style is on the salon's list", has_style)
+    proved require kept_style
+  }
+}
+
+// Someone who is only invited doesn't count, since withdrawing an invitation removes the account.
+pub fn is_working_senior(account: members.Member?) -> Bool {
+  account is some(member)
+    and roles.is_senior(member.role)
+    and not member.disabled
+    and not member.invited
 }

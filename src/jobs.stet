@@ -1,0 +1,90 @@
+// Logging a job.
+import calls
+import time { Date }
+import server/backend { Tx, User }
+import ../share/dates
+import ../share/head { Sections }
+import ./access
+import ./rows { Job }
+import ./state { State }
+
+pub type JobNumber = rows.JobNumber
+pub type Note = rows.Note
+
+// What's typed into a job's form. If `number` is none, the server chooses it.
+pub data Details {
+  number: JobNumber?,
+  style_id: Text,
+  braided_on: Date,
+  senior_id: Text,
+  sections: Sections,
+  notes: Note,
+}
+
+// Returns the new job's id.
+export mutation log(user: User, edit db: State, edit tx: Tx, details: Details) -> Text {
+  access.check_may_log(user)
+  check_style(db, details.style_id)
+  check_senior(tx, details.senior_id, user.id)
+  check_day(details.braided_on, logged_at: tx.now, now: tx.now)
+  number = details.number else next_number(db)
+  check_number_is_free(db, number)
+
+  Details { style_id, braided_on, senior_id, sections, notes, .. } = details
+  id = tx.new_id()
+  db.jobs.insert(id, Job {
+    number,
+    style_id,
+    braided_on,
+    apprentice_id: user.id,
+    senior_id,
+    sections,
+    notes,
+    logged_at: tx.now,
+  })
+
+  id
+}
+
+fn next_number(db: State) -> JobNumber {
+  highest = db.jobs.all_by(it => it.number).reversed().limit(1).values().first()?.number else 0
+  if JobNumber.of(highest + 1) is some(next) { return next }
+
+  // Someone has typed the highest number that there is, so go back to the gaps.
+  var lowest_free: JobNumber = 1
+  while is_taken(db, lowest_free) { lowest_free += 1 }
+  lowest_free
+}
+
+fn is_taken(db: State, number: JobNumber) -> Bool { db.jobs.count_by(it => it.number, number) > 0 }
+
+fn check_number_is_free(db: State, number: JobNumber) {
+  if is_taken(db, number) {
+    fail calls.invalid("Another job already has that number.", field: "number")
+  }
+}
+
+fn check_style(db: State, id: Str) {
+  if db.styles.get(id)?.is_retired != false {
+    fail calls.invalid("Choose a style that the salon offers.", field: "style_id")
+  }
+}
+
+fn check_senior(tx: Tx, id: Str, apprentice_id: Str) {
+  if id == apprentice_id or not state.is_working_senior(tx.members.get(id)) {
+    fail calls.invalid("Choose the senior braider who shared this head.", field: "senior_id")
+  }
+}
+
+fn check_day(day: Date, logged_at: Moment, now: Moment) {
+  if not dates.has_begun(day, now) {
+    fail calls.invalid("That day hasn't come yet.", field: "braided_on")
+  }
+
+  if dates.is_too_old_to_log(day, logged_at) {
+    fail calls.invalid(
+      "A job can't be dated more than {dates.max_days_to_log} days before it's logged.",
+      field: "braided_on",
+    )
+  }
+}

@@ -1,0 +1,54 @@
+// The people and the calls that the scenes share. A scene starts on Monday 2027-03-01.
+import server/scenarios { TestClient }
+import ../share/dates { day }
+import ../share/head { sections_of }
+import ./account { signed_in }
+import ./jobs { Details }
+import ./people { invited }
+import ./styles
+
+// Ama is an apprentice, and Grace is a senior braider.
+pub data Salon {
+  owner: TestClient,
+  ama: TestClient,
+  ama_id: Text,
+  grace: TestClient,
+  grace_id: Text,
+}
+
+pub fn open_salon() -> Salon {
+  ((ama, ama_id), (grace, grace_id)) = (invited("Ama"), invited("Grace", :senior))
+  Salon { owner: signed_in("owner"), ama, ama_id, grace, grace_id }
+}
+
+pub fn Salon.style_id(self, name: Str) -> Text {
+  listed = @owner.send(Server.styles.list())
+  listed.first_where(style => style.name == name)?.id else panic("there's no such style")
+}
+
+// A job that was shared with Grace. `head` is written as in share/head.tests.
+pub fn Salon.details(
+  self,
+  style: Str = "Box braids",
+  on: Str = "2027-02-01",
+  head: Str = "aaassss",
+) -> Details {
+  Details {
+    number: none,
+    style_id: @style_id(style),
+    braided_on: day(on),
+    senior_id: @grace_id,
+    sections: sections_of(head),
+    notes: "",
+  }
+}
+
+// Has Ama log such a job, and returns its id.
+pub fn Salon.log(
+  self,
+  style: Str = "Box braids",
+  on: Str = "2027-02-01",
+  head: Str = "aaassss",
+) -> Text {
+  @ama.send(Server.jobs.log(@details(style, on, head)))
+}
