@@ -2,19 +2,74 @@
 // test the user themselves.
 import calls
 import server/backend { Staff, User }
+import server/private_rows { Private }
 import ../share/roles { Role }
-import ./rows { Style }
+import ./rows { Job, Rating, Style, Visit }
 import ./state { State }
 
 pub fn check_may_give_roles(staff: Staff) {
   if staff.role < Role.owner.rank { fail calls.forbidden("Only an owner can give out roles.") }
 }
 
+// ## Styles
+
 // Everyone who is signed in may see the styles. They come with their ids, in order of name.
 pub fn styles(db: State, _user: User) -> List<(Text, Style)> {
   db.styles.all_by(it => it.name).to_list()
 }
 
+pub fn style_name(db: State, id: Str) -> Text {
+  db.styles.get(id)?.name else panic("a job's style is never deleted")
+}
+
+// ## Jobs
+
 pub fn check_may_log(user: User) {
   if roles.is_senior(user.role) { fail calls.forbidden("A job is logged by its apprentice.") }
+}
+
+fn may_see_work_of(user: User, apprentice_id: Str) -> Bool {
+  roles.is_senior(user.role) or user.id == apprentice_id
+}
+
+pub type JobAction = see | rate
+
+// Returns the job if `user` may do `action` to it. Another apprentice can't tell that it exists.
+pub fn job(db: State, user: User, id: Str, action: JobAction) -> Job {
+  claim if succeeds and user.role == Role.apprentice.rank { result.apprentice_id == user.id }
+
+  missing = calls.not_found("That job isn't here. It may have been removed.")
+  saved = db.jobs.get(id) else fail missing
+  if not may_see_work_of(user, saved.apprentice_id) { fail missing }
+  if job_refusal(db, user, id, saved, action) is some(reason) { fail calls.forbidden(reason) }
+  saved
+}
+
+// Returns why someone who can see a job may not do `action` to it, or none if she may. Queries ask
+// this too, so the page offers only what the server would allow.
+pub fn job_refusal(_db: State, user: User, _id: Str, saved: Job, action: JobAction) -> Literal? {
+  job_rules(action, is_senior: roles.is_senior(user.role), is_hers: saved.apprentice_id == user.id)
+}
+
+// The first row that matches wins.
+table job_rules(action: JobAction, is_senior: Bool, is_hers: Bool) -> Literal? {
+  :rate | false | _    => "Only a senior braider can rate a job."
+  :rate | _     | true => "You were the apprentice on this job, so someone else has to rate it."
+  _     | _     | _    => none
+}
+
+// ## Ratings
+
+// Returns what the job's latest rating found, or none if it has none or that was withdrawn.
+pub fn visit(db: State, user: User, job_id: Str) -> Visit? {
+  latest = try db.ratings.get((job_id, db.ratings.count_under(job_id) - 1))
+  (try open_rating(user, latest)).visit
+}
+
+// This is the only way to look inside a rating, as a claim in main.stet says.
+pub fn open_rating(user: User, stored: Private<Rating>) -> Rating? {
+  claim (result is not none) == (user.role >= Role.senior.rank or stored.owner == user.id)
+
+  if not may_see_work_of(user, stored.owner) { return none }
+  stored.read(private_rows.read_as(stored.owner))
 }

@@ -21,6 +21,15 @@ pub data Details {
   notes: Note,
 }
 
+// A job as someone saw it. A call that rests on who braided what passes this back, and is refused
+// if the job has changed since.
+pub data LoggedJob { id: Text, details: Details }
+
+pub fn LoggedJob.new(id: Str, job: Job) -> LoggedJob {
+  Job { number, style_id, braided_on, senior_id, sections, notes, .. } = job
+  LoggedJob { id, details: Details { number, style_id, braided_on, senior_id, sections, notes } }
+}
+
 // Returns the new job's id.
 export mutation log(user: User, edit db: State, edit tx: Tx, details: Details) -> Text {
   access.check_may_log(user)

@@ -5,6 +5,7 @@ import ./account
 import ./account_mail
 import ./jobs
 import ./people
+import ./ratings
 import ./reset
 import ./state { database }
 import ./styles
@@ -21,6 +22,7 @@ pub fn add(edit router: backend.Router) {
   account.add_routes(edit router)
   jobs.add_routes(edit router)
   people.add_routes(edit router)
+  ratings.add_routes(edit router)
   reset.add_routes(edit router)
   styles.add_routes(edit router)
   backend.add_sign_out(edit router, database)

@@ -2,7 +2,7 @@
 import time { Date }
 import unicode
 import server/store
-import ../share/head { Sections }
+import ../share/head { Mark, Sections }
 
 pub type UserName = Text
   where not unicode.trim(it).is_empty() and it.char_count() <= 100,
@@ -48,3 +48,9 @@ pub JobIndexes is store.Indexes<Text, Job> {
     @apprentice.add(job.apprentice_id)
   }
 }
+
+// What a senior found when the client came back.
+pub data Visit { returned_on: Date, marks: List<Mark>, advice: Note }
+
+// `visit` is none if this withdraws the rating before it.
+pub data Rating { saved: Stamp, visit: Visit? }

@@ -1,10 +1,12 @@
 // The people and the calls that the scenes share. A scene starts on Monday 2027-03-01.
+import calls { Edit, ExportCall, Seen }
 import server/scenarios { TestClient }
 import ../share/dates { day }
-import ../share/head { sections_of }
+import ../share/head { marks_of, sections_of }
 import ./account { signed_in }
 import ./jobs { Details }
 import ./people { invited }
+import ./ratings { RatingForm, Sheet }
 import ./styles
 
 // Ama is an apprentice, and Grace is a senior braider.
@@ -51,4 +53,24 @@ pub fn Salon.log(
   head: Str = "aaassss",
 ) -> Text {
   @ama.send(Server.jobs.log(@details(style, on, head)))
+}
+
+pub fn Salon.rating_form(self, id: Str) -> RatingForm { @owner.send(Server.ratings.form_for(id)) }
+
+// The call that a form which is opened now would send. `holds` is written as in share/head.tests.
+pub fn Salon.rating(
+  self,
+  id: Str,
+  holds: Str,
+  on: Str = "2027-03-01",
+  advice: jobs.Note = "",
+) -> ExportCall<Sheet> {
+  shown = @rating_form(id)
+  sheet = Sheet { returned_on: day(on), marks: marks_of(holds), advice }
+  Server.ratings.save(Seen.of(shown.job), Edit.of(shown.sheet, sheet))
+}
+
+// Has Grace rate a job.
+pub fn Salon.rate(self, id: Str, holds: Str, on: Str = "2027-03-01", advice: jobs.Note = "") {
+  _ = @grace.send(@rating(id, holds, on, advice))
 }

@@ -1,17 +1,23 @@
 // What the server saves, and the rules that it follows. Rows are held in memory, and each change is
 // synced to a log on disk before the reply is sent.
 import server/members
+import server/private_rows { Private }
 import server/saved_state
 import server/store
 import ../share/dates
+import ../share/head
 import ../share/roles { Role }
-import ./rows { Job, JobIndexes, Style, StyleIndexes, UserName }
+import ./rows { Job, JobIndexes, Rating, Style, StyleIndexes, UserName, Visit }
 
 pub type State {
   // By user id. Show these to others, and not email addresses.
   pub names: store.Table<Text, UserName> = store.Table(),
   pub styles: store.Table<Text, Style, store.InMemory, StyleIndexes> = store.Table(),  // by id
   pub jobs: store.Table<Text, Job, store.InMemory, JobIndexes> = store.Table(),        // by id
+
+  // By the job's id, and then in the order that they were saved. The last one is the one that
+  // counts. Each belongs to the apprentice whose work it judges.
+  pub ratings: store.Table<(Text, Int), Private<Rating>> = store.Table(),
 }
 
 pub State is store.Tables
@@ -38,7 +44,7 @@ pub State is saved_state.Stored {
   // nothing is saved. To add a rule, copy one of these, and test it in state.tests.
   fn rules(before: State, after: State, edit tx: saved_state.Tx) {
     // A new table won't compile until it's listed here. Give it a rule, or write `name: _`.
-    State { names, styles, jobs } = after
+    State { names, styles, jobs, ratings } = after
     is_senior = roles.is_senior(tx.role)
 
     only_own_name = names.all_changes(before.names, (member_id, _, _) => member_id == tx.user_id)
@@ -74,6 +80,31 @@ pub State is saved_state.Stored {
       tx.keeps_rule("a job is logged soon after it's braided, and never before", possible_days)
     proved require kept_days
 
+    rated_jobs_stay = jobs.all_changes(before.jobs, (id, _, _) => ratings.count_under(id) == 0)
+    kept_rated_jobs = tx.keeps_rule("a job is fixed once a rating is saved", rated_jobs_stay)
+    proved require kept_rated_jobs
+
+    ratings_stay = ratings.all_old_rows(before.ratings, _ => false)
+    kept_ratings = tx.keeps_rule("a saved rating is never changed or lost", ratings_stay)
+    proved require kept_ratings
+
+    by_a_senior = ratings.all_changes(before.ratings, ((job_id, _), _, _) => {
+      is_senior and jobs.get(job_id) is some(job) and job.apprentice_id != tx.user_id
+    })
+
+    kept_raters = tx.keeps_rule("a job is rated by a senior who wasn't its apprentice", by_a_senior)
+    proved require kept_raters
+
+    ratings_fit = ratings.all_changes(before.ratings, ((job_id, _), _, new_row) => {
+      stored = new_row else return true
+      job = jobs.get(job_id) else return false
+      rating = stored.read(private_rows.read_as(job.apprentice_id)) else return false
+      rating.saved.user_id == tx.user_id and fits(rating.visit, job, tx.now)
+    })
+
+    kept_fit = tx.keeps_rule("a rating is signed by its rater, and fits its job", ratings_fit)
+    proved require kept_fit
+
     has_senior = jobs.all_new_values(
       before.jobs,
       job => job.senior_id,
@@ -89,6 +120,13 @@ pub State is saved_state.Stored {
     kept_style = checks.keeps_rule("a job's style is on the salon's list", has_style)
     proved require kept_style
   }
+}
+
+fn fits(rated: Visit?, job: Job, now: Moment) -> Bool {
+  visit = rated else return true
+  job.braided_on <= visit.returned_on
+    and dates.has_begun(visit.returned_on, now)
+    and visit.marks.map(mark => mark.zone) == head.braided_zones(job.sections)
 }
 
 // Someone who is only invited doesn't count, since withdrawing an invitation removes the account.

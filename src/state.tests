@@ -1,7 +1,7 @@
 // These tests break each rule in `State.rules` on purpose. The mutations never do, so nothing else
 // would notice if a rule were weakened or removed.
 import ../share/dates { day }
-import ../share/head { sections_of }
+import ../share/head { marks_of, sections_of }
 
 fn today() -> Moment { day("2027-03-01").start_of_day() }
 
@@ -19,10 +19,22 @@ fn amas_job(number: rows.JobNumber) -> Job {
   }
 }
 
+fn rating_by(
+  user_id: Str,
+  holds: Str = "555555-",
+  on: Str = "2027-03-01",
+  owner: Str = "ama",
+) -> Private<Rating> {
+  visit = Visit { returned_on: day(on), marks: marks_of(holds), advice: "" }
+  Private(owner, Rating { saved: rows.Stamp { user_id, at: today() }, visit })
+}
+
 fn sample_state() -> State {
   var sample = State {}
   sample.styles.insert("box", Style { name: "Box braids" })
   sample.jobs.insert("open", amas_job(1))
+  sample.jobs.insert("rated", amas_job(2))
+  sample.ratings.insert(("rated", 0), rating_by("grace", "5?????-"))
   sample
 }
 
@@ -75,4 +87,38 @@ test "a job's style is on the salon's list" {
   permed = Job { ..amas_job(1), style_id: "perm" }
   expect broken_by("ama", :apprentice, db => db.jobs.put("open", permed))
     == "a job's style is on the salon's list"
+}
+
+test "a job is fixed once a rating is saved" {
+  rule = "a job is fixed once a rating is saved"
+  swapped = Job { ..amas_job(9), sections: sections_of("sssaaa-") }
+  expect broken_by("ama", :apprentice, db => db.jobs.put("open", swapped)) is none
+  expect broken_by("ama", :apprentice, db => db.jobs.put("rated", swapped)) == rule
+  expect broken_by("grace", :owner, db => db.jobs.put("rated", swapped)) == rule
+  expect broken_by("grace", :owner, db => db.jobs.remove("rated")) == rule
+}
+
+test "a saved rating is never changed or lost" {
+  rule = "a saved rating is never changed or lost"
+  expect broken_by("grace", :senior, db => db.ratings.put(("rated", 1), rating_by("grace"))) is none
+  expect broken_by("grace", :owner, db => db.ratings.put(("rated", 0), rating_by("grace"))) == rule
+  expect broken_by("grace", :owner, db => db.ratings.remove(("rated", 0))) == rule
+}
+
+test "a job is rated by a senior who wasn't its apprentice" {
+  (rater, role) = each(("ama", Role.apprentice), ("bisi", Role.apprentice), ("ama", Role.owner))
+  expect broken_by(rater, role, db => db.ratings.put(("open", 0), rating_by(rater)))
+    == "a job is rated by a senior who wasn't its apprentice"
+}
+
+test "a rating is signed by its rater, and fits its job" {
+  misfit = each(
+    rating_by("lola"),
+    rating_by("grace", "5555555"),
+    rating_by("grace", on: "2027-01-31"),
+    rating_by("grace", on: "2027-03-02"),
+    rating_by("grace", owner: "bisi"),
+  )
+  expect broken_by("grace", :senior, db => db.ratings.put(("open", 0), misfit))
+    == "a rating is signed by its rater, and fits its job"
 }

@@ -1,0 +1,78 @@
+// Rating how well each section of a job has held, when its client comes back.
+import calls { Edit, Seen }
+import time { Date }
+import server/backend { Tx, User }
+import server/private_rows { Private }
+import ../share/dates
+import ../share/head { Mark }
+import ./access
+import ./jobs { LoggedJob, Note }
+import ./rows { Job, Rating, Stamp, Visit }
+import ./state { State }
+
+// What a senior fills in. It has a mark for each section that was braided.
+pub data Sheet { returned_on: Date?, marks: List<Mark>, advice: Note }
+
+pub data RatingForm { job: LoggedJob, style: Text, sheet: Sheet }
+
+export query form_for(user: User, db: State, id: Text) -> RatingForm {
+  job = access.job(db, user, id, :rate)
+  RatingForm {
+    job: LoggedJob(id, job),
+    style: access.style_name(db, job.style_id),
+    sheet: sheet_of(job, access.visit(db, user, id)),
+  }
+}
+
+fn sheet_of(job: Job, saved: Visit?) -> Sheet {
+  if saved is some(Visit { returned_on, marks, advice }) {
+    return Sheet { returned_on, marks, advice }
+  }
+
+  unrated = head.braided_zones(job.sections).map(zone => Mark { zone, hold: none })
+  Sheet { returned_on: none, marks: unrated, advice: "" }
+}
+
+// Saving fixes the job, so this refuses if it has been corrected since the senior saw it.
+export mutation save(
+  user: User,
+  edit db: State,
+  edit tx: Tx,
+  seen: Seen<LoggedJob>,
+  change: Edit<Sheet>,
+) -> Sheet {
+  id = seen.value.id
+  job = access.job(db, user, id, :rate)
+  seen.check_unchanged(
+    LoggedJob(id, job),
+    message: "This job was corrected while you were rating it. Check it, and then save again.",
+  )
+
+  saved = access.visit(db, user, id)
+  sheet = change.over(sheet_of(job, saved))
+  visit = checked_visit(sheet, job, tx.now)
+  if saved != visit { add_rating(edit db, tx, id, job, visit) }
+  sheet
+}
+
+fn checked_visit(sheet: Sheet, job: Job, now: Moment) -> Visit {
+  returned_on = sheet.returned_on else fail wrong_day("Enter the day that the client came back.")
+  if not dates.has_begun(returned_on, now) { fail wrong_day("That day hasn't come yet.") }
+  if returned_on < job.braided_on { fail wrong_day("That's before this head was braided.") }
+  if sheet.marks.map(mark => mark.zone) != head.braided_zones(job.sections) {
+    fail calls.invalid("Those aren't the sections that were braided.")
+  }
+
+  if not sheet.marks.any(mark => mark.hold is not none) {
+    fail calls.invalid("Rate at least one section.")
+  }
+
+  Visit { returned_on, marks: sheet.marks, advice: sheet.advice }
+}
+
+fn wrong_day(reason: Str) -> calls.CallError { calls.invalid(reason, field: "returned_on") }
+
+fn add_rating(edit db: State, tx: Tx, id: Str, job: Job, visit: Visit?) {
+  rating = Rating { saved: Stamp { user_id: tx.user_id, at: tx.now }, visit }
+  db.ratings.insert((id, db.ratings.count_under(id)), Private(job.apprentice_id, rating))
+}
