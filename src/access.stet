@@ -32,7 +32,7 @@ fn may_see_work_of(user: User, apprentice_id: Str) -> Bool {
   roles.is_senior(user.role) or user.id == apprentice_id
 }
 
-pub type JobAction = see | rate
+pub type JobAction = see | correct | remove | rate
 
 // Returns the job if `user` may do `action` to it. Another apprentice can't tell that it exists.
 pub fn job(db: State, user: User, id: Str, action: JobAction) -> Job {
@@ -47,15 +47,30 @@ pub fn job(db: State, user: User, id: Str, action: JobAction) -> Job {
 
 // Returns why someone who can see a job may not do `action` to it, or none if she may. Queries ask
 // this too, so the page offers only what the server would allow.
-pub fn job_refusal(_db: State, user: User, _id: Str, saved: Job, action: JobAction) -> Literal? {
-  job_rules(action, is_senior: roles.is_senior(user.role), is_hers: saved.apprentice_id == user.id)
+pub fn job_refusal(db: State, user: User, id: Str, saved: Job, action: JobAction) -> Literal? {
+  // The rules in state.stet would all hold if nobody could rate, so this says exactly who can.
+  claim if action is :rate {
+    (result is none) == (user.role >= Role.senior.rank and saved.apprentice_id != user.id)
+  }
+
+  job_rules(
+    action,
+    is_senior: roles.is_senior(user.role),
+    is_hers: saved.apprentice_id == user.id,
+    is_fixed: is_fixed(db, id),
+  )
 }
 
+pub fn is_fixed(db: State, job_id: Str) -> Bool { db.ratings.count_under(job_id) > 0 }
+
 // The first row that matches wins.
-table job_rules(action: JobAction, is_senior: Bool, is_hers: Bool) -> Literal? {
-  :rate | false | _    => "Only a senior braider can rate a job."
-  :rate | _     | true => "You were the apprentice on this job, so someone else has to rate it."
-  _     | _     | _    => none
+table job_rules(action: JobAction, is_senior: Bool, is_hers: Bool, is_fixed: Bool) -> Literal? {
+  :rate    | false | _    | _    => "Only a senior braider can rate a job."
+  :rate    | _     | true | _    => "You were the apprentice on this job, so you can't rate it."
+  :correct | _     | _    | true => "This job has been rated, so who braided what is fixed."
+  :remove  | _     | _    | true => "This job has been rated, so it can't be removed."
+  :remove  | _     | true | _    => "You can't remove your own job. Ask a senior braider."
+  _        | _     | _    | _    => none
 }
 
 // ## Ratings

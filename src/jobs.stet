@@ -1,11 +1,11 @@
-// Logging a job.
-import calls
+// Logging a job, and putting it right before it's rated.
+import calls { Edit, Seen }
 import time { Date }
 import server/backend { Tx, User }
 import ../share/dates
 import ../share/head { Sections }
 import ./access
-import ./rows { Job }
+import ./rows { Job, Stamp }
 import ./state { State }
 
 pub type JobNumber = rows.JobNumber
@@ -53,6 +53,38 @@ export mutation log(user: User, edit db: State, edit tx: Tx, details: Details) -
   })
 
   id
+}
+
+// A job may keep a style that has been retired, or a senior who has left.
+export mutation correct(
+  user: User,
+  edit db: State,
+  edit tx: Tx,
+  id: Text,
+  change: Edit<Details>,
+) -> Details {
+  saved = access.job(db, user, id, :correct)
+  Details { number: typed_number, style_id, braided_on, senior_id, sections, notes } =
+    change.over(LoggedJob(id, saved).details)
+  number = typed_number else saved.number
+  if style_id != saved.style_id { check_style(db, style_id) }
+  if senior_id != saved.senior_id { check_senior(tx, senior_id, saved.apprentice_id) }
+  check_day(braided_on, logged_at: saved.logged_at, now: tx.now)
+  if number != saved.number { check_number_is_free(db, number) }
+
+  job = Job { ..saved, number, style_id, braided_on, senior_id, sections, notes }
+  if job != saved {
+    db.jobs.put(id, Job { ..job, corrected: Stamp { user_id: user.id, at: tx.now } })
+  }
+
+  LoggedJob(id, job).details
+}
+
+export mutation remove(user: User, edit db: State, seen: Seen<LoggedJob>) {
+  id = seen.value.id
+  saved = access.job(db, user, id, :remove)
+  seen.check_unchanged(LoggedJob(id, saved))
+  db.jobs.remove(id)
 }
 
 fn next_number(db: State) -> JobNumber {

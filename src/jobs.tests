@@ -1,6 +1,7 @@
 // These call the server directly, as anyone could.
 import tasks
 import server/scenarios { anonymous }
+import ../share/head { sections_of }
 import ./main { play }
 import ./people { id_of, invited }
 import ./salon { open_salon }
@@ -51,5 +52,78 @@ test "of three apprentices who log the same number at once, one gets it" {
     replies = simulate(only: [], () => tasks.map_index(3, i => apprentices[i].post_call(logging)))
     expect replies.count(reply => reply.status() == 200) == 1
     expect replies.count(reply => reply.contains("Another job already has that number.")) == 2
+  })
+}
+
+test "a job with no number gets the one after the highest, or else the lowest that's free" {
+  play(() => {
+    salon = open_salon()
+    typed: List<JobNumber?> = [none, 412, 7, none, 999_999_999, none]
+    given = typed.map(number => {
+      id = salon.ama.send(Server.jobs.log(Details { ..salon.details(), number }))
+      salon.rating_form(id).job.details.number
+    })
+
+    expect given == [1, 412, 7, 413, 999_999_999, 2]
+  })
+}
+
+test "its apprentice or a senior corrects a job, until one section is rated" {
+  play(() => {
+    (salon, (bisi, _)) = (open_salon(), invited("Bisi"))
+    id = salon.log()
+    _ = salon.ama.send(salon.correction(id, "asassss"))
+    _ = salon.grace.send(salon.correction(id, "asasas-"))
+    expect bisi.send(salon.correction(id, "sssaaaa")) fails e and e.kind is :not_found
+
+    salon.rate(id, "1?????-")
+    for person in [copy salon.ama, copy salon.grace, copy salon.owner] {
+      expect person.send(salon.correction(id, "ssasas-")) fails e
+        and e.message == "This job has been rated, so who braided what is fixed."
+    }
+
+    expect salon.rating_form(id).job.details.sections == sections_of("asasas-")
+  })
+}
+
+test "only a senior removes a job, and only before it's rated" {
+  play(() => {
+    (salon, (bisi, _)) = (open_salon(), invited("Bisi"))
+    (unrated, rated) = (salon.log(), salon.log())
+    salon.rate(rated, "1??????")
+    expect salon.ama.send(salon.removal(unrated)) fails e
+      and e.message == "You can't remove your own job. Ask a senior braider."
+    expect bisi.send(salon.removal(unrated)) fails e and e.kind is :not_found
+    expect salon.owner.send(salon.removal(rated)) fails e
+      and e.message == "This job has been rated, so it can't be removed."
+
+    late_rating = salon.rating(unrated, "5555555")
+    salon.grace.send(salon.removal(unrated))
+    expect salon.owner.send(late_rating) fails e
+      and e.message == "That job isn't here. It may have been removed."
+  })
+}
+
+test "if sections are swapped just as they're rated, only one of the two is saved" {
+  play(() => {
+    salon = open_salon()
+    id = salon.log(head: "aaassss")
+    (swapping, rating) = (salon.correction(id, "sssaaaa"), salon.rating(id, "1115555"))
+    replies = simulate(only: [], () => tasks.map_index(2, i => {
+      if i == 0 { salon.ama.post_call(swapping) } else { salon.grace.post_call(rating) }
+    }))
+
+    expect replies.count(reply => reply.status() == 200) == 1
+  })
+}
+
+test "a job is logged once, even if the server crashes or its disk fails" {
+  play(() => {
+    salon = open_salon()
+    (same_call, logging) =
+      (salon.ama.with_header("idempotency-key", "k1"), Server.jobs.log(salon.details()))
+    _ = simulate(() => same_call.post_call(logging))
+    _ = same_call.send(logging)
+    expect salon.rating_form(salon.log()).job.details.number == 2
   })
 }

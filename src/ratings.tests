@@ -26,7 +26,7 @@ test "a promoted apprentice rates other people's jobs, but not her own" {
     (hers, bisis) = (salon.log(), bisi.send(Server.jobs.log(salon.details())))
     salon.owner.send(Server.people.set_role(salon.ama_id, each(:senior, :owner)))
     expect salon.ama.send(salon.rating(hers, "5555555")) fails e
-      and e.message == "You were the apprentice on this job, so someone else has to rate it."
+      and e.message == "You were the apprentice on this job, so you can't rate it."
     _ = salon.ama.send(salon.rating(bisis, "5555555"))
   })
 }

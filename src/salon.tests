@@ -57,6 +57,16 @@ pub fn Salon.log(
 
 pub fn Salon.rating_form(self, id: Str) -> RatingForm { @owner.send(Server.ratings.form_for(id)) }
 
+// The call that changes who braided what.
+pub fn Salon.correction(self, id: Str, head: Str) -> ExportCall<Details> {
+  shown = @rating_form(id).job.details
+  Server.jobs.correct(id, Edit.of(shown, Details { ..shown, sections: sections_of(head) }))
+}
+
+pub fn Salon.removal(self, id: Str) -> ExportCall<()> {
+  Server.jobs.remove(Seen.of(@rating_form(id).job))
+}
+
 // The call that a form which is opened now would send. `holds` is written as in share/head.tests.
 pub fn Salon.rating(
   self,

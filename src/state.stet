@@ -9,6 +9,7 @@ import ../share/head
 import ../share/roles { Role }
 import ./rows { Job, JobIndexes, Rating, Style, StyleIndexes, UserName, Visit }
 
+// access.stet says who may see these rows.
 pub type State {
   // By user id. Show these to others, and not email addresses.
   pub names: store.Table<Text, UserName> = store.Table(),
@@ -70,6 +71,21 @@ pub State is saved_state.Stored {
       tx.keeps_rule("a job is logged by its apprentice, and stays hers", in_own_name)
     proved require kept_apprentice
 
+    changes_allowed = jobs.all_changes(before.jobs, (_, old_job, new_job) => {
+      earlier = old_job else return true
+      is_hers = earlier.apprentice_id == tx.user_id
+      job = new_job else return is_senior and not is_hers
+      (is_senior or is_hers)
+        and job.corrected?.user_id == tx.user_id
+        and job.logged_at == earlier.logged_at
+    })
+
+    kept_changes = tx.keeps_rule(
+      "a senior removes a job, and she or its apprentice signs a correction",
+      changes_allowed,
+    )
+    proved require kept_changes
+
     possible_days = jobs.all_new_values(
       before.jobs,
       job => (job.braided_on, job.logged_at),
@@ -80,7 +96,10 @@ pub State is saved_state.Stored {
       tx.keeps_rule("a job is logged soon after it's braided, and never before", possible_days)
     proved require kept_days
 
-    rated_jobs_stay = jobs.all_changes(before.jobs, (id, _, _) => ratings.count_under(id) == 0)
+    rated_jobs_stay = jobs.all_changes(before.jobs, (id, old_job, _) => {
+      old_job is none or ratings.count_under(id) == 0
+    })
+
     kept_rated_jobs = tx.keeps_rule("a job is fixed once a rating is saved", rated_jobs_stay)
     proved require kept_rated_jobs
 

@@ -6,7 +6,7 @@ import ../share/head { marks_of, sections_of }
 fn today() -> Moment { day("2027-03-01").start_of_day() }
 
 // Ama and Bisi are apprentices, and Grace is a senior braider.
-fn amas_job(number: rows.JobNumber) -> Job {
+fn amas_job(number: rows.JobNumber, corrected_by: Str = "ama") -> Job {
   Job {
     number,
     style_id: "box",
@@ -16,6 +16,7 @@ fn amas_job(number: rows.JobNumber) -> Job {
     sections: sections_of("aaasss-"),
     notes: "",
     logged_at: today(),
+    corrected: rows.Stamp { user_id: corrected_by, at: today() },
   }
 }
 
@@ -71,6 +72,15 @@ test "a job is logged by its apprentice, and stays hers" {
   expect broken_by(each("ama", "bisi"), :apprentice, db => db.jobs.put("open", moved)) == rule
 }
 
+test "a senior removes a job, and she or its apprentice signs a correction" {
+  rule = "a senior removes a job, and she or its apprentice signs a correction"
+  expect broken_by("grace", :senior, db => db.jobs.remove("open")) is none
+  expect broken_by("ama", each(:apprentice, :senior), db => db.jobs.remove("open")) == rule
+  expect broken_by("grace", :senior, db => db.jobs.put("open", amas_job(9, "grace"))) is none
+  expect broken_by("grace", :senior, db => db.jobs.put("open", amas_job(9, "ama"))) == rule
+  expect broken_by("bisi", :apprentice, db => db.jobs.put("open", amas_job(9, "bisi"))) == rule
+}
+
 test "a job's day is neither in the future nor long past" {
   misdated = Job { ..amas_job(9), braided_on: day(each("2027-03-02", "2026-03-01")) }
   expect broken_by("ama", :apprentice, db => db.jobs.put("new", misdated))
@@ -94,7 +104,7 @@ test "a job is fixed once a rating is saved" {
   swapped = Job { ..amas_job(9), sections: sections_of("sssaaa-") }
   expect broken_by("ama", :apprentice, db => db.jobs.put("open", swapped)) is none
   expect broken_by("ama", :apprentice, db => db.jobs.put("rated", swapped)) == rule
-  expect broken_by("grace", :owner, db => db.jobs.put("rated", swapped)) == rule
+  expect broken_by("grace", :owner, db => db.jobs.put("rated", amas_job(9, "grace"))) == rule
   expect broken_by("grace", :owner, db => db.jobs.remove("rated")) == rule
 }
 
