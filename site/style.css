@@ -33,3 +33,21 @@ h2 { font-size: 1.3rem }
 .sign-in-again > .row { order: -1 }
 .sign-in-again::backdrop { background: var(--background) }
 fieldset[name=code] { display: contents }
+
+.by-apprentice { --braider: var(--apprentice); --on-braider: var(--on-apprentice) }
+.by-senior { --braider: var(--senior); --on-braider: var(--on-senior) }
+
+/* A hold, in its braider's color. */
+.score {
+  display: inline-grid;
+  place-items: center;
+  flex: none;
+  width: 1.75em;
+  height: 1.75em;
+  border-radius: 50%;
+  background: var(--braider);
+  color: var(--on-braider);
+}
+
+.beside-head { display: grid; gap: 1.5rem 3rem; align-items: start }
+@media (min-width: 52rem) { .beside-head { grid-template-columns: minmax(0, 21rem) minmax(0, 1fr) } }

@@ -75,6 +75,11 @@ table job_rules(action: JobAction, is_senior: Bool, is_hers: Bool, is_fixed: Boo
 
 // ## Ratings
 
+// Returns every rating that has been saved for a job, oldest first.
+pub fn ratings(db: State, user: User, job_id: Str) -> List<Rating> {
+  db.ratings.all().under(job_id).values().filter_map(stored => open_rating(user, stored))
+}
+
 // Returns what the job's latest rating found, or none if it has none or that was withdrawn.
 pub fn visit(db: State, user: User, job_id: Str) -> Visit? {
   latest = try db.ratings.get((job_id, db.ratings.count_under(job_id) - 1))

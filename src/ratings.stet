@@ -24,7 +24,7 @@ export query form_for(user: User, db: State, id: Text) -> RatingForm {
   }
 }
 
-fn sheet_of(job: Job, saved: Visit?) -> Sheet {
+pub fn sheet_of(job: Job, saved: Visit?) -> Sheet {
   if saved is some(Visit { returned_on, marks, advice }) {
     return Sheet { returned_on, marks, advice }
   }

@@ -1,0 +1,44 @@
+// A job and its outcome, as every screen shows them.
+import time { Date }
+import server/backend { User }
+import ../share/dates
+import ../share/head { Section }
+import ../share/status { Status, status_of }
+import ../share/verdict { Verdict, judge }
+import ./access
+import ./account { name_of }
+import ./rows { Job }
+import ./state { State }
+
+// `verdict` is none unless the job counts.
+pub data Summary {
+  key id: Text,
+  number: Int,
+  style: Text,
+  braided_on: Date,
+  apprentice: Text,
+  senior: Text,
+  sections: List<Section>,
+  status: Status,
+  verdict: Verdict?,
+}
+
+pub fn summarize(db: State, user: User, now: Moment, id: Str, job: Job) -> Summary {
+  visit = access.visit(db, user, id)
+  outcome = judge(job.sections, visit?.marks else [])
+  Summary {
+    id,
+    number: job.number,
+    style: access.style_name(db, job.style_id),
+    braided_on: job.braided_on,
+    apprentice: name_of(db, job.apprentice_id),
+    senior: name_of(db, job.senior_id),
+    sections: job.sections,
+    status: status_of(
+      outcome,
+      has_returned: visit is not none,
+      days_since_braiding: dates.days_between(job.braided_on, time.date(now)),
+    ),
+    verdict: outcome,
+  }
+}
