@@ -11,7 +11,11 @@ pub table Zone | label: Str {
   right_nape   | "Right nape"
 }
 
-pub type Braider = apprentice | senior | nobody
+pub table Braider | label: Str {
+  apprentice      | "Apprentice"
+  senior          | "Senior"
+  nobody          | "Unbraided"
+}
 
 pub data Section { key zone: Zone, braider: Braider }
 

@@ -17,6 +17,7 @@
 
 h1 { font-size: 2rem }
 h2 { font-size: 1.3rem }
+main.flow > hgroup { margin-bottom: 1.5rem }
 .hint { display: block; margin-top: .3rem; color: var(--muted-foreground) }
 
 .brand { font-family: var(--font-heading); font-size: 1.2rem }
@@ -36,6 +37,7 @@ fieldset[name=code] { display: contents }
 
 .by-apprentice { --braider: var(--apprentice); --on-braider: var(--on-apprentice) }
 .by-senior { --braider: var(--senior); --on-braider: var(--on-senior) }
+.by-nobody { --braider: var(--accent); --on-braider: var(--foreground) }
 
 /* A hold, in its braider's color. */
 .score {
@@ -51,3 +53,30 @@ fieldset[name=code] { display: contents }
 
 .beside-head { display: grid; gap: 1.5rem 3rem; align-items: start }
 @media (min-width: 52rem) { .beside-head { grid-template-columns: minmax(0, 21rem) minmax(0, 1fr) } }
+
+.fields { display: grid; gap: 1rem; grid-template-columns: repeat(auto-fit, minmax(10rem, 1fr)); align-items: start }
+.beside-head > fieldset { min-width: 0; margin: 0; padding: 0; border: 0 }
+
+/* Rows of radio buttons, drawn large enough to press with one free finger. */
+.choice-rows { display: grid; gap: .4rem }
+.choice-row { display: flex; gap: .3rem; align-items: center }
+.choice-row > span { flex: 0 0 clamp(4.8rem, 18%, 7rem) }
+.choice {
+  position: relative;
+  display: flex;
+  flex: 1 1 0;
+  gap: .35rem;
+  align-items: center;
+  justify-content: center;
+  min-height: 2.6rem;
+  padding-inline: .3rem;
+  border: 1px solid var(--border);
+  border-radius: var(--radius);
+  font-size: .85rem;
+  cursor: pointer;
+}
+.choice:hover { background: var(--secondary) }
+.choice input { position: absolute; inset: 0; width: 100%; height: 100%; margin: 0; opacity: 0; cursor: pointer }
+.choice:has(:checked) { border-color: transparent; background: var(--braider, var(--foreground)); color: var(--on-braider, var(--background)); font-weight: 600 }
+.choice:has(:focus-visible) { outline: 2px solid var(--ring); outline-offset: 2px }
+@media (forced-colors: active) { .choice:has(:checked) { border: 3px solid Highlight } }

@@ -6,7 +6,7 @@ import ../share/head { sections_of }
 import ./account { joined, signed_in }
 import ./jobs { Details }
 import ./main { play }
-import ./people { invited }
+import ./people { id_of, invited }
 import ./styles
 
 // This fails if a user can see or change what's another's, or use what's only for staff. It finds
@@ -14,7 +14,7 @@ import ./styles
 // something, list that here.
 test "each route keeps users apart" with scenarios {
   set_time_limit(5m)
-  access_test.run(play, set_up_users, [
+  access_test.run(play_with_a_senior, set_up_users, [
     :shared("/_calls/account/join"),
     :shared("/_calls/reset/*"),
     :shared("/_calls/styles/list"),
@@ -43,13 +43,27 @@ const only_for_owners = """
   /_calls/people/set_disabled
   """
 
+const only_for_members = """
+  /_calls/* except /_calls/account/join /_calls/account/sign_in /_calls/reset/* /_calls/session
+  /_calls/sign_out
+  """
+
+// A senior belongs to the whole salon, and every apprentice may see her name.
+fn play_with_a_senior(scene: fn()) {
+  play(() => {
+    _ = invited("grace", :senior)
+    scene()
+  })
+}
+
 // This is called for each of two users, on one server. If the test can't make an export work, it
 // prints a line to add here, and a release waits for that.
 fn set_up_users(name: Str) -> Customer {
   (user, signed_out, owner) = (joined(name), joined("old-{name}"), signed_in("owner"))
   expect signed_out.post("/_calls/sign_out", "").status() == 204
-  ((senior, senior_id), (leaver, leaver_id)) =
-    (invited("senior-{name}", :senior), invited("left-{name}", :senior))
+  (senior, senior_id) = (signed_in("grace"), id_of(owner, "grace"))
+  ((leaver, leaver_id), (gone, gone_id)) = (invited("left-{name}"), invited("gone-{name}", :senior))
+  owner.send(Server.people.set_disabled(gone_id, true))
   details = Details {
     number: none,
     style_id: user.send(Server.styles.list())[0].id,
@@ -60,12 +74,17 @@ fn set_up_users(name: Str) -> Customer {
   }
 
   _ = user.send(Server.jobs.log(details))
+  _ = leaver.send(Server.jobs.log(details))
 
   Customer {
     people: [user],
     staff: [copy owner, copy senior],  // They may see every user's data.
     staff_only: ["/_calls/people/*"],
-    refused: [(signed_out, "/_calls/account/me"), (senior, only_for_owners)],
+    refused: [
+      (signed_out, "/_calls/account/me"),
+      (senior, only_for_owners),
+      (gone, only_for_members),
+    ],
     leavers: [(leaver, owner.new_call(Server.people.set_disabled(leaver_id, true)))],
   }
 }

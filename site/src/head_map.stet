@@ -113,12 +113,12 @@ const cornrow = cornrow_path()
 // One braid from the crown to the hairline, as strands that lean left and right in turn.
 fn cornrow_path() -> Text {
   var path = "", distance = 41.0, side = 1.0
-  while distance < 88.0 {
-    (across, up) = ((side * distance * 0.1).to_fixed(1), (distance * -0.15).to_fixed(1))
+  while distance < 85.0 {
+    (across, up) = ((side * distance * 0.09).to_fixed(1), (distance * -0.15).to_fixed(1))
     path.add(
       "M0 -{distance.to_fixed(1)}q0 {up} {across} {up}Q{across} -{distance.to_fixed(1)} 0 -{distance.to_fixed(1)}"
     )
-    distance *= 1.07
+    distance *= 1.06
     side = -side
   }
 

@@ -4,6 +4,7 @@
   gap: 1rem 2rem;
   align-items: center;
   justify-content: space-between;
+  margin-bottom: 2rem;
   padding: 1.25rem 1.5rem;
   border-radius: var(--radius);
   background: var(--secondary);

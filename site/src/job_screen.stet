@@ -4,6 +4,7 @@ import locale
 import ../../share/head { Braider, Section, hold_at }
 import ../../src/job_report { Event, JobReport }
 import ./head_map { HeadMap, Patch, tone_of }
+import ./job_actions { JobActions }
 import ./job_outcome { Outcome }
 import ./layout { Shell }
 import ./wording { hold_name, time_between }
@@ -23,6 +24,7 @@ view JobScreen(id: Text) at "/jobs/{id}" in Shell {
         }
       </p>
     </hgroup>
+    <JobActions report={@report}/>
   </header>
   <Outcome job={@job} marks={@report.sheet.marks}/>
   <div class="beside-head">

@@ -1,4 +1,5 @@
-// Words that several screens use.
+// Words and dates that several screens use.
+import locale
 import time { Date }
 import ../../share/dates
 import ../../share/head { Hold }
@@ -11,6 +12,12 @@ pub table hold_name(hold: Hold) -> Str {
   3    => "Loosening"
   4    => "Secure"
   else => "Like new"
+}
+
+// The date on this device.
+pub fn today() -> Date {
+  now = Clock.now()
+  locale.local_date(now) else time.date(now)
 }
 
 pub fn time_between(earlier: Date, later: Date) -> Text {
