@@ -13,12 +13,13 @@ import ./state { State }
 // What a senior fills in. It has a mark for each section that was braided.
 pub data Sheet { returned_on: Date?, marks: List<Mark>, advice: Note }
 
-pub data RatingForm { job: LoggedJob, style: Text, sheet: Sheet }
+pub data RatingForm { job: LoggedJob, number: Int, style: Text, sheet: Sheet }
 
 export query form_for(user: User, db: State, id: Text) -> RatingForm {
   job = access.job(db, user, id, :rate)
   RatingForm {
     job: LoggedJob(id, job),
+    number: job.number,
     style: access.style_name(db, job.style_id),
     sheet: sheet_of(job, access.visit(db, user, id)),
   }
@@ -53,6 +54,14 @@ export mutation save(
   visit = checked_visit(sheet, job, tx.now)
   if saved != visit { add_rating(edit db, tx, id, job, visit) }
   sheet
+}
+
+// For a rating that was put on the wrong job. It stays in the history, and stops counting.
+export mutation withdraw(user: User, edit db: State, edit tx: Tx, id: Text, seen: Seen<Sheet>) {
+  job = access.job(db, user, id, :rate)
+  saved = access.visit(db, user, id) else return
+  seen.check_unchanged(sheet_of(job, saved))
+  add_rating(edit db, tx, id, job, none)
 }
 
 fn checked_visit(sheet: Sheet, job: Job, now: Moment) -> Visit {

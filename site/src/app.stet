@@ -7,6 +7,7 @@ import ./account_screen
 import ./job_forms
 import ./job_screen
 import ./people_screen
+import ./rating_screen
 import ./reset_screens
 import ./sign_in { Welcome }
 import ./styles_screen

@@ -5,6 +5,7 @@ import widgets/dialog
 import widgets/toasts
 import ../../src/job_report { JobReport }
 import ../../src/jobs
+import ../../src/ratings
 
 pub view JobActions(report: JobReport) {
   <div class="row">
@@ -12,7 +13,46 @@ pub view JobActions(report: JobReport) {
     if report.may_correct {
       <a class="button" href="/jobs/{report.job.id}/correct">"Correct"</a>
     }
+    if report.may_rate { <RatingButtons report={report}/> }
   </div>
+}
+
+view RatingButtons(report: JobReport) {
+  live status = report.summary.status
+
+  if @status is not :waiting | :no_return { <WithdrawButton report={report}/> }
+  <a
+    class="button"
+    class.primary={report.summary.verdict is none}
+    href="/jobs/{report.job.id}/rate"
+  >
+    match @status {
+      :waiting | :no_return => "Rate this head"
+      :part_rated => "Finish rating"
+      :held_as_well | :fell_short => "Change rating"
+    }
+  </a>
+}
+
+view WithdrawButton(report: JobReport) {
+  live decision = calls.deciding_on(report.sheet)
+
+  <button
+    class="ghost"
+    on.click={
+      detail = "The job will wait for its client again. Who braided what stays fixed."
+      if await dialog.confirm(
+        "Withdraw this rating?",
+        detail,
+        accept: "Withdraw",
+        is_destructive: true,
+      ) {
+        await Server.ratings.withdraw(report.job.id, @decision.seen)
+      }
+    }
+  >
+    "Withdraw rating"
+  </button>
 }
 
 view RemoveButton(report: JobReport) {

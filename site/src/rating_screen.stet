@@ -1,0 +1,94 @@
+// The sheet that a senior fills in at a return visit. It doesn't show who braided each section, so
+// that the hair is judged and not the braider.
+import calls
+import editing { Draft }
+import locale
+import router
+import ../../share/head { Mark, Zone }
+import ../../src/ratings { Sheet }
+import ./head_map { HeadMap, Patch }
+import ./layout { Field, Shell }
+import ./wording { all_holds, hold_name, today }
+
+view RatingScreen(id: Text) at "/jobs/{id}/rate" in Shell {
+  live shown = await Server.ratings.form_for(id)
+  live decision = calls.deciding_on(@shown.job)
+  var opened_on = today()
+  var draft = Draft.of(@shown.sheet).preset((edit new) => {
+    if @shown.sheet.returned_on is none { new.returned_on.set(@opened_on) }
+  })
+
+  live marks = @draft.marks.filter_map(mark => mark.value())
+
+  <title>"Rate job {@shown.number}"</title>
+  <hgroup>
+    <h1>"How has job {@shown.number} held?"</h1>
+    <p>
+      "{@shown.style}, braided {locale.date(@shown.job.details.braided_on)}. Who braided each section is left off this sheet, so rate just what you see."
+    </p>
+  </hgroup>
+  <form
+    edits={edit @draft}
+    key={id}
+    on.submit={
+      await Server.ratings.save(@decision.seen, form)
+      router.return_to("/jobs/{id}")
+    }
+  >
+    <HoldPicker sheet={edit @draft} marks={@marks}/>
+    <div class="beside-head">
+      <Field label="Client came back on" type="date" value={edit @draft.returned_on} required/>
+      <div>
+        <label>
+          "Advice for the apprentice" <textarea rows="2" value={edit @draft.advice}></textarea>
+        </label>
+      </div>
+    </div>
+    <div class="row">
+      <button class="primary">"Save rating"</button>
+      <button type="button" on.click={router.return_to("/jobs/{id}")}>"Cancel"</button>
+      <p class="muted">"Saving fixes who braided what."</p>
+    </div>
+  </form>
+}
+
+view HoldPicker(edit sheet: Draft<Sheet>, marks: List<Mark>) {
+  <div class="card beside-head">
+    <HeadMap patches={Zone.all.map(zone => patch_for(zone, marks))}/>
+    <fieldset name="marks" class="stack">
+      <hgroup><h2>"Rate each section"</h2><p role="status">{work_left(marks)}</p></hgroup>
+      <div class="choice-rows">
+        for i, mark in marks {
+          <div class="choice-row" role="radiogroup" aria-label={mark.zone.label}>
+            <span>{mark.zone.label}</span>
+            for hold in all_holds {
+              <label class="choice">
+                <input
+                  type="radio"
+                  aria-label="{mark.zone.label}: {hold} {hold_name(hold)}"
+                  value={hold}
+                  checked={edit @sheet.marks[i].hold}
+                />
+                <b>"{hold}"</b>
+                <span>{hold_name(hold)}</span>
+              </label>
+            }
+          </div>
+        }
+      </div>
+    </fieldset>
+  </div>
+}
+
+fn work_left(marks: [Mark]) -> Text {
+  rated = marks.count(mark => mark.hold is not none)
+  if rated == marks.size { return "All {rated} are rated, so this job will count." }
+  "{rated} of {marks.size} rated. The job counts once they all are."
+}
+
+fn patch_for(zone: Zone, marks: [Mark]) -> Patch {
+  mark = marks.first_where(it => it.zone == zone)
+    else return Patch { zone, tone: :bare, description: "not braided" }
+  hold = mark.hold else return Patch { zone, tone: :plain, description: "not rated" }
+  Patch { zone, tone: :chosen, description: hold_name(hold), text: "{hold}" }
+}

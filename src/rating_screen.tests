@@ -1,0 +1,85 @@
+// These rate jobs through the page.
+import calls { Seen }
+import test_tabs { css }
+import server/scenarios { wait }
+import ../share/head { marks_of }
+import ./job_report { tones }
+import ./main { play }
+import ./ratings
+import ./salon { open_salon }
+
+with scenarios, test_tabs
+
+test "one senior begins a rating without seeing who braided what, and another finishes it" {
+  play(() => {
+    salon = open_salon()
+    id = salon.log(head: "a--s--a")
+    expect not salon.ama.open_tab("/jobs/{id}").is_visible("Rate this head")
+
+    grace = salon.grace.open_tab("/jobs/{id}")
+    grace.click("Rate this head")
+    expect tones(grace) == "plain bare bare plain bare bare plain"
+    expect grace.value("Client came back on") == "2027-03-01"
+    grace.click("Front left: 5 Like new")
+    grace.click("Right nape: 4 Secure")
+    expect grace.is_visible("2 of 3 rated. The job counts once they all are.")
+    grace.click("Save rating")
+    expect grace.is_visible("Partly rated") and not grace.is_visible("Remove")
+
+    owner = salon.owner.open_tab("/jobs/{id}")
+    owner.click("Finish rating")
+    owner.click("Crown: 3 Loosening")
+    expect owner.texts(css(".tag")) == ["5", "3", "4"]
+    owner.type("Advice for the apprentice", "Lovely tension.")
+    owner.set_network(:lost_reply(1))
+    owner.click("Save rating")
+    wait(20s)
+    expect owner.is_visible("Ama's braids held as well as Grace's")
+      and owner.is_visible("Lovely tension.")
+    expect owner.count(css(".history li")) == 3
+  })
+}
+
+test "an apprentice who opens the sheet's address is told why she can't rate" {
+  play(() => {
+    salon = open_salon()
+    expect salon.ama.open_tab("/jobs/{salon.log()}/rate")
+      .is_visible("Only a senior braider can rate a job.")
+  })
+}
+
+test "a senior is stopped once if sections are swapped while she rates" {
+  play(() => {
+    salon = open_salon()
+    id = salon.log(head: "as-----")
+    tab = salon.grace.open_tab("/jobs/{id}/rate")
+    tab.click("Front left: 1 Came out")
+    _ = salon.ama.send(salon.correction(id, "sa-----"))
+    wait(3s)
+    tab.click("Save rating")
+    expect tab.has_text(css("body"), "has changed since")
+    expect salon.rating_form(id).sheet.marks == marks_of("??-----")
+
+    tab.click("Save rating")
+    expect tab.is_visible("Partly rated") and tab.is_visible("Ama last corrected the job")
+  })
+}
+
+test "a rating on the wrong job is withdrawn by a senior who has seen it, and the job stays fixed" {
+  play(() => {
+    salon = open_salon()
+    id = salon.log()
+    salon.rate(id, "1115555")
+    withdrawing = Server.ratings.withdraw(id, Seen.of(salon.rating_form(id).sheet))
+    expect salon.ama.send(withdrawing) fails e and e.kind is :forbidden
+    salon.rate(id, "2225555")
+    expect salon.owner.send(withdrawing) fails e and e.code == "changed_elsewhere"
+
+    tab = salon.grace.open_tab("/jobs/{id}")
+    tab.click("Withdraw rating")
+    tab.click("Withdraw")
+    expect tab.is_visible("Waiting for the client to come back") and tab.count(css(".tag")) == 0
+    expect tab.is_visible("Grace withdrew the rating")
+    expect salon.ama.send(salon.correction(id, "sssaaaa")) fails e and e.kind is :forbidden
+  })
+}
