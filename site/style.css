@@ -50,6 +50,7 @@ fieldset[name=code] { display: contents }
   background: var(--braider);
   color: var(--on-braider);
 }
+.scores { display: inline-flex; gap: .3rem; align-items: center; font-size: .85rem }
 
 .beside-head { display: grid; gap: 1.5rem 3rem; align-items: start }
 @media (min-width: 52rem) { .beside-head { grid-template-columns: minmax(0, 21rem) minmax(0, 1fr) } }

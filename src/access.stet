@@ -32,6 +32,25 @@ fn may_see_work_of(user: User, apprentice_id: Str) -> Bool {
   roles.is_senior(user.role) or user.id == apprentice_id
 }
 
+// Returns every job that `user` may see, with its id, oldest first.
+pub fn jobs(db: State, user: User) -> List<(Text, Job)> {
+  if not roles.is_senior(user.role) { return jobs_of(db, user, user.id) }
+  oldest_first(db.jobs.all().to_list())
+}
+
+// The same for one apprentice's jobs.
+pub fn jobs_of(db: State, user: User, apprentice_id: Str) -> List<(Text, Job)> {
+  if not may_see_work_of(user, apprentice_id) {
+    fail calls.forbidden("You can only see your own work.")
+  }
+
+  oldest_first(db.jobs.all_with_key(it => it.apprentice, apprentice_id).to_list())
+}
+
+fn oldest_first(found: [(Text, Job)]) -> List<(Text, Job)> {
+  found.sorted_by(((_, job)) => (job.braided_on, job.number))
+}
+
 pub type JobAction = see | correct | remove | rate
 
 // Returns the job if `user` may do `action` to it. Another apprentice can't tell that it exists.

@@ -4,6 +4,7 @@ import server/http
 import ./account
 import ./account_mail
 import ./job_form
+import ./job_list
 import ./job_report
 import ./jobs
 import ./people
@@ -23,6 +24,7 @@ pub fn config() -> http.Config {
 pub fn add(edit router: backend.Router) {
   account.add_routes(edit router)
   job_form.add_routes(edit router)
+  job_list.add_routes(edit router)
   job_report.add_routes(edit router)
   jobs.add_routes(edit router)
   people.add_routes(edit router)

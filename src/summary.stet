@@ -1,4 +1,5 @@
 // A job and its outcome, as every screen shows them.
+import fields
 import time { Date }
 import server/backend { User }
 import ../share/dates
@@ -22,6 +23,8 @@ pub data Summary {
   status: Status,
   verdict: Verdict?,
 }
+
+pub Summary is fields.Fields
 
 pub fn summarize(db: State, user: User, now: Moment, id: Str, job: Job) -> Summary {
   visit = access.visit(db, user, id)

@@ -6,6 +6,7 @@ import ./layout { Layout }
 import ./account_screen
 import ./job_forms
 import ./job_screen
+import ./jobs_screen
 import ./people_screen
 import ./rating_screen
 import ./reset_screens

@@ -38,6 +38,7 @@ pub view Shell(children: view()) in Layout {
       <a class="brand" href="/"><Plait/>"Braids That Last"</a>
       <nav>
         <a href="/" aria-current={current("")}><Icon name={icons.sparkles}/>"Styles"</a>
+        <a href="/jobs" aria-current={current("jobs")}><Icon name={icons.clipboard_list}/>"Jobs"</a>
         if @me.is_senior {
           <a href="/people" aria-current={current("people")}><Icon name={icons.users}/>"People"</a>
         }

@@ -1,0 +1,1 @@
+.job-link { display: inline-flex; gap: .6rem; align-items: center; vertical-align: middle }

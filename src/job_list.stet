@@ -1,0 +1,37 @@
+// The list of jobs, a page at a time.
+import text_search
+import extra/data_table { Query, ServerPage }
+import extra/text_order
+import server/backend { Now, User }
+import ./access
+import ./state { State }
+import ./summary { Summary, summarize }
+
+export query find(user: User, db: State, now: Now, query: Query) -> ServerPage<Summary> {
+  var found = access.jobs(db, user).map(((id, job)) => summarize(db, user, now, id, job))
+  (statuses, styles) = (query.filter_values("status"), query.filter_values("style"))
+  found.retain(job => statuses.is_empty() or statuses.has(job.status.name))
+  found.retain(job => styles.is_empty() or styles.has(job.style))
+  for word in query.search_words() {
+    found.retain(
+      job => text_search.contains("{job.number} {job.style} {job.apprentice} {job.senior}", word)
+    )
+  }
+
+  order = query.order("-braided_on")
+  sort(edit found, order.field)
+  if order.is_descending { found.reverse() }
+  query.page_of(found)
+}
+
+// The jobs come in order of date, which also settles any tie.
+fn sort(edit jobs: List<Summary>, field: Str) {
+  match field {
+    "job" => jobs.sort_by(job => job.number)
+    "status" => jobs.sort_by(job => Int(job.status))
+    "style" => text_order.sort_by(edit jobs, job => job.style)
+    "apprentice" => text_order.sort_by(edit jobs, job => job.apprentice)
+    "senior" => text_order.sort_by(edit jobs, job => job.senior)
+    else => {}
+  }
+}

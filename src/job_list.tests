@@ -1,0 +1,45 @@
+import test_tabs { BrowserTab, css }
+import server/scenarios
+import ./jobs
+import ./main { play }
+import ./people { invited }
+import ./salon { open_salon }
+
+with scenarios, test_tabs
+
+fn listed(tab: BrowserTab) -> List<Text> { tab.texts(css(".row-link")) }
+
+test "a senior finds any job, and an apprentice only her own" {
+  play(() => {
+    (salon, (bisi, _)) = (open_salon(), invited("Bisi"))
+    expect bisi.open_tab("/jobs").is_visible("No jobs have been logged yet.")
+    salon.rate(salon.log("Cornrows", on: "2027-02-10"), "4553555")
+    salon.rate(salon.log("Box braids", on: "2027-01-05"), "1552555")
+    _ = bisi.send(Server.jobs.log(salon.details("Cornrows", on: "2027-02-01")))
+
+    tab = salon.grace.open_tab("/jobs")
+    expect tab.texts(css("tbody tr")) == [
+      "Job 1 Cornrows Feb 10, 2027 Ama Grace 4 vs 3 Held as well",
+      "Job 3 Cornrows Feb 1, 2027 Bisi Grace Waiting for return",
+      "Job 2 Box braids Jan 5, 2027 Ama Grace 1 vs 2 Fell short, rough wear",
+    ]
+    tab.visit("/jobs?search=corn+ama")
+    expect listed(tab) == ["Job 1"]
+    tab.visit("/jobs?filter=status:waiting,status:fell_short")
+    expect listed(tab) == ["Job 3", "Job 2"]
+    tab.visit("/jobs?filter=style:Cornrows&sort=-job")
+    expect listed(tab) == ["Job 3", "Job 1"]
+
+    expect listed(salon.ama.open_tab("/jobs")) == ["Job 1", "Job 2"]
+    expect listed(bisi.open_tab("/jobs?search=ama")).is_empty()
+  })
+}
+
+test "the second page starts where the first one ends" {
+  play(() => {
+    salon = open_salon()
+    for _ in 0..27 { _ = salon.log() }
+    expect listed(salon.grace.open_tab("/jobs")).last() == "Job 3"
+    expect listed(salon.grace.open_tab("/jobs?page=2")) == ["Job 2", "Job 1"]
+  })
+}
