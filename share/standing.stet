@@ -4,6 +4,9 @@ import ./verdict { Verdict }
 // How many jobs in a row have to hold as well as the senior's.
 pub const run_needed = 3
 
+// Weak spots are looked for in this many of the latest counted jobs, so that old habits drop out.
+pub const jobs_for_weak_spots = 12
+
 // These go from the best news to no news.
 pub type Standing = lasts_as_well | on_the_way | not_yet | no_returns
 

@@ -52,6 +52,7 @@ fieldset[name=code] { display: contents }
 }
 .scores { display: inline-flex; gap: .3rem; align-items: center; font-size: .85rem }
 
+.cards { display: grid; gap: 1rem; grid-template-columns: repeat(auto-fill, minmax(min(100%, 20rem), 1fr)) }
 .beside-head { display: grid; gap: 1.5rem 3rem; align-items: start }
 @media (min-width: 52rem) { .beside-head { grid-template-columns: minmax(0, 21rem) minmax(0, 1fr) } }
 

@@ -5,10 +5,10 @@ import extra/text_order
 import server/backend { Now, User }
 import ./access
 import ./state { State }
-import ./summary { Summary, summarize }
+import ./summary { Summary, summarize_all }
 
 export query find(user: User, db: State, now: Now, query: Query) -> ServerPage<Summary> {
-  var found = access.jobs(db, user).map(((id, job)) => summarize(db, user, now, id, job))
+  var found = summarize_all(db, user, now, access.jobs(db, user))
   (statuses, styles) = (query.filter_values("status"), query.filter_values("style"))
   found.retain(job => statuses.is_empty() or statuses.has(job.status.name))
   found.retain(job => styles.is_empty() or styles.has(job.style))

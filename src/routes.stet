@@ -8,6 +8,7 @@ import ./job_list
 import ./job_report
 import ./jobs
 import ./people
+import ./progress
 import ./ratings
 import ./reset
 import ./state { database }
@@ -28,6 +29,7 @@ pub fn add(edit router: backend.Router) {
   job_report.add_routes(edit router)
   jobs.add_routes(edit router)
   people.add_routes(edit router)
+  progress.add_routes(edit router)
   ratings.add_routes(edit router)
   reset.add_routes(edit router)
   styles.add_routes(edit router)

@@ -45,3 +45,7 @@ pub fn summarize(db: State, user: User, now: Moment, id: Str, job: Job) -> Summa
     verdict: outcome,
   }
 }
+
+pub fn summarize_all(db: State, user: User, now: Moment, jobs: [(Text, Job)]) -> List<Summary> {
+  jobs.map(((id, job)) => summarize(db, user, now, id, job))
+}

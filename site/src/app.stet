@@ -8,6 +8,7 @@ import ./job_forms
 import ./job_screen
 import ./jobs_screen
 import ./people_screen
+import ./progress_screen
 import ./rating_screen
 import ./reset_screens
 import ./sign_in { Welcome }

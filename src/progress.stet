@@ -1,0 +1,95 @@
+// How an apprentice is getting on: the styles in which her work lasts, and where it doesn't.
+import calls
+import server/backend { Now, User }
+import ../share/head { Zone, hold_at }
+import ../share/standing { Tally, tally_of }
+import ./access
+import ./rows { Visit }
+import ./state { State }
+import ./summary { Summary, summarize_all }
+
+// `styles` has each one that she has logged a job in, with the best first.
+pub data Progress {
+  name: Text,
+  styles: List<StyleProgress>,
+  zones: List<ZoneRecord>,
+  advice: List<Advice>,
+}
+
+// `latest` has the last few jobs that count, oldest first.
+pub data StyleProgress { key name: Text, tally: Tally, uncounted: Int, latest: List<Summary> }
+
+// How often she has braided a section lately, and how often it did worse than the senior's worst.
+pub data ZoneRecord { key zone: Zone, braided: Int = 0, fell_short: Int = 0 }
+
+pub data Advice { key job_id: Text, number: Int, style: Text, text: Text }
+
+const jobs_per_style = 8
+const advice_shown = 3
+
+export query of_apprentice(user: User, db: State, now: Now, id: Text) -> Progress {
+  progress_of(db, user, now, id)
+}
+
+pub fn progress_of(db: State, user: User, now: Moment, apprentice_id: Str) -> Progress {
+  her_jobs = summarize_all(db, user, now, access.jobs_of(db, user, apprentice_id))
+  returns = her_jobs.filter_map(job => Return { job, visit: try access.visit(db, user, job.id) })
+  Progress {
+    name: db.names.get(apprentice_id) else fail calls.not_found("There's no such apprentice."),
+    styles: by_style(her_jobs),
+    zones: by_zone(returns),
+    advice: latest_advice(returns),
+  }
+}
+
+// `her_jobs` has the oldest first.
+pub fn by_style(her_jobs: [Summary]) -> List<StyleProgress> {
+  var groups = Map<Text, List<Summary>>()
+  for job in her_jobs { groups.get_or_insert(job.style, []).push(job) }
+
+  var styles = groups.keys().map(name => style_progress(name, groups[name]))
+  styles.sort_by(style => (Int(style.tally.standing()), -style.tally.run, style.name[..]))
+  styles
+}
+
+fn style_progress(name: Str, jobs: [Summary]) -> StyleProgress {
+  counted = jobs.filter(job => job.verdict is not none)
+  StyleProgress {
+    name,
+    tally: tally_of(jobs.map(job => job.verdict)),
+    uncounted: jobs.size - counted.size,
+    latest: last_few(counted, jobs_per_style),
+  }
+}
+
+// A job whose client has come back.
+data Return { job: Summary, visit: Visit }
+
+fn by_zone(returns: [Return]) -> List<ZoneRecord> {
+  var records = Zone.all.map(zone => ZoneRecord { zone })
+  counted = returns.filter(it => it.job.verdict is not none)
+  for Return { job, visit } in last_few(counted, standing.jobs_for_weak_spots) {
+    verdict = job.verdict else panic("these jobs all count")
+    for section in job.sections.filter(it => it.braider is :apprentice) {
+      edit record = records[Int(section.zone)]
+      record.braided += 1
+      if hold_at(visit.marks, section.zone) is some(hold) and hold < verdict.senior_worst {
+        record.fell_short += 1
+      }
+    }
+  }
+
+  records
+}
+
+fn latest_advice(returns: [Return]) -> List<Advice> {
+  advised =
+    returns.filter(it => not it.visit.advice.is_blank()).sorted_by(it => it.visit.returned_on)
+  last_few(advised, advice_shown).reversed().map((Return { job, visit }) => {
+    Advice { job_id: job.id, number: job.number, style: job.style, text: visit.advice }
+  })
+}
+
+fn last_few<T: Copy + Owned>(items: [T], count: Size) -> List<T> {
+  items[max(0, items.size - count)..]
+}
