@@ -7,6 +7,8 @@ import ../share/roles { Role }
 import ./rows { Job, Rating, Style, Visit }
 import ./state { State }
 
+pub fn is_apprentice(user: User) -> Bool { not roles.is_senior(user.role) }
+
 pub fn check_may_give_roles(staff: Staff) {
   if staff.role < Role.owner.rank { fail calls.forbidden("Only an owner can give out roles.") }
 }
@@ -34,7 +36,7 @@ fn may_see_work_of(user: User, apprentice_id: Str) -> Bool {
 
 // Returns every job that `user` may see, with its id, oldest first.
 pub fn jobs(db: State, user: User) -> List<(Text, Job)> {
-  if not roles.is_senior(user.role) { return jobs_of(db, user, user.id) }
+  if is_apprentice(user) { return jobs_of(db, user, user.id) }
   oldest_first(db.jobs.all().to_list())
 }
 
@@ -49,6 +51,12 @@ pub fn jobs_of(db: State, user: User, apprentice_id: Str) -> List<(Text, Job)> {
 
 fn oldest_first(found: [(Text, Job)]) -> List<(Text, Job)> {
   found.sorted_by(((_, job)) => (job.braided_on, job.number))
+}
+
+// Returns none if there's no such job that `user` may see.
+pub fn job_numbered(db: State, user: User, number: Int) -> (Text, Job)? {
+  (id, found) = try db.jobs.find(it => it.number, number)
+  if may_see_work_of(user, found.apprentice_id) { (id, found) } else { none }
 }
 
 pub type JobAction = see | correct | remove | rate

@@ -38,17 +38,28 @@ pub view Shell(children: view()) in Layout {
   <div class="shell">
     <header>
       <a class="brand" href="/"><Plait/>"Braids That Last"</a>
-      <nav>
-        <a href="/" aria-current={current("")}><Icon name={icons.sparkles}/>"Styles"</a>
-        <a href="/jobs" aria-current={current("jobs")}><Icon name={icons.clipboard_list}/>"Jobs"</a>
-        if @me.is_senior {
-          <a href="/people" aria-current={current("people")}><Icon name={icons.users}/>"People"</a>
-        }
-      </nav>
+      <Navigation is_senior={@me.is_senior}/>
       <div class="row"><AccountMenu me={@me}/></div>
     </header>
     <main class="flow">children()</main>
   </div>
+}
+
+view Navigation(is_senior: Bool) {
+  <nav>
+    if is_senior {
+      <a href="/" aria-current={current("")}><Icon name={icons.calendar_check}/>"Returns"</a>
+    } else {
+      <a href="/" aria-current={current("")}><Icon name={icons.sprout}/>"Progress"</a>
+    }
+    <a href="/jobs" aria-current={current("jobs")}><Icon name={icons.clipboard_list}/>"Jobs"</a>
+    if is_senior {
+      <a href="/styles" aria-current={current("styles")}><Icon name={icons.sparkles}/>"Styles"</a>
+      <a href="/people" aria-current={current("people")}><Icon name={icons.users}/>"People"</a>
+    } else {
+      <a href="/log" aria-current={current("log")}><Icon name={icons.circle_plus}/>"New job"</a>
+    }
+  </nav>
 }
 
 fn current(area: Str) -> Literal? {

@@ -2,7 +2,7 @@
 import ../../src/styles
 import ./layout { Shell }
 
-view StylesScreen() at "/" in Shell {
+view StylesScreen() at "/styles" in Shell {
   live all_styles = await Server.styles.list()
 
   <title>"Styles"</title>

@@ -1,0 +1,41 @@
+// The first screen: her own progress for an apprentice, and the return visits for a senior.
+import calls
+import server/backend { Now, User }
+import ./access
+import ./jobs { JobNumber }
+import ./progress { Progress, progress_of }
+import ./state { State }
+import ./summary { Summary, summarize_all }
+
+pub type Home = for_apprentice(progress: Progress) | for_senior(visits: Visits)
+
+// `expected` has those of the waiting jobs that have waited longest.
+pub data Visits { part_rated: List<Summary>, expected: List<Summary>, waiting_count: Int }
+
+const expected_shown = 20
+
+export query get(user: User, db: State, now: Now) -> Home {
+  if access.is_apprentice(user) { return :for_apprentice(progress_of(db, user, now, user.id)) }
+
+  ratable = access.jobs(db, user)
+    .filter(((id, job)) => access.job_refusal(db, user, id, job, :rate) is none)
+  summaries = summarize_all(db, user, now, ratable)
+  waiting = summaries.filter(job => job.status is :waiting)
+  :for_senior(Visits {
+    part_rated: summaries.filter(job => job.status is :part_rated),
+    expected: waiting[..min(expected_shown, waiting.size)],
+    waiting_count: waiting.size,
+  })
+}
+
+pub data Found { id: Text, is_to_rate: Bool }
+
+export query look_up(user: User, db: State, number: JobNumber) -> Found {
+  (id, job) = access.job_numbered(db, user, number)
+    else fail calls.invalid("There's no job {number}.", field: "number")
+  Found {
+    id,
+    is_to_rate: access.job_refusal(db, user, id, job, :rate) is none
+      and access.visit(db, user, id) is none,
+  }
+}
