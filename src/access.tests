@@ -79,7 +79,7 @@ fn set_up_users(name: Str) -> Customer {
   Customer {
     people: [user],
     staff: [copy owner, copy senior],  // They may see every user's data.
-    staff_only: ["/_calls/people/*"],
+    staff_only: ["/_calls/apprentices/*", "/_calls/people/*"],
     refused: [
       (signed_out, "/_calls/account/me"),
       (senior, only_for_owners),

@@ -3,6 +3,7 @@ import server/backend
 import server/http
 import ./account
 import ./account_mail
+import ./apprentices
 import ./home
 import ./job_form
 import ./job_list
@@ -25,6 +26,7 @@ pub fn config() -> http.Config {
 // A file's add_routes serves its queries and mutations.
 pub fn add(edit router: backend.Router) {
   account.add_routes(edit router)
+  apprentices.add_routes(edit router)
   home.add_routes(edit router)
   job_form.add_routes(edit router)
   job_list.add_routes(edit router)

@@ -4,6 +4,7 @@ import calls { CallError }
 import site
 import ./layout { Layout }
 import ./account_screen
+import ./apprentices_screen
 import ./home_screen
 import ./job_forms
 import ./job_screen

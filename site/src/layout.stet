@@ -49,6 +49,9 @@ view Navigation(is_senior: Bool) {
   <nav>
     if is_senior {
       <a href="/" aria-current={current("")}><Icon name={icons.calendar_check}/>"Returns"</a>
+      <a href="/apprentices" aria-current={current("apprentices")}>
+        <Icon name={icons.sprout}/>"Apprentices"
+      </a>
     } else {
       <a href="/" aria-current={current("")}><Icon name={icons.sprout}/>"Progress"</a>
     }

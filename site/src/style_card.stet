@@ -12,7 +12,7 @@ pub view StyleCard(shown: StyleProgress) {
   <article class="card style-card is-{@standing.name}">
     <header>
       <h3>{shown.name}</h3>
-      <span class="badge {tone_of(@standing)}">{label_of(@standing)}</span>
+      <StandingBadge standing={@standing}/>
     </header>
     <p class="next-step">{next_step(shown.tally)}</p>
     <div class="bars">
@@ -45,14 +45,18 @@ view Bar(braider: Braider, hold: Hold) {
   <span class="bar by-{braider.name}" style.height="{hold * 20}%">"{hold}"</span>
 }
 
-pub table label_of(standing: Standing) -> Str {
+pub view StandingBadge(standing: Standing) {
+  <span class="badge {tone_of(standing)}">{label_of(standing)}</span>
+}
+
+table label_of(standing: Standing) -> Str {
   :lasts_as_well => "Lasts as well"
   :on_the_way    => "On the way"
   :not_yet       => "Not yet"
   :no_returns    => "Not counted yet"
 }
 
-pub table tone_of(standing: Standing) -> Literal {
+table tone_of(standing: Standing) -> Literal {
   :lasts_as_well => "success"
   :on_the_way    => "warning"
   :not_yet       => "danger"

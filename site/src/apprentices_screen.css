@@ -1,0 +1,2 @@
+.apprentice { display: grid; grid-template-rows: auto 1fr auto; gap: .75rem; align-items: start }
+h2 { overflow-wrap: anywhere }
