@@ -24,6 +24,17 @@ pub fn style_name(db: State, id: Str) -> Text {
   db.styles.get(id)?.name else panic("a job's style is never deleted")
 }
 
+pub fn check_may_keep_styles(user: User) {
+  if is_apprentice(user) {
+    fail calls.forbidden("Only a senior braider can change the styles.")
+  }
+}
+
+pub fn style_to_change(db: State, user: User, id: Str) -> Style {
+  check_may_keep_styles(user)
+  db.styles.get(id) else fail calls.not_found("There's no such style.")
+}
+
 // ## Jobs
 
 pub fn check_may_log(user: User) {

@@ -66,7 +66,7 @@ fn set_up_users(name: Str) -> Customer {
   owner.send(Server.people.set_disabled(gone_id, true))
   details = Details {
     number: none,
-    style_id: user.send(Server.styles.list())[0].id,
+    style_id: user.send(Server.styles.list()).filter(style => not style.is_retired)[0].id,
     braided_on: day("2027-02-01"),
     senior_id,
     sections: sections_of("aaassss"),
@@ -79,7 +79,11 @@ fn set_up_users(name: Str) -> Customer {
   Customer {
     people: [user],
     staff: [copy owner, copy senior],  // They may see every user's data.
-    staff_only: ["/_calls/apprentices/*", "/_calls/people/*"],
+    staff_only: [
+      "/_calls/apprentices/*",
+      "/_calls/people/*",
+      "/_calls/styles/* except /_calls/styles/list",
+    ],
     refused: [
       (signed_out, "/_calls/account/me"),
       (senior, only_for_owners),

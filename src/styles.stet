@@ -1,4 +1,6 @@
 // The salon's list of styles. Progress is judged style by style, so jobs choose from one list.
+import calls { Edit }
+import unicode
 import server/backend { Tx, User }
 import ./access
 import ./rows
@@ -29,4 +31,29 @@ export query list(user: User, db: State) -> List<ListedStyle> {
   access.styles(db, user).map(((id, style)) => {
     ListedStyle { id, name: style.name, is_retired: style.is_retired }
   })
+}
+
+export mutation add(user: User, edit db: State, edit tx: Tx, name: StyleName) {
+  access.check_may_keep_styles(user)
+  id = tx.new_id()
+  check_name_is_free(db, name, id)
+  db.styles.insert(id, rows.Style { name })
+}
+
+export mutation rename(user: User, edit db: State, id: Text, change: Edit<StyleName>) -> StyleName {
+  saved = access.style_to_change(db, user, id)
+  name = change.over(saved.name)
+  check_name_is_free(db, name, id)
+  db.styles.put(id, rows.Style { ..saved, name })
+  name
+}
+
+export mutation set_retired(user: User, edit db: State, id: Text, is_retired: Bool) {
+  saved = access.style_to_change(db, user, id)
+  db.styles.put(id, rows.Style { ..saved, is_retired })
+}
+
+fn check_name_is_free(db: State, name: Str, own_id: Str) {
+  (id, other) = db.styles.find(it => it.name, unicode.name_key(name)) else return
+  if id != own_id { fail calls.invalid("“{other.name}” is already on the list.") }
 }
