@@ -1,12 +1,15 @@
+import calls { Edit, Seen }
 import server/access_test { Customer }
-import server/scenarios { anonymous }
+import server/scenarios { TestClient, anonymous }
 import server/two_worlds
 import ../share/dates { day }
-import ../share/head { sections_of }
+import ../share/head { marks_of, sections_of }
 import ./account { joined, signed_in }
 import ./jobs { Details }
 import ./main { play }
 import ./people { id_of, invited }
+import ./ratings { Sheet }
+import ./salon { Salon, open_salon }
 import ./styles
 
 // This fails if a user can see or change what's another's, or use what's only for staff. It finds
@@ -34,6 +37,29 @@ test "only seniors can tell what an apprentice's email address is" with scenario
       () => owner.post_call(Server.people.invite("Ann", "ann@example.com", :apprentice)),
       () => owner.post_call(Server.people.invite("Ann", "amy@example.com", :apprentice)),
     )
+  })
+}
+
+test "an apprentice can't tell how another's job was rated, or whether it was" with scenarios {
+  set_time_limit(5m)
+  two_worlds.run(play, worlds => {
+    (salon, (bisi, _)) = (open_salon(), invited("Bisi"))
+    id = salon.log()
+    (correction, removal) = (salon.correction(id, "as-----"), salon.removal(id))
+    rating = salon.rating(id, "1235555", advice: "Too loose")
+    _ = worlds.secretly(
+      owner: salon.grace,
+      outsiders: [copy bisi, anonymous()],
+      () => salon.grace.post_call(rating),
+    )
+
+    // The test can't make up these calls by itself.
+    for outsider in [bisi, anonymous()] {
+      _ = outsider.post_call(Server.jobs.log(salon.details()))
+      _ = outsider.post_call(correction)
+      _ = outsider.post_call(removal)
+      _ = outsider.post_call(rating)
+    }
   })
 }
 
@@ -69,19 +95,23 @@ fn set_up_users(name: Str) -> Customer {
     style_id: user.send(Server.styles.list()).filter(style => not style.is_retired)[0].id,
     braided_on: day("2027-02-01"),
     senior_id,
-    sections: sections_of("aaassss"),
+    sections: sections_of("aaasss-"),
     notes: "Notes by {name}",
   }
 
   _ = user.send(Server.jobs.log(details))
   _ = leaver.send(Server.jobs.log(details))
+  numbered = Details { ..details, number: jobs.JobNumber.of(name.size * 1_000_000) }
+  rate(senior, user.send(Server.jobs.log(numbered)), "Advice for {name}")
 
   Customer {
     people: [user],
     staff: [copy owner, copy senior],  // They may see every user's data.
     staff_only: [
       "/_calls/apprentices/*",
+      "/_calls/jobs/remove",
       "/_calls/people/*",
+      "/_calls/ratings/*",
       "/_calls/styles/* except /_calls/styles/list",
     ],
     refused: [
@@ -91,4 +121,10 @@ fn set_up_users(name: Str) -> Customer {
     ],
     leavers: [(leaver, owner.new_call(Server.people.set_disabled(leaver_id, true)))],
   }
+}
+
+fn rate(senior: TestClient, id: Str, advice: jobs.Note) {
+  shown = senior.send(Server.ratings.form_for(id))
+  sheet = Sheet { returned_on: day("2027-03-01"), marks: marks_of("345345-"), advice }
+  _ = senior.send(Server.ratings.save(Seen.of(shown.job), Edit.of(shown.sheet, sheet)))
 }
