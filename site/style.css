@@ -18,6 +18,7 @@
 h1 { font-size: 2rem }
 h2 { font-size: 1.3rem }
 main.flow > hgroup { margin-bottom: 1.5rem }
+main.flow > form { max-width: none }
 .hint { display: block; margin-top: .3rem; color: var(--muted-foreground) }
 
 .brand { font-family: var(--font-heading); font-size: 1.2rem }

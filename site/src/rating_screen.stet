@@ -47,7 +47,7 @@ view RatingScreen(id: Text) at "/jobs/{id}/rate" in Shell {
     <div class="row">
       <button class="primary">"Save rating"</button>
       <button type="button" on.click={router.return_to("/jobs/{id}")}>"Cancel"</button>
-      <p class="muted">"Saving fixes who braided what."</p>
+      <p class="muted">"After this, who braided what can't be changed."</p>
     </div>
   </form>
 }

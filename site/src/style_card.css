@@ -1,10 +1,11 @@
 .style-card { display: flex; flex-direction: column; gap: .4rem }
+.style-card > * { margin-block: 0 }
 .is-lasts_as_well { border-color: var(--success-mark) }
 header { display: flex; gap: .5rem; align-items: start; justify-content: space-between }
 h3 { font-size: 1.1rem; overflow-wrap: anywhere }
 .badge { flex: none }
 
-.bars {
+.style-card > .bars {
   display: grid;
   grid-template-columns: repeat(8, 1fr);
   gap: .5rem;

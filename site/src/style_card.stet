@@ -15,9 +15,11 @@ pub view StyleCard(shown: StyleProgress) {
       <StandingBadge standing={@standing}/>
     </header>
     <p class="next-step">{next_step(shown.tally)}</p>
-    <div class="bars">
-      for job in shown.latest { <JobBars job={job}/> }
-    </div>
+    if not shown.latest.is_empty() {
+      <div class="bars">
+        for job in shown.latest { <JobBars job={job}/> }
+      </div>
+    }
     <small class="muted counts">{counts(shown)}</small>
   </article>
 }

@@ -1,0 +1,1 @@
+.list > li { gap: .75rem; align-items: center }
