@@ -46,6 +46,7 @@ Judging:
 - A rating that was put on the wrong job can be withdrawn. That job then waits for its client again, and stays fixed.
 - "Latest" goes by the day of braiding and then by the job number, and not by when the client came back.
 - After 12 weeks with no rating, a job is listed as "no return". It can still be rated.
+- "Where to practice" looks at her last 12 counted jobs, in any style. A section is red if it did worse than the senior's worst at least a quarter of the times that she braided it.
 - Only a senior who has accepted her invitation, and isn't disabled, can be put on a job. Jobs that already name her keep her.
 - A job shows who last corrected it, and when.
 - A new salon starts with eight common styles. A style can be renamed or retired, but not deleted, and no two share a name. A retired one isn't offered for new jobs, and its old jobs still count.

@@ -73,7 +73,7 @@ test "progress shows the styles that last, the weak spots and the latest advice"
 
     expect tab.texts(css(".weak-spots li")) == ["Front left 2 of 7", "Front right 1 of 7"]
     expect tab.texts(css(".tag")) == ["2/7", "1/7", "0/7"]
-    expect tones(tab) == "weak weak apprentice bare bare bare bare"
+    expect tones(tab) == "weak apprentice apprentice bare bare bare bare"
     expect tab.texts(css(".advice li"))
       == ["Tighter roots. Job 1 · Cornrows", "Much better. Job 2 · Cornrows"]
   })

@@ -3,8 +3,11 @@ import ../../share/standing { jobs_for_weak_spots }
 import ../../src/progress { ZoneRecord }
 import ./head_map { HeadMap, Patch }
 
+// A section is drawn in red if it falls short this often, so that a rare slip doesn't stand out.
+const weak_percent = 25
+
 pub view WeakSpots(zones: List<ZoneRecord>) {
-  live weak = zones.filter(it => it.fell_short > 0).sorted_by(it => (-it.fell_short, it.braided))
+  live weak = zones.filter(it => it.fell_short > 0).sorted_by(it => -percent_short(it))
 
   <section class="weak-spots">
     <h2>"Where to practice"</h2>
@@ -23,6 +26,10 @@ pub view WeakSpots(zones: List<ZoneRecord>) {
   </section>
 }
 
+fn percent_short(record: ZoneRecord) -> Int {
+  if record.braided == 0 { 0 } else { 100 * record.fell_short / record.braided }
+}
+
 fn patch_for(record: ZoneRecord) -> Patch {
   ZoneRecord { zone, braided, fell_short } = record
   if braided == 0 {
@@ -31,7 +38,7 @@ fn patch_for(record: ZoneRecord) -> Patch {
 
   Patch {
     zone,
-    tone: if fell_short > 0 { :weak } else { :apprentice },
+    tone: if percent_short(record) >= weak_percent { :weak } else { :apprentice },
     description: "fell short in {fell_short} of {braided}",
     text: "{fell_short}/{braided}",
   }
