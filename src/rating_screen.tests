@@ -83,3 +83,20 @@ test "a rating on the wrong job is withdrawn by a senior who has seen it, and th
     expect salon.ama.send(salon.correction(id, "sssaaaa")) fails e and e.kind is :forbidden
   })
 }
+
+test "a senior is told if the apprentice changed a job long after logging it" {
+  play(() => {
+    salon = open_salon()
+    id = salon.log()
+    _ = salon.ama.send(salon.correction(id, "aassss-"))
+    expect salon.rating_form(id).late_correction is none
+
+    wait(25h)
+    _ = salon.ama.send(salon.correction(id, "ssaaaa-"))
+    tab = salon.grace.open_tab("/jobs/{id}/rate")
+    expect tab.has_text(css(".alert"), "The apprentice changed this job on Mar 2, 2027")
+
+    _ = salon.grace.send(salon.correction(id, "aassss-"))
+    expect salon.rating_form(id).late_correction is none
+  })
+}

@@ -13,7 +13,13 @@ import ./state { State }
 // What a senior fills in. It has a mark for each section that was braided.
 pub data Sheet { returned_on: Date?, marks: List<Mark>, advice: Note }
 
-pub data RatingForm { job: LoggedJob, number: Int, style: Text, sheet: Sheet }
+pub data RatingForm {
+  job: LoggedJob,
+  number: Int,
+  style: Text,
+  sheet: Sheet,
+  late_correction: Moment?,
+}
 
 export query form_for(user: User, db: State, id: Text) -> RatingForm {
   job = access.job(db, user, id, :rate)
@@ -22,7 +28,15 @@ export query form_for(user: User, db: State, id: Text) -> RatingForm {
     number: job.number,
     style: access.style_name(db, job.style_id),
     sheet: sheet_of(job, access.visit(db, user, id)),
+    late_correction: if access.is_fixed(db, id) { none } else { late_correction(job) },
   }
+}
+
+// An apprentice who corrects a job days later may have seen how it has held, so the senior is told
+// while she can still change it back.
+fn late_correction(job: Job) -> Moment? {
+  Stamp { user_id, at } = try job.corrected
+  if user_id == job.apprentice_id and at - job.logged_at > 24h { at } else { none }
 }
 
 pub fn sheet_of(job: Job, saved: Visit?) -> Sheet {

@@ -27,6 +27,14 @@ view RatingScreen(id: Text) at "/jobs/{id}/rate" in Shell {
       "{@shown.style}, braided {locale.date(@shown.job.details.braided_on)}. Who braided each section is left off this sheet, so rate just what you see."
     </p>
   </hgroup>
+  if @shown.late_correction is some(at) {
+    <p class="alert warning">
+      <span>
+        "The apprentice changed this job on {locale.date_time(at)}. "
+        <a href="/jobs/{id}">"Check it before you save."</a>
+      </span>
+    </p>
+  }
   <form
     edits={edit @draft}
     key={id}
