@@ -50,4 +50,4 @@ Judging:
 - Only a senior who has accepted her invitation, and isn't disabled, can be put on a job. Jobs that already name her keep her.
 - A job shows who last corrected it, and when. If that was its apprentice, over a day after she logged it, the rating sheet says so too.
 - A new salon starts with eight common styles. A style can be renamed or retired, but not deleted, and no two share a name. A retired one isn't offered for new jobs, and its old jobs still count.
-- The server doesn't know the salon's time zone, so it refuses a day as "in the future" only if that day hasn't begun anywhere. The page goes by the device's own date.
+- The server doesn't know the salon's time zone, so it refuses a day as "in the future" only if that day hasn't begun anywhere. A form starts with the device's own date.

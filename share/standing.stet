@@ -8,7 +8,7 @@ pub const run_needed = 3
 pub const jobs_for_weak_spots = 12
 
 // These go from the best news to no news.
-pub type Standing = lasts_as_well | on_the_way | not_yet | no_returns
+pub type Standing = lasts_as_well | on_the_way | needs_practice | no_result
 
 // `run` is how many of the latest counted jobs have held as well, with none falling short.
 pub data Tally { counted: Int = 0, held_as_well: Int = 0, run: Int = 0 }
@@ -36,7 +36,7 @@ fn tally_of_counted(verdicts: [Verdict?]) -> Tally {
 pub fn Tally.standing(self) -> Standing {
   if @run >= run_needed { return :lasts_as_well }
   if @run > 0 { return :on_the_way }
-  if @counted > 0 { :not_yet } else { :no_returns }
+  if @counted > 0 { :needs_practice } else { :no_result }
 }
 
 spec fn is_no_worse(verdict: Verdict?) -> Bool {
@@ -63,5 +63,5 @@ pub proof fn a_client_who_never_returns_changes_nothing(
 // However good the older jobs were, a style isn't said to last just after one has fallen short.
 pub proof fn old_work_hides_no_new_shortfall(verdicts: [Verdict?]) {
   require verdicts.last() is some(some(latest)) and latest.apprentice_worst < latest.senior_worst
-  claim tally_of(verdicts).standing() is :not_yet
+  claim tally_of(verdicts).standing() is :needs_practice
 }

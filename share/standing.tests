@@ -10,12 +10,12 @@ table verdict_of(sign: u8) -> Verdict? {
 test "a style lasts as well after three in a row, whatever came before" {
   expect tallied(each("+++", "-----+++", "++++")).standing() is :lasts_as_well
   expect tallied(each("+", "++", "+++++-++")).standing() is :on_the_way
-  expect tallied(each("-", "+++-")).standing() is :not_yet
+  expect tallied(each("-", "+++-")).standing() is :needs_practice
 }
 
 test "a client who never returns neither adds to a run nor breaks it" {
   expect tallied("?+?+?+?").standing() is :lasts_as_well
   expect tallied("++?").standing() is :on_the_way
-  expect tallied(each("", "???")).standing() is :no_returns
+  expect tallied(each("", "???")).standing() is :no_result
   expect tallied("+-?+?+") == Tally { counted: 4, held_as_well: 3, run: 2 }
 }

@@ -19,11 +19,17 @@ h1 { font-size: 2rem }
 h2 { font-size: 1.3rem }
 main.flow > hgroup { margin-bottom: 1.5rem }
 main.flow > form { max-width: none }
+.list small { white-space: normal }
 .hint { display: block; margin-top: .3rem; color: var(--muted-foreground) }
 
-.brand { font-family: var(--font-heading); font-size: 1.2rem }
+.brand { font-family: var(--font-heading); font-size: 1.2rem; white-space: nowrap }
+.account-name { max-width: 10rem; overflow: hidden; text-overflow: ellipsis }
 .plait { width: 1.25rem; height: 2rem; flex: none; fill: var(--primary-text) }
 .plait .second-strand { fill: var(--apprentice) }
+
+/* A senior's five links leave no room for these on a tablet. */
+@media (max-width: 64rem) { .account-name { display: none } }
+@media (48rem <= width <= 56rem) { .shell > header > nav svg { display: none } }
 
 .welcome { display: grid; gap: 2rem; align-content: center; min-height: 100dvh; padding: 1.5rem; background: var(--sidebar) }
 .welcome > hgroup { display: grid; gap: .5rem; justify-items: center; max-width: 24rem; margin-inline: auto; text-align: center }

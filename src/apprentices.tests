@@ -18,7 +18,7 @@ test "a senior sees where each apprentice stands, and a promoted one keeps her r
     tab = salon.grace.open_tab("/apprentices")
     expect tab.texts(css(".apprentice h2, .apprentice .row .badge, .apprentice li")) == [
       "Bisi",
-      "Cornrows Not yet",
+      "Cornrows Needs practice",
       "Chi",
       "No jobs yet.",
       "Ama",

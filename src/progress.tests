@@ -50,8 +50,8 @@ test "progress shows the styles that last, the weak spots and the latest advice"
     expect tab.texts(css(".style-card header")) == [
       "Cornrows Lasts as well",
       "Fulani braids On the way",
-      "Box braids Not yet",
-      "Feed-in braids Not counted yet",
+      "Box braids Needs practice",
+      "Feed-in braids No result yet",
     ]
     expect tab.texts(css(".next-step")) == [
       "The last 3 in a row held as well.",

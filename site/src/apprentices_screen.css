@@ -1,3 +1,3 @@
 .apprentice { display: grid; grid-template-rows: auto 1fr auto; gap: .75rem; align-items: start }
-.apprentice > * { margin-block: 0 }
+.apprentice > * { margin: 0 }
 h2 { overflow-wrap: anywhere }

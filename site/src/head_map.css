@@ -1,4 +1,5 @@
 .head { display: block; width: 100%; max-width: 23rem; margin-inline: auto; user-select: none }
+@media (max-width: 52rem) { .head { max-width: 16rem } }
 .mini-head { width: 2rem; height: 2.25rem; flex: none }
 
 .skin { fill: var(--accent) }

@@ -73,7 +73,7 @@ view AccountMenu(me: Me) {
   <menus.Menu class="ghost" aria-label="Your account">
     view label() {
       <Avatar name={me.name}/>
-      <span class="wide-only">{me.name}</span>
+      <span class="account-name">{me.name}</span>
     }
     <menus.MenuLink href="/account">"Name and password"</menus.MenuLink>
     <menus.MenuItem on.click={Server.sign_out("/")}>"Sign out"</menus.MenuItem>

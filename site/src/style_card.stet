@@ -52,25 +52,25 @@ pub view StandingBadge(standing: Standing) {
 }
 
 table label_of(standing: Standing) -> Str {
-  :lasts_as_well => "Lasts as well"
-  :on_the_way    => "On the way"
-  :not_yet       => "Not yet"
-  :no_returns    => "Not counted yet"
+  :lasts_as_well  => "Lasts as well"
+  :on_the_way     => "On the way"
+  :needs_practice => "Needs practice"
+  :no_result      => "No result yet"
 }
 
 table tone_of(standing: Standing) -> Literal {
-  :lasts_as_well => "success"
-  :on_the_way    => "warning"
-  :not_yet       => "danger"
-  :no_returns    => ""
+  :lasts_as_well  => "success"
+  :on_the_way     => "warning"
+  :needs_practice => "danger"
+  :no_result      => ""
 }
 
 fn next_step(tally: Tally) -> Text {
   match tally.standing() {
     :lasts_as_well => "The last {tally.run} in a row held as well."
     :on_the_way => "{tally.run} in a row, and {run_needed - tally.run} to go."
-    :not_yet => "The latest job fell short."
-    :no_returns => "No head has been fully rated."
+    :needs_practice => "The latest job fell short."
+    :no_result => "No head has been fully rated."
   }
 }
 
