@@ -2,6 +2,7 @@
 import server/backend { User }
 import ./access
 import ./account { name_of }
+import ./job_rules { is_working_senior }
 import ./jobs { Details, LoggedJob }
 import ./rows { Job }
 import ./state { State, database }
@@ -25,9 +26,9 @@ export query for_correction(user: User, id: Text) -> Correction {
 fn choices_for(db: State, user: User, job: Job?) -> Choices {
   styles =
     access.styles(db, user).filter(((id, style)) => not style.is_retired or job?.style_id == id)
-  seniors = database.members().list().items.filter(member => {
-    state.is_working_senior(member) or job?.senior_id == member.id
-  })
+  seniors = database.members()
+    .list().items
+    .filter(member => { is_working_senior(member) or job?.senior_id == member.id })
 
   Choices {
     styles: styles.map(((id, style)) => Choice { id, name: style.name }),

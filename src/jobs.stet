@@ -5,6 +5,7 @@ import server/backend { Tx, User }
 import ../share/dates
 import ../share/head { Sections }
 import ./access
+import ./job_rules { is_working_senior }
 import ./rows { Job, Stamp }
 import ./state { State }
 
@@ -112,7 +113,7 @@ fn check_style(db: State, id: Str) {
 }
 
 fn check_senior(tx: Tx, id: Str, apprentice_id: Str) {
-  if id == apprentice_id or not state.is_working_senior(tx.members.get(id)) {
+  if id == apprentice_id or not is_working_senior(tx.members.get(id)) {
     fail calls.invalid("Choose the senior braider who shared this head.", field: "senior_id")
   }
 }

@@ -4,9 +4,8 @@ import server/members
 import server/private_rows { Private }
 import server/saved_state
 import server/store
-import ../share/dates
-import ../share/head
 import ../share/roles { Role }
+import ./job_rules
 import ./rows { Job, JobIndexes, Rating, Style, StyleIndexes, UserName, Visit }
 
 // access.stet says who may see these rows.
@@ -38,7 +37,7 @@ pub const store_options: saved_state.Options = saved_state.Options {
 
 pub State is saved_state.Stored {
   keeps_members = true
-  keeps_jobs = true
+  keeps_jobs = true              // These are background jobs, such as mail, and not the salon's.
   staff_role = Role.senior.rank  // The lowest rank for an export that takes `Staff`.
 
   // This runs after every change, whichever mutation, job or sign-up made it. If a rule is broken,
@@ -59,47 +58,24 @@ pub State is saved_state.Stored {
     kept_styles = tx.keeps_rule("a style is never deleted", styles_stay)
     proved require kept_styles
 
-    in_own_name = jobs.all_changes(before.jobs, (_, old_job, new_job) => {
-      job = new_job else return true
-      match old_job {
-        some(earlier) => job.apprentice_id == earlier.apprentice_id
-        none => job.apprentice_id == tx.user_id and not is_senior
-      }
-    })
-
+    in_own_name = job_rules.belong_to_their_apprentices(before, after, tx)
     kept_apprentice =
       tx.keeps_rule("a job is logged by its apprentice, and stays hers", in_own_name)
     proved require kept_apprentice
 
-    changes_allowed = jobs.all_changes(before.jobs, (_, old_job, new_job) => {
-      earlier = old_job else return true
-      is_hers = earlier.apprentice_id == tx.user_id
-      job = new_job else return is_senior and not is_hers
-      (is_senior or is_hers)
-        and job.corrected?.user_id == tx.user_id
-        and job.logged_at == earlier.logged_at
-    })
-
+    changes_allowed = job_rules.are_changed_by_the_right_people(before, after, tx)
     kept_changes = tx.keeps_rule(
       "a senior removes a job, and she or its apprentice signs a correction",
       changes_allowed,
     )
     proved require kept_changes
 
-    possible_days = jobs.all_new_values(
-      before.jobs,
-      job => (job.braided_on, job.logged_at),
-      ((day, logged_at)) => dates.has_begun(day, tx.now)
-        and not dates.is_too_old_to_log(day, logged_at),
-    )
+    possible_days = job_rules.have_possible_days(before, after, tx.now)
     kept_days =
       tx.keeps_rule("a job is logged soon after it's braided, and never before", possible_days)
     proved require kept_days
 
-    rated_jobs_stay = jobs.all_changes(before.jobs, (id, old_job, _) => {
-      old_job is none or ratings.count_under(id) == 0
-    })
-
+    rated_jobs_stay = job_rules.are_fixed_once_rated(before, after)
     kept_rated_jobs = tx.keeps_rule("a job is fixed once a rating is saved", rated_jobs_stay)
     proved require kept_rated_jobs
 
@@ -107,10 +83,7 @@ pub State is saved_state.Stored {
     kept_ratings = tx.keeps_rule("a saved rating is never changed or lost", ratings_stay)
     proved require kept_ratings
 
-    by_a_senior = ratings.all_changes(before.ratings, ((job_id, _), _, _) => {
-      is_senior and jobs.get(job_id) is some(job) and job.apprentice_id != tx.user_id
-    })
-
+    by_a_senior = job_rules.are_rated_by_seniors(before, after, tx)
     kept_raters = tx.keeps_rule("a job is rated by a senior who wasn't its apprentice", by_a_senior)
     proved require kept_raters
 
@@ -118,7 +91,7 @@ pub State is saved_state.Stored {
       stored = new_row else return true
       job = jobs.get(job_id) else return false
       rating = stored.read(private_rows.read_as(job.apprentice_id)) else return false
-      rating.saved.user_id == tx.user_id and fits(rating.visit, job, tx.now)
+      rating.saved.user_id == tx.user_id and job_rules.visit_fits(rating.visit, job, tx.now)
     })
 
     kept_fit = tx.keeps_rule("a rating is signed by its rater, and fits its job", ratings_fit)
@@ -127,7 +100,7 @@ pub State is saved_state.Stored {
     has_senior = jobs.all_new_values(
       before.jobs,
       job => job.senior_id,
-      id => is_working_senior(tx.members.get(id)),
+      id => job_rules.is_working_senior(tx.members.get(id)),
     )
     tx.guard_rule("a job is shared with a senior braider who works here", has_senior)
   }
@@ -139,19 +112,4 @@ pub State is saved_state.Stored {
     kept_style = checks.keeps_rule("a job's style is on the salon's list", has_style)
     proved require kept_style
   }
-}
-
-fn fits(rated: Visit?, job: Job, now: Moment) -> Bool {
-  visit = rated else return true
-  job.braided_on <= visit.returned_on
-    and dates.has_begun(visit.returned_on, now)
-    and visit.marks.map(mark => mark.zone) == head.braided_zones(job.sections)
-}
-
-// Someone who is only invited doesn't count, since withdrawing an invitation removes the account.
-pub fn is_working_senior(account: members.Member?) -> Bool {
-  account is some(member)
-    and roles.is_senior(member.role)
-    and not member.disabled
-    and not member.invited
 }

@@ -82,7 +82,12 @@ test "a senior removes a job, and she or its apprentice signs a correction" {
 }
 
 test "a job's day is neither in the future nor long past" {
-  misdated = Job { ..amas_job(9), braided_on: day(each("2027-03-02", "2026-03-01")) }
+  last_year = day("2026-03-01")
+  misdated = each(
+    Job { ..amas_job(9), braided_on: day("2027-03-02") },
+    Job { ..amas_job(9), braided_on: last_year },
+    Job { ..amas_job(9), braided_on: last_year, logged_at: last_year.start_of_day() },
+  )
   expect broken_by("ama", :apprentice, db => db.jobs.put("new", misdated))
     == "a job is logged soon after it's braided, and never before"
 }

@@ -1,0 +1,62 @@
+// The longer conditions in `State.rules`. Each tests one change, given the State before and after.
+import server/members { Member }
+import server/saved_state { Tx }
+import ../share/dates
+import ../share/head
+import ../share/roles { is_senior }
+import ./rows { Job, Visit }
+import ./state { State }
+
+pub fn belong_to_their_apprentices(before: State, after: State, tx: Tx) -> Bool {
+  after.jobs.all_changes(before.jobs, (_, old_job, new_job) => {
+    job = new_job else return true
+    match old_job {
+      some(earlier) => job.apprentice_id == earlier.apprentice_id
+      none => job.apprentice_id == tx.user_id and not is_senior(tx.role)
+    }
+  })
+}
+
+pub fn are_changed_by_the_right_people(before: State, after: State, tx: Tx) -> Bool {
+  after.jobs.all_changes(before.jobs, (_, old_job, new_job) => {
+    earlier = old_job else return true
+    is_hers = earlier.apprentice_id == tx.user_id
+    match new_job {
+      some(job) => (is_senior(tx.role) or is_hers) and job.corrected?.user_id == tx.user_id
+      none => is_senior(tx.role) and not is_hers
+    }
+  })
+}
+
+pub fn have_possible_days(before: State, after: State, now: Moment) -> Bool {
+  after.jobs.all_changes(before.jobs, (_, old_job, new_job) => {
+    job = new_job else return true
+    job.logged_at == (old_job?.logged_at else now)
+      and dates.has_begun(job.braided_on, now)
+      and not dates.is_too_old_to_log(job.braided_on, job.logged_at)
+  })
+}
+
+pub fn are_fixed_once_rated(before: State, after: State) -> Bool {
+  after.jobs.all_changes(before.jobs, (id, old_job, _) => {
+    old_job is none or after.ratings.count_under(id) == 0
+  })
+}
+
+pub fn are_rated_by_seniors(before: State, after: State, tx: Tx) -> Bool {
+  after.ratings.all_changes(before.ratings, ((job_id, _), _, _) => {
+    is_senior(tx.role) and after.jobs.get(job_id) is some(job) and job.apprentice_id != tx.user_id
+  })
+}
+
+pub fn visit_fits(rated: Visit?, job: Job, now: Moment) -> Bool {
+  visit = rated else return true
+  job.braided_on <= visit.returned_on
+    and dates.has_begun(visit.returned_on, now)
+    and visit.marks.map(mark => mark.zone) == head.braided_zones(job.sections)
+}
+
+// Someone who is only invited doesn't count, since withdrawing an invitation removes the account.
+pub fn is_working_senior(account: Member?) -> Bool {
+  account is some(member) and is_senior(member.role) and not member.disabled and not member.invited
+}
