@@ -8,9 +8,10 @@ import ./account { joined, signed_in }
 import ./jobs { Details }
 import ./main { play }
 import ./people { id_of, invited }
-import ./ratings { Sheet }
+import ./ratings { RatingForm, Sheet }
 import ./salon { Salon, open_salon }
 import ./styles
+import ./home
 
 // This fails if a user can see or change what's another's, or use what's only for staff. It finds
 // each export by itself, so keep it when you replace the example. If the app is meant to share
@@ -30,13 +31,16 @@ test "each route keeps users apart" with scenarios {
 test "only seniors can tell what an apprentice's email address is" with scenarios {
   set_time_limit(5m)
   two_worlds.run(play, worlds => {
-    (owner, (bo, _)) = (signed_in("owner"), invited("bo"))
+    (salon, (bisi, _)) = (open_salon(), invited("Bisi"))
+    id = salon.log()
     _ = worlds.secretly_either(
-      owner: owner,
-      outsiders: [bo, anonymous()],
-      () => owner.post_call(Server.people.invite("Ann", "ann@example.com", :apprentice)),
-      () => owner.post_call(Server.people.invite("Ann", "amy@example.com", :apprentice)),
+      owner: salon.owner,
+      outsiders: [copy bisi, anonymous()],
+      () => salon.owner.post_call(Server.people.invite("Ann", "ann@example.com", :apprentice)),
+      () => salon.owner.post_call(Server.people.invite("Ann", "amy@example.com", :apprentice)),
     )
+
+    for outsider in [bisi, anonymous()] { pry(outsider, salon.rating_form(id)) }
   })
 }
 
@@ -44,23 +48,32 @@ test "an apprentice can't tell how another's job was rated, or whether it was" w
   set_time_limit(5m)
   two_worlds.run(play, worlds => {
     (salon, (bisi, _)) = (open_salon(), invited("Bisi"))
-    id = salon.log()
-    (correction, removal) = (salon.correction(id, "as-----"), salon.removal(id))
-    rating = salon.rating(id, "1235555", advice: "Too loose")
+    unrated = salon.rating_form(salon.log())
+    rating = salon.rating(unrated.job.id, "1235555", advice: "Too loose")
     _ = worlds.secretly(
       owner: salon.grace,
       outsiders: [copy bisi, anonymous()],
       () => salon.grace.post_call(rating),
     )
 
-    // The test can't make up these calls by itself.
-    for outsider in [bisi, anonymous()] {
-      _ = outsider.post_call(Server.jobs.log(salon.details()))
-      _ = outsider.post_call(correction)
-      _ = outsider.post_call(removal)
-      _ = outsider.post_call(rating)
-    }
+    for outsider in [bisi, anonymous()] { pry(outsider, unrated) }
   })
+}
+
+// Sends the calls about someone else's job that two_worlds can't make up by itself.
+fn pry(outsider: TestClient, shown: RatingForm) {
+  RatingForm { job, sheet, .. } = shown
+  _ = outsider.post_call(Server.home.look_up(1))
+  _ = outsider.post_call(Server.jobs.log(Details { ..job.details, number: none }))
+  _ = outsider.post_call(Server.jobs.correct(job.id, Edit.of(job.details, Details {
+    ..job.details,
+    notes: "Mine",
+  })))
+
+  _ = outsider.post_call(Server.jobs.remove(Seen.of(job)))
+  _ = outsider.post_call(
+    Server.ratings.save(Seen.of(job), Edit.of(sheet, Sheet { ..sheet, marks: marks_of("5555555") }))
+  )
 }
 
 // List what a lower role may use after `except`, so that a route that's added later is refused too.
