@@ -1,0 +1,109 @@
+#!/usr/bin/env node
+// Gives the built server several years' worth of jobs, kills it, and checks that it comes back with
+// the right figures. It also checks that the server starts with no account and no data.
+import assert from "node:assert/strict"
+import { spawn } from "node:child_process"
+import { once } from "node:events"
+import { setTimeout as sleep } from "node:timers/promises"
+
+const jobCount = 3000
+const password = "a-long-enough-password"
+const today = new Date().toISOString().slice(0, 10)
+const zones = ["front_left", "front_right", "left_side", "crown", "right_side", "left_nape", "right_nape"]
+
+let server
+let serverLog = ""
+process.on("exit", () => server?.kill("SIGKILL"))
+
+async function waitFor(what, probe) {
+  for (let tries = 0; tries < 600; tries++) {
+    const found = await probe()
+    if (found) return found
+    await sleep(100)
+  }
+  assert.fail(`gave up waiting for ${what}\n${serverLog}`)
+}
+
+async function start(settings) {
+  server = spawn(process.env.PROGRAM, [], { env: { PORT: process.env.PORT, ...settings } })
+  for (const output of [server.stdout, server.stderr]) output.on("data", text => (serverLog += text))
+  await waitFor("the server", () => fetch(`${process.env.URL}/healthz`).then(reply => reply.ok, () => false))
+}
+
+async function kill() {
+  server.kill("SIGKILL")
+  await once(server, "exit")
+}
+
+async function post(route, args, cookie = "") {
+  const headers = { "content-type": "application/json", origin: process.env.URL, cookie }
+  const reply = await fetch(`${process.env.URL}/_calls/${route}`, { method: "POST", headers, body: JSON.stringify(args) })
+  if (!reply.ok) assert.fail(`${route}: ${reply.status} ${await reply.text()}`)
+  return reply
+}
+
+// Returns a function that calls the server as this person.
+async function signIn(name) {
+  const reply = await post("account/sign_in", { email: `${name}@example.com`, password })
+  const cookie = reply.headers.getSetCookie().map(line => line.split(";")[0]).join("; ")
+  return async (route, args = {}) => (await post(route, args, cookie)).json()
+}
+
+async function invite(owner, name) {
+  await owner("people/invite", { name, email: `${name}@example.com`, role: "apprentice" })
+  const code = await waitFor("the invitation", () => serverLog.match(/\/reset#([\w.-]+)/)?.[1])
+  await post("reset/set_password", { code, password })
+  return signIn(name)
+}
+
+// Of each three jobs, one holds as well, one falls short, and one's client never returns.
+async function braid(apprentice, senior, choices, number) {
+  const details = {
+    number,
+    style_id: choices.styles[number % choices.styles.length].id,
+    braided_on: today,
+    senior_id: choices.seniors[0].id,
+    sections: zones.map((zone, i) => ({ zone, braider: i < 3 ? "apprentice" : "senior" })),
+    notes: "n".repeat(500),
+  }
+  const id = await apprentice("jobs/log", { details })
+  if (number % 3 === 0) return
+
+  const { job, sheet } = await senior("ratings/form_for", { id })
+  const herHold = number % 3 === 1 ? 4 : 3
+  const marks = zones.map((zone, i) => ({ zone, hold: i < 3 ? herHold : 4 }))
+  const rated = { returned_on: today, marks, advice: "a".repeat(500) }
+  await senior("ratings/save", { seen: job, change: { was: sheet, now: rated } })
+}
+
+async function fillTheSalon() {
+  const owner = await signIn("owner")
+  const ama = await invite(owner, "ama")
+  const choices = await ama("job_form/for_new_job")
+  let next = 1
+  const workAtOneChair = async () => {
+    while (next <= jobCount) await braid(ama, owner, choices, next++)
+  }
+  await Promise.all(Array.from({ length: 8 }, workAtOneChair))
+}
+
+async function checkTheFigures() {
+  const owner = await signIn("owner")
+  console.time("three queries over every job")
+  const [{ styles }] = await owner("apprentices/list")
+  const total = figure => styles.reduce((sum, style) => sum + style.tally[figure], 0)
+  assert.equal(total("counted"), (jobCount / 3) * 2)
+  assert.equal(total("held_as_well"), jobCount / 3)
+  assert.equal((await owner("job_list/find", { query: {} })).total, jobCount)
+  assert.equal((await owner("job_list/find", { query: { filter: "status:waiting" } })).total, jobCount / 3)
+  console.timeEnd("three queries over every job")
+}
+
+await start({})
+await kill()
+await start({ ADMIN_EMAIL: "owner@example.com", ADMIN_PASSWORD: password, SMTP: "log" })
+await fillTheSalon()
+await kill()
+await start({})
+await checkTheFigures()
+await kill()
