@@ -100,3 +100,22 @@ test "a senior is told if the apprentice changed a job long after logging it" {
     expect salon.rating_form(id).late_correction is none
   })
 }
+
+test "two seniors with the sheet open rate different sections, and neither's is lost" {
+  play(() => {
+    salon = open_salon()
+    id = salon.log(head: "as-----")
+    (grace, owner) =
+      (salon.grace.open_tab("/jobs/{id}/rate"), salon.owner.open_tab("/jobs/{id}/rate"))
+    grace.click("Front left: 2 Slipping")
+    owner.click("Front right: 5 Like new")
+    grace.click("Save rating")
+    wait(3s)
+
+    // The first press only shows what Grace has saved meanwhile.
+    owner.click("Save rating")
+    expect owner.is_checked("Front left: 2 Slipping")
+    owner.click("Save rating")
+    expect salon.rating_form(id).sheet.marks == marks_of("25-----")
+  })
+}

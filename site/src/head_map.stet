@@ -37,6 +37,7 @@ pub view HeadMap(patches: List<Patch>, is_pickable: Bool = false, on.pick: Zone)
       <g
         class="zone tone-{patch.tone.name}"
         data-zone={patch.zone.name}
+        role="presentation"
         on.click={on.pick(patch.zone)}
       >
         <Hair zone={patch.zone} is_braided={patch.tone is not :bare}/>
