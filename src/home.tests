@@ -56,3 +56,15 @@ test "an apprentice can't look up another's job" {
       and e.message == "There's no job 1."
   })
 }
+
+test "a long wait list is counted in full, and leads to the rest" {
+  play(() => {
+    salon = open_salon()
+    for _ in 0..21 { _ = salon.log() }
+    salon.rate(salon.log(), "5555555")
+    tab = salon.grace.open_tab("/")
+    expect tab.is_visible("Waiting for a return (21)") and tab.count(css(".waiting li")) == 20
+    tab.click("See them all")
+    expect tab.count(css(".row-link")) == 21
+  })
+}

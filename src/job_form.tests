@@ -20,6 +20,10 @@ test "an apprentice logs a job by a usual split, the head and the list" {
     tab = begin_a_job(open_salon())
     expect tab.value("Braided on") == "2027-03-01"
     tab.type("Job number", "412")
+    tab.click("The right")
+    expect tones(tab) == "senior apprentice senior senior apprentice senior apprentice"
+    tab.click("The back")
+    expect tones(tab) == "senior senior senior senior senior apprentice apprentice"
     tab.click("The left")
     expect tones(tab) == "apprentice senior apprentice senior senior apprentice senior"
     tab.click(css("[data-zone=crown]"))

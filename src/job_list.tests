@@ -29,6 +29,10 @@ test "a senior finds any job, and an apprentice only her own" {
     expect listed(tab) == ["Job 3", "Job 2"]
     tab.visit("/jobs?filter=style:Cornrows&sort=-job")
     expect listed(tab) == ["Job 3", "Job 1"]
+    tab.visit("/jobs?sort=apprentice")
+    expect listed(tab) == ["Job 2", "Job 1", "Job 3"]
+    tab.visit("/jobs?sort=status")
+    expect listed(tab) == ["Job 3", "Job 1", "Job 2"]
 
     expect listed(salon.ama.open_tab("/jobs")) == ["Job 1", "Job 2"]
     expect listed(bisi.open_tab("/jobs?search=ama")).is_empty()

@@ -90,3 +90,16 @@ test "another apprentice can't open a job" {
     expect tab.is_visible("That job isn't here. It may have been removed.")
   })
 }
+
+test "the sections are drawn clockwise from the face, with the client's left on the left" {
+  play(() => {
+    salon = open_salon()
+    tab = salon.ama.open_tab("/jobs/{salon.log()}")
+    clockwise = ["front_right", "right_side", "right_nape", "left_nape", "left_side", "front_left"]
+    for i, zone in clockwise {
+      expect tab.attribute(css("[data-zone={zone}] > g"), "transform")
+          ?.ends_with("rotate({30 + 60 * i})")
+        == true
+    }
+  })
+}

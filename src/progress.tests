@@ -124,3 +124,13 @@ test "an apprentice can't open another's progress" {
     expect bisi.open_tab("/apprentices/{bisi_id}").has_text(css(".empty"), "No jobs yet.")
   })
 }
+
+test "of two jobs on one day, the higher number is the later, whichever was logged first" {
+  play(() => {
+    salon = open_salon()
+    details = salon.details()
+    salon.rate(salon.ama.send(Server.jobs.log(jobs.Details { ..details, number: 9 })), "1115555")
+    salon.rate(salon.ama.send(Server.jobs.log(jobs.Details { ..details, number: 8 })), "5555555")
+    expect comes_to_say(salon.ama.open_tab("/"), "The latest job fell short.")
+  })
+}
