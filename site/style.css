@@ -29,7 +29,7 @@ main.flow > form { max-width: none }
 
 /* A senior's five links leave no room for these on a tablet. */
 @media (max-width: 64rem) { .account-name { display: none } }
-@media (48rem <= width <= 56rem) { .shell > header > nav svg { display: none } }
+@media (48rem < width <= 56rem) { .shell > header > nav svg { display: none } }
 
 .welcome { display: grid; gap: 2rem; align-content: center; min-height: 100dvh; padding: 1.5rem; background: var(--sidebar) }
 .welcome > hgroup { display: grid; gap: .5rem; justify-items: center; max-width: 24rem; margin-inline: auto; text-align: center }
