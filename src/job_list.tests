@@ -19,9 +19,9 @@ test "a senior finds any job, and an apprentice only her own" {
 
     tab = salon.grace.open_tab("/jobs")
     expect tab.texts(css("tbody tr")) == [
-      "Job 1 Cornrows Feb 10, 2027 Ama Grace 4 vs 3 Held as well",
-      "Job 3 Cornrows Feb 1, 2027 Bisi Grace Waiting for return",
-      "Job 2 Box braids Jan 5, 2027 Ama Grace 1 vs 2 Fell short, rough wear",
+      "Job 1 Cornrows Ama 4 vs 3 Held as well Feb 10, 2027 Grace",
+      "Job 3 Cornrows Bisi Waiting for return Feb 1, 2027 Grace",
+      "Job 2 Box braids Ama 1 vs 2 Fell short, rough wear Jan 5, 2027 Grace",
     ]
     tab.visit("/jobs?search=corn+ama")
     expect listed(tab) == ["Job 1"]

@@ -74,10 +74,10 @@ fn columns_for(all_styles: [ListedStyle], is_senior: Bool) -> List<data_table.Co
   [
     column("job", "Job"),
     column("style", "Style", options: style_names),
-    column("braided_on", "Braided"),
     column("apprentice", "Apprentice", hidden: not is_senior),
-    column("senior", "Senior"),
     column("worst", "Worst sections", cell_class: "wide-only", has_data: false),
     column("status", "Outcome", options: statuses, cell_class: "card-top"),
+    column("braided_on", "Braided"),
+    column("senior", "Senior"),
   ]
 }
