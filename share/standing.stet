@@ -43,10 +43,39 @@ spec fn is_no_worse(verdict: Verdict?) -> Bool {
   verdict is some(known) and known.apprentice_worst >= known.senior_worst
 }
 
+// ## Exactly when a style has each standing
+
 pub proof fn lasts_when_the_latest_three_held(verdicts: [Verdict?]) {
   spec counted = verdicts.filter(verdict => verdict is not none)
   claim (tally_of(verdicts).standing() is :lasts_as_well)
     == (counted.size >= 3 and every i in counted.size - 3..counted.size { is_no_worse(counted[i]) })
+}
+
+pub proof fn on_the_way_when_the_latest_held_but_not_three(verdicts: [Verdict?]) {
+  spec counted = verdicts.filter(verdict => verdict is not none)
+  spec latest_held = counted.size >= 1 and is_no_worse(counted[counted.size - 1])
+  spec three_held = counted.size >= 3
+    and every i in counted.size - 3..counted.size { is_no_worse(counted[i]) }
+  claim (tally_of(verdicts).standing() is :on_the_way) == (latest_held and not three_held)
+}
+
+pub proof fn needs_practice_when_the_latest_fell_short(verdicts: [Verdict?]) {
+  spec counted = verdicts.filter(verdict => verdict is not none)
+  claim (tally_of(verdicts).standing() is :needs_practice)
+    == (counted.size >= 1 and not is_no_worse(counted[counted.size - 1]))
+}
+
+pub proof fn no_result_when_no_job_counts(verdicts: [Verdict?]) {
+  claim (tally_of(verdicts).standing() is :no_result)
+    == every verdict in verdicts { verdict is none }
+}
+
+// ## What must never happen to an apprentice, or to her next client
+
+// However many of her clients stay away, she's only told to practice after a job has fallen short.
+pub proof fn no_blame_without_a_shortfall(verdicts: [Verdict?]) {
+  require every verdict in verdicts { verdict is none or is_no_worse(verdict) }
+  claim tally_of(verdicts).standing() is not :needs_practice
 }
 
 // Wherever her job comes among the others, it's neither a pass nor a failure.

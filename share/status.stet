@@ -18,6 +18,12 @@ pub fn status_of(verdict: Verdict?, has_returned: Bool, days_since_braiding: Int
     (result is :fell_short) == (known.apprentice_worst < known.senior_worst)
   }
 
+  // These spell out the 84 days, so that a slip in `weeks_to_return` can't change them too.
+  spec is_unrated = verdict is none and not has_returned
+  claim (result is :part_rated) == (verdict is none and has_returned)
+  claim (result is :waiting) == (is_unrated and days_since_braiding <= 84)
+  claim (result is :no_return) == (is_unrated and days_since_braiding > 84)
+
   if verdict is some(known) {
     return if known.held_as_well() { :held_as_well } else { :fell_short }
   }
