@@ -49,6 +49,50 @@ pub fn are_rated_by_seniors(before: State, after: State, tx: Tx) -> Bool {
   })
 }
 
+pub fn new_ratings_go_last(before: State, after: State) -> Bool {
+  after.ratings.all_changes(before.ratings, ((job_id, number), old_rating, _) => {
+    old_rating is not none or number >= before.ratings.count_under(job_id)
+  })
+}
+
+// This is why `access.visit` can find a job's latest rating by counting them.
+pub fn ratings_have_no_gap(before: State, after: State) -> Bool {
+  after.ratings.all_changes(before.ratings, ((job_id, number), _, new_rating) => {
+    new_rating is not none and is_in_sequence(after, job_id, number)
+  })
+}
+
+pub fn all_ratings_are_in_sequence(db: State) -> Bool {
+  claim if result { db.has_ratings_in_sequence() }
+
+  db.ratings.all().keys().all(((job_id, number)) => is_in_sequence(db, job_id, number))
+}
+
+fn is_in_sequence(db: State, job_id: Str, number: Int) -> Bool {
+  claim if result {
+    spec total = db.ratings.count_in(:under(job_id))
+    0 <= number < total <= Int.max_value() and db.ratings.row((job_id, total - 1)) is not none
+  }
+
+  count = db.ratings.count_under(job_id)
+  0 <= number < count and db.ratings.has((job_id, count - 1))
+}
+
+// Otherwise she couldn't open it, and would be shown a different standing than the seniors are.
+pub fn ratings_belong_to_their_apprentices(before: State, after: State) -> Bool {
+  are_hers = after.ratings.all_changes(before.ratings, ((job_id, _), _, new_rating) => {
+    rating = new_rating else return true
+    after.jobs.get(job_id)?.apprentice_id == rating.owner
+  })
+
+  stay_hers = after.jobs.all_changes(before.jobs, (id, old_job, new_job) => {
+    earlier = old_job else return true
+    new_job?.apprentice_id == earlier.apprentice_id or after.ratings.count_under(id) == 0
+  })
+
+  are_hers and stay_hers
+}
+
 pub fn visit_fits(rated: Visit?, job: Job, now: Moment) -> Bool {
   visit = rated else return true
   job.braided_on <= visit.returned_on

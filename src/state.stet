@@ -83,6 +83,10 @@ pub State is saved_state.Stored {
     kept_ratings = tx.keeps_rule("a saved rating is never changed or lost", ratings_stay)
     proved require kept_ratings
 
+    goes_last = job_rules.new_ratings_go_last(before, after)
+    kept_order = tx.keeps_rule("a new rating goes after its job's others", goes_last)
+    proved require kept_order
+
     by_a_senior = job_rules.are_rated_by_seniors(before, after, tx)
     kept_raters = tx.keeps_rule("a job is rated by a senior who wasn't its apprentice", by_a_senior)
     proved require kept_raters
@@ -111,5 +115,48 @@ pub State is saved_state.Stored {
     has_style = jobs.all_new_values(before.jobs, job => job.style_id, id => styles.has(id))
     kept_style = checks.keeps_rule("a job's style is on the salon's list", has_style)
     proved require kept_style
+
+    has_no_gap = job_rules.ratings_have_no_gap(before, after)
+    kept_numbers = checks.keeps_rule("a job's ratings are numbered from 0 with no gap", has_no_gap)
+    proved require kept_numbers
+
+    // A start's proof can't follow a count inside `all_changes`, so a start also walks the table.
+    starts_with_no_gap = before.ratings.size() > 0 or job_rules.all_ratings_are_in_sequence(after)
+    checks.guard_rule("the stored ratings have no gap", starts_with_no_gap)
+
+    has_owner = job_rules.ratings_belong_to_their_apprentices(before, after)
+    kept_owner = checks.keeps_rule("a rating belongs to its job's apprentice", has_owner)
+    proved require kept_owner
+
+    // The first line is only a step, which shows a start's proof the guards that it needs.
+    proved require if checks.have_passed() { starts_with_no_gap and has_owner }
+    proved require if before.is_valid() and checks.have_passed() { after.is_valid() }
   }
 }
+
+// What `invariants` keeps true of all the rows. The claims about queries rest on this.
+pub spec fn State.is_valid(self) -> Bool { @has_ratings_in_sequence() and @has_owned_ratings() }
+
+// A job's ratings have different numbers, so if each is below their count, there's no gap.
+pub spec fn State.has_ratings_in_sequence(self) -> Bool {
+  every job_id: Text {
+    every number: Int {
+      if @ratings.row((job_id, number)) is not none {
+        spec count = @ratings.count_in(:under(job_id))
+        0 <= number < count <= Int.max_value() and @ratings.row((job_id, count - 1)) is not none
+      }
+    }
+  }
+}
+
+spec fn State.has_owned_ratings(self) -> Bool {
+  every job_id: Text {
+    every number: Int {
+      if @ratings.row((job_id, number)) is some(rating) {
+        @jobs.row(job_id)?.apprentice_id == rating.owner
+      }
+    }
+  }
+}
+
+pub proof fn a_new_salon_is_valid() { claim State {}.is_valid() }

@@ -120,6 +120,50 @@ test "a saved rating is never changed or lost" {
   expect broken_by("grace", :owner, db => db.ratings.remove(("rated", 0))) == rule
 }
 
+test "a new rating goes after its job's others, and leaves no gap" {
+  (id, next) = each(("open", 0), ("rated", 1))
+  rating = rating_by("grace")
+  expect broken_by("grace", :senior, db => db.ratings.put((id, next), rating)) is none
+  expect broken_by("grace", :senior, db => db.ratings.put((id, -1), rating))
+    == "a new rating goes after its job's others"
+  expect broken_by("grace", :senior, db => db.ratings.put((id, next + 1), rating))
+    == "a job's ratings are numbered from 0 with no gap"
+}
+
+test "one change can save several ratings, if they leave no gap" {
+  expect broken_by("grace", :senior, db => add_ratings(edit db, [1, 0, 2])) is none
+  expect broken_by("grace", :senior, db => add_ratings(edit db, [0, 2, 3]))
+    == "a job's ratings are numbered from 0 with no gap"
+}
+
+fn add_ratings(edit db: State, numbers: [Int]) {
+  for number in numbers { db.ratings.put(("open", number), rating_by("grace")) }
+}
+
+test "a start finds a gap among the stored ratings" {
+  var stored = sample_state()
+  add_ratings(edit stored, [0, 1])
+  expect job_rules.all_ratings_are_in_sequence(stored)
+  add_ratings(edit stored, [each(-1, 3)])
+  expect not job_rules.all_ratings_are_in_sequence(stored)
+}
+
+// In a change, an earlier rule refuses each of these first. A start has only this one.
+test "a rating belongs to its job's apprentice" {
+  expect keeps_owners(db => db.ratings.put(("open", 0), rating_by("grace")))
+  expect not keeps_owners(db => db.ratings.put(("open", 0), rating_by("grace", owner: "bisi")))
+  expect not keeps_owners(db => db.ratings.put(("missing", 0), rating_by("grace")))
+  expect not keeps_owners(db => db.jobs.put("rated", Job { ..amas_job(2), apprentice_id: "bisi" }))
+  expect not keeps_owners(db => db.jobs.remove("rated"))
+}
+
+fn keeps_owners(make_edit: fn(edit State)) -> Bool {
+  before = sample_state()
+  var after = copy before
+  make_edit(edit after)
+  job_rules.ratings_belong_to_their_apprentices(before, after)
+}
+
 test "a job is rated by a senior who wasn't its apprentice" {
   (rater, role) = each(("ama", Role.apprentice), ("bisi", Role.apprentice), ("ama", Role.owner))
   expect broken_by(rater, role, db => db.ratings.put(("open", 0), rating_by(rater)))
