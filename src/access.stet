@@ -5,6 +5,7 @@ import server/backend { Staff, User }
 import server/private_rows { Private }
 import ../share/roles { Role }
 import ./rows { Job, Rating, Style, Visit }
+import ./specs
 import ./state { State }
 
 pub fn is_apprentice(user: User) -> Bool { not roles.is_senior(user.role) }
@@ -47,12 +48,24 @@ fn may_see_work_of(user: User, apprentice_id: Str) -> Bool {
 
 // Returns every job that `user` may see, with its id, oldest first.
 pub fn jobs(db: State, user: User) -> List<(Text, Job)> {
+  claim succeeds
+  claim if succeeds {
+    if specs.is_senior(user) {
+      specs.is_all_work(result, db)
+    } else {
+      specs.is_work_of(result, db, user.id)
+    }
+  }
+
   if is_apprentice(user) { return jobs_of(db, user, user.id) }
   oldest_first(db.jobs.all().to_list())
 }
 
 // The same for one apprentice's jobs.
 pub fn jobs_of(db: State, user: User, apprentice_id: Str) -> List<(Text, Job)> {
+  claim succeeds == specs.may_see(user, apprentice_id)
+  claim if succeeds { specs.is_work_of(result, db, apprentice_id) }
+
   if not may_see_work_of(user, apprentice_id) {
     fail calls.forbidden("You can only see your own work.")
   }
@@ -61,11 +74,25 @@ pub fn jobs_of(db: State, user: User, apprentice_id: Str) -> List<(Text, Job)> {
 }
 
 fn oldest_first(found: [(Text, Job)]) -> List<(Text, Job)> {
+  claim is_permutation(result, found) and specs.is_oldest_first(result)
+
   found.sorted_by(((_, job)) => (job.braided_on, job.number))
 }
 
 // Returns none if there's no such job that `user` may see.
 pub fn job_numbered(db: State, user: User, number: Int) -> (Text, Job)? {
+  claim if result is some((job_id, job)) {
+    db.jobs.row(job_id) == job and job.number == number and specs.may_see(user, job.apprentice_id)
+  }
+
+  claim every job_id: Text {
+    if db.jobs.row(job_id) is some(job)
+        and job.number == number
+        and specs.may_see(user, job.apprentice_id) {
+      result == (job_id, job)
+    }
+  }
+
   (id, found) = try db.jobs.find(it => it.number, number)
   if may_see_work_of(user, found.apprentice_id) { (id, found) } else { none }
 }
@@ -75,6 +102,13 @@ pub type JobAction = see | correct | remove | rate
 // Returns the job if `user` may do `action` to it. Another apprentice can't tell that it exists.
 pub fn job(db: State, user: User, id: Str, action: JobAction) -> Job {
   claim if succeeds and user.role == Role.apprentice.rank { result.apprentice_id == user.id }
+  claim if succeeds {
+    db.jobs.row(id) == result and specs.may_see(user, result.apprentice_id)
+  }
+
+  claim if action is :see {
+    succeeds == (db.jobs.row(id) is some(row) and specs.may_see(user, row.apprentice_id))
+  }
 
   missing = calls.not_found("That job isn't here. It may have been removed.")
   saved = db.jobs.get(id) else fail missing

@@ -1,0 +1,49 @@
+// What the claims about queries mean by "her jobs" or "its latest rating", in terms of the saved
+// rows. Nothing here runs. It mustn't call access.stet, or one slip would change both.
+import server/backend { User }
+import ../share/roles { Role }
+import ./rows { Job }
+import ./state { State }
+
+pub spec fn is_senior(user: User) -> Bool { user.role >= Role.senior.rank }
+
+pub spec fn may_see(user: User, apprentice_id: Str) -> Bool {
+  is_senior(user) or user.id == apprentice_id
+}
+
+// ## Jobs
+
+// `listed` has each of this apprentice's jobs once, oldest first, and nobody else's.
+pub spec fn is_work_of(listed: [(Text, Job)], db: State, apprentice_id: Str) -> Bool {
+  are_saved_and_in_order(listed, db)
+    and (every (_, job) in listed { job.apprentice_id == apprentice_id })
+    and every id: Text {
+      if db.jobs.row(id) is some(job) and job.apprentice_id == apprentice_id {
+        listed.has((id, job))
+      }
+    }
+}
+
+// The same for the whole salon's jobs.
+pub spec fn is_all_work(listed: [(Text, Job)], db: State) -> Bool {
+  are_saved_and_in_order(listed, db) and every id: Text {
+    if db.jobs.row(id) is some(job) { listed.has((id, job)) }
+  }
+}
+
+spec fn are_saved_and_in_order(listed: [(Text, Job)], db: State) -> Bool {
+  (every (id, job) in listed { db.jobs.row(id) == job })
+    and listed.all_distinct(entry => entry.0)
+    and is_oldest_first(listed)
+}
+
+// This goes by the day of braiding, and then by the job number.
+pub spec fn is_oldest_first(listed: [(Text, Job)]) -> Bool {
+  every j in 0..listed.size {
+    every i in 0..j {
+      spec (earlier, later) = (listed[i].1, listed[j].1)
+      earlier.braided_on < later.braided_on
+        or (earlier.braided_on == later.braided_on and earlier.number <= later.number)
+    }
+  }
+}
