@@ -154,6 +154,11 @@ pub fn ratings(db: State, user: User, job_id: Str) -> List<Rating> {
 
 // Returns what the job's latest rating found, or none if it has none or that was withdrawn.
 pub fn visit(db: State, user: User, job_id: Str) -> Visit? {
+  claim if db.is_valid() {
+    result
+      == if specs.may_see_job(db, user, job_id) { specs.latest_visit(db, job_id) } else { none }
+  }
+
   latest = try db.ratings.get((job_id, db.ratings.count_under(job_id) - 1))
   (try open_rating(user, latest)).visit
 }

@@ -5,6 +5,7 @@ import ./account { name_of }
 import ./jobs { LoggedJob }
 import ./ratings { Sheet, sheet_of }
 import ./rows { Job, Stamp }
+import ./specs
 import ./state { State }
 import ./summary { Summary, summarize }
 
@@ -23,6 +24,11 @@ pub data Event { who: Text, at: Moment, what: Happening }
 pub type Happening = logged | corrected | rated(sheet: Sheet) | withdrew_rating
 
 export query get(user: User, db: State, now: Now, id: Text) -> JobReport {
+  claim succeeds == specs.may_see_job(db, user, id)
+  claim if succeeds and db.is_valid() {
+    db.jobs.row(id) is some(saved) and result.summary.is_true_to(db, now, id, saved)
+  }
+
   job = access.job(db, user, id, :see)
   JobReport {
     job: LoggedJob(id, job),

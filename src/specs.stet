@@ -1,14 +1,20 @@
 // What the claims about queries mean by "her jobs" or "its latest rating", in terms of the saved
 // rows. Nothing here runs. It mustn't call access.stet, or one slip would change both.
 import server/backend { User }
+import server/private_rows { Private }
 import ../share/roles { Role }
-import ./rows { Job }
+import ../share/verdict { Verdict, judge }
+import ./rows { Job, Rating, Visit }
 import ./state { State }
 
 pub spec fn is_senior(user: User) -> Bool { user.role >= Role.senior.rank }
 
 pub spec fn may_see(user: User, apprentice_id: Str) -> Bool {
   is_senior(user) or user.id == apprentice_id
+}
+
+pub spec fn may_see_job(db: State, user: User, job_id: Str) -> Bool {
+  db.jobs.row(job_id) is some(job) and may_see(user, job.apprentice_id)
 }
 
 // ## Jobs
@@ -46,4 +52,32 @@ pub spec fn is_oldest_first(listed: [(Text, Job)]) -> Bool {
         or (earlier.braided_on == later.braided_on and earlier.number <= later.number)
     }
   }
+}
+
+// ## Ratings
+
+// What a job's latest rating found. The lemma below shows that this is the latest.
+pub spec fn latest_visit(db: State, job_id: Str) -> Visit? {
+  count = db.ratings.count_in(:under(job_id))
+  if not 0 < count <= Int.max_value() { return none }
+  visit_in(try db.ratings.row((job_id, count - 1)))
+}
+
+spec fn visit_in(stored: Private<Rating>) -> Visit? {
+  (try stored.read(private_rows.read_as(stored.owner))).visit
+}
+
+// A new rating goes after the others, so the one with the highest number was saved last.
+pub proof fn the_highest_numbered_rating_counts(db: State, job_id: Str, number: Int) {
+  require db.is_valid()
+  require every other: Int { other <= number or db.ratings.row((job_id, other)) is none }
+  claim if db.ratings.row((job_id, number)) is some(stored) {
+    latest_visit(db, job_id) == visit_in(stored)
+  }
+}
+
+// ## Judging
+
+pub spec fn verdict_on(db: State, id: Str, job: Job) -> Verdict? {
+  judge(job.sections, (try latest_visit(db, id)).marks)
 }

@@ -9,6 +9,7 @@ import ../share/verdict { Verdict, judge }
 import ./access
 import ./account { name_of }
 import ./rows { Job }
+import ./specs
 import ./state { State }
 
 // `verdict` is none unless the job counts.
@@ -26,7 +27,21 @@ pub data Summary {
 
 pub Summary is fields.Fields
 
+// It has this job's style and sections, and the outcome of its latest rating.
+pub spec fn Summary.is_true_to(self, db: State, now: Moment, id: Str, job: Job) -> Bool {
+  has_returned = specs.latest_visit(db, id) is not none
+  days = time.date(now).day_number() - job.braided_on.day_number()
+  @id == id
+    and @number == job.number
+    and @style == db.styles.row(job.style_id)?.name
+    and @sections == job.sections
+    and @verdict == specs.verdict_on(db, id, job)
+    and @status == status_of(@verdict, has_returned, days)
+}
+
 pub fn summarize(db: State, user: User, now: Moment, id: Str, job: Job) -> Summary {
+  claim if db.is_valid() and specs.may_see_job(db, user, id) { result.is_true_to(db, now, id, job) }
+
   visit = access.visit(db, user, id)
   outcome = judge(job.sections, visit?.marks else [])
   Summary {
