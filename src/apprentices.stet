@@ -10,7 +10,7 @@ import ./summary { summarize_all }
 
 // A former apprentice has been promoted, or has left.
 pub data Apprentice { key id: Text, name: Text, is_former: Bool, styles: List<StyleTally> }
-pub data StyleTally { key name: Text, tally: Tally }
+pub data StyleTally { key id: Text, name: Text, tally: Tally }
 
 export query list(staff: Staff, now: Now) -> List<Apprentice> {
   (db, user) = (database.state(), User.of_staff(staff))
@@ -20,7 +20,8 @@ export query list(staff: Staff, now: Now) -> List<Apprentice> {
       id: member.id,
       name: name_of(db, member.id),
       is_former: member.disabled or roles.is_senior(member.role),
-      styles: by_style(her_jobs).map(style => StyleTally { name: style.name, tally: style.tally }),
+      styles: by_style(her_jobs)
+        .map(style => StyleTally { id: style.id, name: style.name, tally: style.tally }),
     }
   })
 

@@ -17,7 +17,13 @@ pub data Progress {
 }
 
 // `latest` has the last few jobs that count, oldest first.
-pub data StyleProgress { key name: Text, tally: Tally, uncounted: Int, latest: List<Summary> }
+pub data StyleProgress {
+  key id: Text,
+  name: Text,
+  tally: Tally,
+  uncounted: Int,
+  latest: List<Summary>,
+}
 
 // How often she has braided a section lately, and how often it did worse than the senior's worst.
 pub data ZoneRecord { key zone: Zone, braided: Int = 0, fell_short: Int = 0 }
@@ -44,18 +50,17 @@ pub fn progress_of(db: State, user: User, now: Moment, apprentice_id: Str) -> Pr
 
 // `her_jobs` has the oldest first.
 pub fn by_style(her_jobs: [Summary]) -> List<StyleProgress> {
-  var groups = Map<Text, List<Summary>>()
-  for job in her_jobs { groups.get_or_insert(job.style, []).push(job) }
-
-  var styles = groups.keys().map(name => style_progress(name, groups[name]))
+  groups = her_jobs.group_by(job => job.style_id)
+  var styles = groups.keys().map(id => style_progress(id, groups[id]))
   styles.sort_by(style => (Int(style.tally.standing()), -style.tally.run, style.name[..]))
   styles
 }
 
-fn style_progress(name: Str, jobs: [Summary]) -> StyleProgress {
+fn style_progress(id: Str, jobs: [Summary]) -> StyleProgress {
   counted = jobs.filter(job => job.verdict is not none)
   StyleProgress {
-    name,
+    id,
+    name: jobs[0].style,
     tally: tally_of(jobs.map(job => job.verdict)),
     uncounted: jobs.size - counted.size,
     latest: last_few(counted, jobs_per_style),

@@ -1,5 +1,5 @@
 // These read back an apprentice's progress, and compare it with figures worked out by hand.
-import calls { Seen }
+import calls { Edit, Seen }
 import test_tabs { BrowserTab, css }
 import server/scenarios { becomes_true }
 import ./job_report { tones }
@@ -8,6 +8,7 @@ import ./main { play }
 import ./people { invited }
 import ./ratings
 import ./salon { Salon, open_salon }
+import ./styles
 
 with scenarios, test_tabs
 
@@ -98,6 +99,22 @@ test "a run goes by the day of braiding, and follows corrected and withdrawn rat
     expect comes_to_say(tab, "The last 4 in a row held as well.")
     salon.grace.send(Server.ratings.withdraw(same_day, Seen.of(salon.rating_form(same_day).sheet)))
     expect comes_to_say(tab, "The last 3 in a row held as well.")
+  })
+}
+
+test "a renamed style keeps its run, and another that takes its old name doesn't get it" {
+  play(() => {
+    salon = open_salon()
+    for _ in 0..3 { salon.rate(salon.log("Box braids"), "5555555") }
+    salon.rate(salon.log("Cornrows"), "1115555")
+    for (old_name, new_name) in [("Box braids", "Singles"), ("Cornrows", "Box braids")] {
+      _ = salon.grace.send(
+        Server.styles.rename(salon.style_id(old_name), Edit.of(old_name, new_name))
+      )
+    }
+
+    expect salon.ama.open_tab("/").texts(css(".style-card header"))
+      == ["Singles Lasts as well", "Box braids Needs practice"]
   })
 }
 

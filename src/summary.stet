@@ -16,6 +16,7 @@ import ./state { State }
 pub data Summary {
   key id: Text,
   number: Int,
+  style_id: Text,
   style: Text,
   braided_on: Date,
   apprentice: Text,
@@ -33,6 +34,7 @@ pub spec fn Summary.is_true_to(self, db: State, now: Moment, id: Str, job: Job) 
   days = time.date(now).day_number() - job.braided_on.day_number()
   @id == id
     and @number == job.number
+    and @style_id == job.style_id
     and @style == db.styles.row(job.style_id)?.name
     and @sections == job.sections
     and @verdict == specs.verdict_on(db, id, job)
@@ -47,6 +49,7 @@ pub fn summarize(db: State, user: User, now: Moment, id: Str, job: Job) -> Summa
   Summary {
     id,
     number: job.number,
+    style_id: job.style_id,
     style: access.style_name(db, job.style_id),
     braided_on: job.braided_on,
     apprentice: name_of(db, job.apprentice_id),
