@@ -1,31 +1,66 @@
 // Every apprentice at a glance, for the seniors.
 import server/backend { Now, Staff, User }
-import ../share/roles
+import server/members { Member }
+import server/saved_state
+import ../share/roles { Role }
 import ../share/standing { Tally }
 import ./access
 import ./account { name_of }
-import ./progress { by_style }
-import ./state { database }
-import ./summary { summarize_all }
+import ./progress { jobs_and_styles, tallies_in }
+import ./specs
+import ./state { State, database }
 
 // A former apprentice has been promoted, or has left.
 pub data Apprentice { key id: Text, name: Text, is_former: Bool, styles: List<StyleTally> }
 pub data StyleTally { key id: Text, name: Text, tally: Tally }
 
 export query list(staff: Staff, now: Now) -> List<Apprentice> {
-  (db, user) = (database.state(), User.of_staff(staff))
-  everyone = database.members().list().items.map(member => {
-    her_jobs = summarize_all(db, user, now, access.jobs_of(db, user, member.id))
-    Apprentice {
-      id: member.id,
-      name: name_of(db, member.id),
-      is_former: member.disabled or roles.is_senior(member.role),
-      styles: by_style(her_jobs)
-        .map(style => StyleTally { id: style.id, name: style.name, tally: style.tally }),
+  claim if staff.role >= Role.senior.rank { succeeds }
+  claim if succeeds {
+    any saved_state.Database<State>.state(_) returned db {
+      if db.is_valid() {
+        every card in result { card.has_her_standings(db) }
+      }
     }
-  })
+  }
+
+  overview(database.state(), User.of_staff(staff), now, database.members().list().items)
+}
+
+fn overview(db: State, user: User, now: Moment, everyone: [Member]) -> List<Apprentice> {
+  claim if specs.is_senior(user) { succeeds }
+  claim if succeeds and db.is_valid() {
+    every card in result { card.has_her_standings(db) }
+  }
+
+  // Whoever has logged a job is listed, even if she has since been promoted or has left.
+  claim every member in everyone {
+    if succeeds and db.is_valid() and any id: Text { db.jobs.row(id)?.apprentice_id == member.id } {
+      any card in result { card.id == member.id }
+    }
+  }
 
   everyone
+    .map(member => card_for(db, user, now, member))
     .filter(it => not it.is_former or not it.styles.is_empty())
     .sorted_by(it => (it.is_former, it.name[..]))
+}
+
+fn card_for(db: State, user: User, now: Moment, member: Member) -> Apprentice {
+  claim if specs.is_senior(user) { succeeds }
+  claim if succeeds and db.is_valid() { result.id == member.id and result.has_her_standings(db) }
+
+  (_, styles) = jobs_and_styles(db, user, now, member.id)
+  tallies = styles.map(style => StyleTally { id: style.id, name: style.name, tally: style.tally })
+  prove tallies.map(it => (it.id, it.name, it.tally)) == tallies_in(styles)
+  Apprentice {
+    id: member.id,
+    name: name_of(db, member.id),
+    is_former: member.disabled or roles.is_senior(member.role),
+    styles: tallies,
+  }
+}
+
+spec fn Apprentice.has_her_standings(self, db: State) -> Bool {
+  specs.are_standings_of(@styles.map(it => (it.id, it.name, it.tally)), db, @id)
 }

@@ -4,6 +4,7 @@ import server/backend { Now, User }
 import ./access
 import ./jobs { JobNumber }
 import ./progress { Progress, progress_of }
+import ./specs
 import ./state { State }
 import ./summary { Summary, summarize_all }
 
@@ -15,6 +16,11 @@ pub data Visits { part_rated: List<Summary>, expected: List<Summary>, waiting_co
 const expected_shown = 20
 
 export query get(user: User, db: State, now: Now) -> Home {
+  claim succeeds == (specs.is_senior(user) or db.names.row(user.id) is not none)
+  claim if succeeds and db.is_valid() and not specs.is_senior(user) {
+    result is :for_apprentice(hers) and hers.has_standings_of(db, user.id)
+  }
+
   if access.is_apprentice(user) { return :for_apprentice(progress_of(db, user, now, user.id)) }
 
   ratable = access.jobs(db, user)

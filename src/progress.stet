@@ -5,8 +5,9 @@ import ../share/head { Zone, hold_at }
 import ../share/standing { Tally, tally_of }
 import ./access
 import ./rows { Visit }
+import ./specs
 import ./state { State }
-import ./summary { Summary, summarize_all }
+import ./summary { Summary, summarize_all, verdicts_shown }
 
 // `styles` has each one that she has logged a job in, with the best first.
 pub data Progress {
@@ -14,6 +15,14 @@ pub data Progress {
   styles: List<StyleProgress>,
   zones: List<ZoneRecord>,
   advice: List<Advice>,
+}
+
+pub spec fn Progress.has_standings_of(self, db: State, apprentice_id: Str) -> Bool {
+  specs.are_standings_of(tallies_in(@styles), db, apprentice_id)
+}
+
+pub spec fn tallies_in(styles: [StyleProgress]) -> [(Text, Text, Tally)] {
+  styles.map(style => (style.id, style.name, style.tally))
 }
 
 // `latest` has the last few jobs that count, oldest first.
@@ -34,22 +43,58 @@ const jobs_per_style = 8
 const advice_shown = 3
 
 export query of_apprentice(user: User, db: State, now: Now, id: Text) -> Progress {
+  claim succeeds == (specs.may_see(user, id) and db.names.row(id) is not none)
+  claim if succeeds and db.is_valid() { result.has_standings_of(db, id) }
+
   progress_of(db, user, now, id)
 }
 
 pub fn progress_of(db: State, user: User, now: Moment, apprentice_id: Str) -> Progress {
-  her_jobs = summarize_all(db, user, now, access.jobs_of(db, user, apprentice_id))
+  claim succeeds == (specs.may_see(user, apprentice_id) and db.names.row(apprentice_id) is not none)
+  claim if succeeds and db.is_valid() { result.has_standings_of(db, apprentice_id) }
+
+  (her_jobs, styles) = jobs_and_styles(db, user, now, apprentice_id)
   returns = her_jobs.filter_map(job => Return { job, visit: try access.visit(db, user, job.id) })
   Progress {
     name: db.names.get(apprentice_id) else fail calls.not_found("There's no such apprentice."),
-    styles: by_style(her_jobs),
+    styles,
     zones: by_zone(returns),
     advice: latest_advice(returns),
   }
 }
 
+// Returns her jobs, oldest first, and where they leave her in each style.
+pub fn jobs_and_styles(
+  db: State,
+  user: User,
+  now: Moment,
+  apprentice_id: Str,
+) -> (List<Summary>, List<StyleProgress>) {
+  claim succeeds == specs.may_see(user, apprentice_id)
+  claim if succeeds and db.is_valid() {
+    specs.are_standings_of(tallies_in(result.1), db, apprentice_id)
+  }
+
+  work = access.jobs_of(db, user, apprentice_id)
+  her_jobs = summarize_all(db, user, now, work)
+  styles = by_style(her_jobs)
+  prove if db.is_valid() { specs.are_standings_in(tallies_in(styles), work, db) }
+  (her_jobs, styles)
+}
+
 // `her_jobs` has the oldest first.
-pub fn by_style(her_jobs: [Summary]) -> List<StyleProgress> {
+fn by_style(her_jobs: [Summary]) -> List<StyleProgress> {
+  claim result.all_distinct(style => style.id)
+  claim every job in her_jobs {
+    any style in result { style.id == job.style_id }
+  }
+
+  claim every style in result {
+    any job in her_jobs { job.style_id == style.id and job.style == style.name }
+  }
+
+  claim every style in result { style.tally == tally_of(verdicts_shown(style.id, her_jobs)) }
+
   groups = her_jobs.group_by(job => job.style_id)
   var styles = groups.keys().map(id => style_progress(id, groups[id]))
   styles.sort_by(style => (Int(style.tally.standing()), -style.tally.run, style.name[..]))

@@ -3,6 +3,7 @@
 import server/backend { User }
 import server/private_rows { Private }
 import ../share/roles { Role }
+import ../share/standing { Tally, tally_of }
 import ../share/verdict { Verdict, judge }
 import ./rows { Job, Rating, Visit }
 import ./state { State }
@@ -80,4 +81,29 @@ pub proof fn the_highest_numbered_rating_counts(db: State, job_id: Str, number: 
 
 pub spec fn verdict_on(db: State, id: Str, job: Job) -> Verdict? {
   judge(job.sections, (try latest_visit(db, id)).marks)
+}
+
+// The verdict on each of these jobs that's in this style, in the same order.
+pub spec fn verdicts_in(style_id: Str, work: [(Text, Job)], db: State) -> [Verdict?] {
+  work.filter(((_, job)) => job.style_id == style_id).map(((id, job)) => verdict_on(db, id, job))
+}
+
+// `shown` has the id, the name and the tally of each style that she has logged a job in, once. A
+// tally is of just her jobs in that style, oldest first, each going by its latest rating.
+pub spec fn are_standings_of(shown: [(Text, Text, Tally)], db: State, apprentice_id: Str) -> Bool {
+  any work: List<(Text, Job)> {
+    is_work_of(work, db, apprentice_id) and are_standings_in(shown, work, db)
+  }
+}
+
+pub spec fn are_standings_in(shown: [(Text, Text, Tally)], work: [(Text, Job)], db: State) -> Bool {
+  shown.all_distinct(style => style.0)
+    and (every (_, job) in work {
+      any (id, _, _) in shown { id == job.style_id }
+    })
+    and every (id, name, tally) in shown {
+      (any (_, job) in work { job.style_id == id })
+        and name == db.styles.row(id)?.name
+        and tally == tally_of(verdicts_in(id, work, db))
+    }
 }

@@ -65,5 +65,41 @@ pub fn summarize(db: State, user: User, now: Moment, id: Str, job: Job) -> Summa
 }
 
 pub fn summarize_all(db: State, user: User, now: Moment, jobs: [(Text, Job)]) -> List<Summary> {
+  spec are_open = db.is_valid()
+    and every (job_id, _) in jobs { specs.may_see_job(db, user, job_id) }
+  claim if are_open { are_true_to(result, db, now, jobs) }
+  claim every style_id: Text {
+    if are_open {
+      verdicts_shown(style_id, result) == specs.verdicts_in(style_id, jobs, db)
+    }
+  } by {
+    summaries_keep_verdicts(result, db, now, jobs, style_id)
+  }
+
   jobs.map(((id, job)) => summarize(db, user, now, id, job))
+}
+
+pub spec fn are_true_to(summaries: [Summary], db: State, now: Moment, jobs: [(Text, Job)]) -> Bool {
+  summaries.size == jobs.size
+    and every i in 0..jobs.size { summaries[i].is_true_to(db, now, jobs[i].0, jobs[i].1) }
+}
+
+pub spec fn verdicts_shown(style_id: Str, summaries: [Summary]) -> [Verdict?] {
+  summaries.filter(job => job.style_id == style_id).map(job => job.verdict)
+}
+
+proof fn summaries_keep_verdicts(
+  summaries: [Summary],
+  db: State,
+  now: Moment,
+  jobs: [(Text, Job)],
+  style_id: Str,
+) {
+  require are_true_to(summaries, db, now, jobs)
+  claim verdicts_shown(style_id, summaries) == specs.verdicts_in(style_id, jobs, db)
+
+  last = jobs.size - 1
+  if last >= 0 {
+    summaries_keep_verdicts(summaries[..last], db, now, jobs[..last], style_id)
+  }
 }
