@@ -37,6 +37,14 @@ export query get(user: User, db: State, now: Now) -> Home {
 pub data Found { id: Text, is_to_rate: Bool }
 
 export query look_up(user: User, db: State, number: JobNumber) -> Found {
+  claim succeeds == any job_id: Text {
+    specs.may_see_job(db, user, job_id) and db.jobs.row(job_id)?.number == number
+  }
+
+  claim if succeeds {
+    specs.may_see_job(db, user, result.id) and db.jobs.row(result.id)?.number == number
+  }
+
   (id, job) = access.job_numbered(db, user, number)
     else fail calls.invalid("There's no job {number}.", field: "number")
   Found {

@@ -8,11 +8,19 @@ import ./state { State }
 import ./summary { Summary, summarize_all }
 
 export query find(user: User, db: State, now: Now, query: Query) -> ServerPage<Summary> {
+  claim if succeeds and db.is_valid() {
+    every row in result.rows { row.is_fit_for(user, db, now) }
+  }
+
   var found = summarize_all(db, user, now, access.jobs(db, user))
   (statuses, styles) = (query.filter_values("status"), query.filter_values("style"))
   found.retain(job => statuses.is_empty() or statuses.has(job.status.name))
   found.retain(job => styles.is_empty() or styles.has(job.style))
   for word in query.search_words() {
+    invariant if db.is_valid() {
+      every row in found { row.is_fit_for(user, db, now) }
+    }
+
     found.retain(
       job => text_search.contains("{job.number} {job.style} {job.apprentice} {job.senior}", word)
     )
@@ -26,6 +34,8 @@ export query find(user: User, db: State, now: Now, query: Query) -> ServerPage<S
 
 // The jobs come in order of date, which also settles any tie.
 fn sort(edit jobs: List<Summary>, field: Str) {
+  claim is_permutation(jobs, old jobs)
+
   match field {
     "job" => jobs.sort_by(job => job.number)
     "status" => jobs.sort_by(job => Int(job.status))

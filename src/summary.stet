@@ -41,6 +41,13 @@ pub spec fn Summary.is_true_to(self, db: State, now: Moment, id: Str, job: Job) 
     and @status == status_of(@verdict, has_returned, days)
 }
 
+// It's true to a saved job that `user` may see.
+pub spec fn Summary.is_fit_for(self, user: User, db: State, now: Moment) -> Bool {
+  db.jobs.row(@id) is some(job)
+    and specs.may_see(user, job.apprentice_id)
+    and @is_true_to(db, now, @id, job)
+}
+
 pub fn summarize(db: State, user: User, now: Moment, id: Str, job: Job) -> Summary {
   claim if db.is_valid() and specs.may_see_job(db, user, id) { result.is_true_to(db, now, id, job) }
 
