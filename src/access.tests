@@ -5,7 +5,7 @@ import server/two_worlds
 import ../share/dates { day }
 import ../share/head { marks_of, sections_of }
 import ./account { joined, signed_in }
-import ./jobs { Details }
+import ./jobs { Details, LoggedJob }
 import ./main { play }
 import ./people { id_of, invited }
 import ./ratings { RatingForm, Sheet }
@@ -60,10 +60,51 @@ test "an apprentice can't tell how another's job was rated, or whether it was" w
   })
 }
 
+// Bisi has a rated job like the first world's, so that a figure which mixed the two would differ.
+test "an apprentice can't tell another's style, sections, notes, day or senior" with scenarios {
+  set_time_limit(5m)
+  is_rated = each(false, true)
+  two_worlds.run(play, worlds => {
+    (salon, (bisi, _)) = (open_salon(), invited("Bisi"))
+    one = Details { ..salon.details("Box braids", "2027-02-01", "aaassss"), notes: "Tender scalp" }
+    other = Details {
+      ..salon.details("Cornrows", "2026-12-02", "ssaaaa-"),
+      senior_id: id_of(salon.owner, "owner"),
+    }
+
+    salon.rate(bisi.send(Server.jobs.log(Details { ..one, notes: "" })), "5555555")
+    _ = worlds.secretly_either(
+      owner: salon.ama,
+      outsiders: [copy bisi, anonymous()],
+      () => salon.ama.post_call(Server.jobs.log(one)),
+      () => salon.ama.post_call(Server.jobs.log(other)),
+    )
+
+    shown = salon.rating_form(salon.ama.send(Server.home.look_up(2)).id)
+    if is_rated {
+      salon.rate(shown.job.id, if shown.style == "Box braids" { "1235555" } else { "123555-" })
+    }
+
+    // They guess the same in both worlds, so a refusal mustn't tell them whether they were right.
+    guessed = RatingForm {
+      job: LoggedJob { id: shown.job.id, details: Details { ..one, number: 2 } },
+      number: 2,
+      style: "Box braids",
+      sheet: Sheet { returned_on: none, marks: marks_of("???????"), advice: "" },
+      late_correction: none,
+    }
+
+    for outsider in [bisi, anonymous()] { pry(outsider, guessed) }
+  })
+}
+
 // Sends the calls about someone else's job that two_worlds can't make up by itself.
 fn pry(outsider: TestClient, shown: RatingForm) {
   RatingForm { job, sheet, .. } = shown
-  _ = outsider.post_call(Server.home.look_up(1))
+  _ = outsider.post_call(Server.home.look_up(shown.number))
+
+  // This is refused, since its number is taken.
+  _ = outsider.post_call(Server.jobs.log(job.details))
   _ = outsider.post_call(Server.jobs.log(Details { ..job.details, number: none }))
   _ = outsider.post_call(Server.jobs.correct(job.id, Edit.of(job.details, Details {
     ..job.details,
