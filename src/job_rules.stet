@@ -4,7 +4,7 @@ import server/saved_state { Tx }
 import ../share/dates
 import ../share/head
 import ../share/roles { is_senior }
-import ./rows { Job, Visit }
+import ./rows { Job, Stamp, Visit }
 import ./state { State }
 
 pub fn belong_to_their_apprentices(before: State, after: State, tx: Tx) -> Bool {
@@ -22,7 +22,7 @@ pub fn are_changed_by_the_right_people(before: State, after: State, tx: Tx) -> B
     earlier = old_job else return true
     is_hers = earlier.apprentice_id == tx.user_id
     match new_job {
-      some(job) => (is_senior(tx.role) or is_hers) and job.corrected?.user_id == tx.user_id
+      some(job) => (is_senior(tx.role) or is_hers) and is_signed(job.corrected, tx)
       none => is_senior(tx.role) and not is_hers
     }
   })
@@ -91,6 +91,11 @@ pub fn ratings_belong_to_their_apprentices(before: State, after: State) -> Bool 
   })
 
   are_hers and stay_hers
+}
+
+// The time matters as well as the name, since a senior is warned of a correction that came late.
+pub fn is_signed(stamp: Stamp?, tx: Tx) -> Bool {
+  stamp?.user_id == tx.user_id and stamp?.at == tx.now
 }
 
 pub fn visit_fits(rated: Visit?, job: Job, now: Moment) -> Bool {

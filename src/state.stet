@@ -95,7 +95,7 @@ pub State is saved_state.Stored {
       stored = new_row else return true
       job = jobs.get(job_id) else return false
       rating = stored.read(private_rows.read_as(job.apprentice_id)) else return false
-      rating.saved.user_id == tx.user_id and job_rules.visit_fits(rating.visit, job, tx.now)
+      job_rules.is_signed(rating.saved, tx) and job_rules.visit_fits(rating.visit, job, tx.now)
     })
 
     kept_fit = tx.keeps_rule("a rating is signed by its rater, and fits its job", ratings_fit)

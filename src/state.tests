@@ -81,6 +81,18 @@ test "a senior removes a job, and she or its apprentice signs a correction" {
   expect broken_by("bisi", :apprentice, db => db.jobs.put("open", amas_job(9, "bisi"))) == rule
 }
 
+test "a correction and a rating are stamped with the time that they're saved" {
+  stamp = rows.Stamp { user_id: "grace", at: each(today() - 1s, today() + 1s) }
+  expect broken_by("grace", :senior, db => db.jobs.put("open", Job {
+    ..amas_job(9),
+    corrected: stamp,
+  })) == "a senior removes a job, and she or its apprentice signs a correction"
+
+  withdrawal = Private("ama", Rating { saved: stamp, visit: none })
+  expect broken_by("grace", :senior, db => db.ratings.put(("rated", 1), withdrawal))
+    == "a rating is signed by its rater, and fits its job"
+}
+
 test "a job's day is neither in the future nor long past" {
   last_year = day("2026-03-01")
   misdated = each(
