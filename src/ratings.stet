@@ -8,6 +8,7 @@ import ../share/head { Mark }
 import ./access
 import ./jobs { LoggedJob, Note }
 import ./rows { Job, Rating, Stamp, Visit }
+import ./specs
 import ./state { State }
 
 // What a senior fills in. It has a mark for each section that was braided.
@@ -56,6 +57,11 @@ export mutation save(
   seen: Seen<LoggedJob>,
   change: Edit<Sheet>,
 ) -> Sheet {
+  // The sheet that the senior gets back is the one that now counts.
+  claim if succeeds and (old db).is_valid() {
+    specs.latest_visit(db, seen.value.id) is some(latest) and latest.marks == result.marks
+  }
+
   id = seen.value.id
   job = access.job(db, user, id, :rate)
   seen.check_unchanged(
@@ -72,6 +78,8 @@ export mutation save(
 
 // For a rating that was put on the wrong job. It stays in the history, and stops counting.
 export mutation withdraw(user: User, edit db: State, edit tx: Tx, id: Text, seen: Seen<Sheet>) {
+  claim if succeeds and (old db).is_valid() { specs.latest_visit(db, id) is none }
+
   job = access.job(db, user, id, :rate)
   saved = access.visit(db, user, id) else return
   seen.check_unchanged(sheet_of(job, saved))
