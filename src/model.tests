@@ -1,0 +1,237 @@
+// Compares the server with a notebook that's kept by the rules in NOTES.md. The notebook calls none
+// of the server's code. Heads and holds are written as in share/head.tests.
+import calls { Edit, Seen }
+import random
+import time { Date }
+import extra/data_table { Query }
+import server/scenarios { TestClient, kill, start }
+import ../share/dates { day }
+import ../share/head { Zone, sections_of }
+import ../share/standing { Tally }
+import ../share/status { Status }
+import ./apprentices
+import ./home
+import ./job_list
+import ./jobs { Details, JobNumber }
+import ./main { play }
+import ./people { invited }
+import ./progress { ZoneRecord }
+import ./ratings
+import ./salon { Salon, open_salon }
+
+with scenarios
+
+// ## The notebook
+
+// `holds` is none until the client has come back. `age` is the number of days since the braiding.
+data Entry {
+  id: Text,
+  apprentice: Int,
+  number: JobNumber,
+  style: Text,
+  age: Int,
+  head: Text,
+  holds: Text? = none,
+  is_fixed: Bool = false,
+}
+
+// Returns none if any of this braider's sections is unrated.
+fn Entry.worst(self, braider: u8) -> u8? {
+  holds = try @holds
+  hers = Zone.all.filter(zone => @head[Int(zone)] == braider).map(zone => holds[Int(zone)])
+  if hers.has('?') { none } else { hers.min() }
+}
+
+fn Entry.status(self) -> Status {
+  if @holds is none {
+    return if @age > 84 { :no_return } else { :waiting }
+  }
+
+  (some(hers), some(seniors)) = (@worst('a'), @worst('s')) else return :part_rated
+  if hers < seniors { :fell_short } else { :held_as_well }
+}
+
+// Returns the entries that count, oldest first.
+fn counted(entries: [Entry]) -> List<Entry> {
+  entries
+    .filter(entry => entry.status() is :held_as_well | :fell_short)
+    .sorted_by(entry => (-entry.age, entry.number))
+}
+
+fn latest(entries: [Entry], count: Int) -> List<Entry> {
+  all = counted(entries)
+  all[max(0, all.size - count)..]
+}
+
+fn tally(entries: [Entry]) -> Tally {
+  var total = Tally {}
+  for entry in counted(entries) {
+    total.counted += 1
+    if entry.status() is :held_as_well {
+      total.held_as_well += 1
+      total.run += 1
+    } else {
+      total.run = 0
+    }
+  }
+
+  total
+}
+
+fn record_of(zone: Zone, entries: [Entry]) -> ZoneRecord {
+  braided = latest(entries, 12).filter(entry => entry.head[Int(zone)] == 'a')
+  fell_short = braided.count(entry => {
+    entry.holds is some(holds) and entry.worst('s') is some(worst) and holds[Int(zone)] < worst
+  })
+
+  ZoneRecord { zone, braided: braided.size, fell_short }
+}
+
+// ## A season in the salon, and in the notebook
+
+const style_names: List<Text> = ["Box braids", "Box braids", "Cornrows"]
+const heads: List<Text> = ["aaassss", "sssaaaa", "asasas-", "a-----s", "-saaaaa"]
+
+// There are few, so that jobs often share a day. They include both sides of the 12 weeks.
+const ages: List<Int> = [0, 1, 30, 84, 85, 90]
+
+type Season {
+  salon: Salon,
+  apprentices: List<(TestClient, Text)>,
+  rng: random.Rng,
+  notebook: List<Entry> = [],
+}
+
+fn Season.pick<T: Copy + Owned>(edit self, choices: [T]) -> T { choices[@rng.below(choices.size)] }
+
+fn Season.new_entry(edit self, id: Str, apprentice: Int, number: JobNumber) -> Entry {
+  Entry { id, apprentice, number, style: @pick(style_names), age: @pick(ages), head: @pick(heads) }
+}
+
+fn Season.details(self, entry: Entry) -> Details {
+  braided_on = day("2027-03-01").plus_days(-entry.age) else panic("that's a real day")
+  Details { ..@salon.details(entry.style, head: entry.head), number: entry.number, braided_on }
+}
+
+fn Season.log(edit self, number: JobNumber) {
+  entry = @new_entry("", @pick([0, 0, 0, 1]), number)
+  id = @apprentices[entry.apprentice].0.send(Server.jobs.log(@details(entry)))
+  @notebook.push(Entry { ..entry, id })
+}
+
+fn Season.correct(edit self, at: Int, number: JobNumber) {
+  Entry { id, apprentice, is_fixed, .. } = copy @notebook[at]
+  entry = @new_entry(id, apprentice, number)
+  call = Server.jobs.correct(id, Edit.of(@details(@notebook[at]), @details(entry)))
+  if is_fixed {
+    expect @apprentices[apprentice].0.send(call) fails e and e.kind is :forbidden
+  } else {
+    _ = @apprentices[apprentice].0.send(call)
+    @notebook[at] = entry
+  }
+}
+
+fn Season.remove(edit self, at: Int) {
+  call = @salon.removal(@notebook[at].id)
+  if @notebook[at].is_fixed {
+    expect @salon.grace.send(call) fails e and e.kind is :forbidden
+  } else {
+    @salon.grace.send(call)
+    @notebook.remove(at)
+  }
+}
+
+// One sheet in six stops short of the last section.
+fn Season.rate(edit self, at: Int) {
+  var holds = ""
+  for letter in (copy @notebook[at].head).bytes {
+    holds.add(if letter == '-' { "-" } else { "{@pick([1, 2, 3, 3, 4, 4, 5, 5, 5, 5])}" })
+  }
+
+  if @rng.below(6) == 0 and not holds.ends_with("-") { holds = "{holds.first_bytes(6)}?" }
+  @salon.rate(@notebook[at].id, holds)
+  @notebook[at].holds = holds
+  @notebook[at].is_fixed = true
+}
+
+fn Season.withdraw(edit self, at: Int) {
+  id = @notebook[at].id
+  @salon.grace.send(Server.ratings.withdraw(id, Seen.of(@salon.rating_form(id).sheet)))
+  @notebook[at].holds = none
+}
+
+// `number` is free, for the steps that need one.
+fn Season.take_a_step(edit self, number: JobNumber) {
+  if @notebook.is_empty() { return @log(number) }
+  at = @rng.below(@notebook.size)
+  match @rng.below(10) {
+    0 => @remove(at)
+    1 => @withdraw(at)
+    2 => @correct(at, number)
+    3..=5 => @log(number)
+    else => @rate(at)
+  }
+}
+
+// ## Comparing them
+
+fn expect_jobs(viewer: TestClient, entries: [Entry]) {
+  page = viewer.send(Server.job_list.find(Query { sort: "job", page_size: 100 }))
+  expect page.rows.map(job => (job.id, job.style, job.status))
+    == entries.sorted_by(it => it.number).map(it => (it.id, it.style, it.status()))
+}
+
+fn Season.expect_progress(self, apprentice: Int) {
+  (client, id) = @apprentices[apprentice]
+  hers = @notebook.filter(entry => entry.apprentice == apprentice)
+  expect_jobs(client, hers)
+
+  shown = @salon.grace.send(Server.progress.of_apprentice(id))
+  expect client.send(Server.home.get()) == :for_apprentice(shown)
+  expect shown.zones == Zone.all.map(zone => record_of(zone, hers))
+  expect shown.styles.map(style => style.name).sorted()
+    == hers.group_by(it => it.style).keys().sorted()
+  for style in shown.styles {
+    entries = hers.filter(entry => entry.style == style.name)
+    expect style.tally == tally(entries)
+    expect style.uncounted == entries.size - counted(entries).size
+    expect style.latest.map(job => job.id) == latest(entries, 8).map(entry => entry.id)
+  }
+
+  cards = @salon.grace.send(Server.apprentices.list()).filter(card => card.id == id)
+  expect cards.map(card => card.styles.map(style => (style.name, style.tally)))
+    == [shown.styles.map(style => (style.name, style.tally))]
+}
+
+fn Season.expect_agreement(self) {
+  for apprentice in 0..@apprentices.size { @expect_progress(apprentice) }
+  expect_jobs(@salon.grace, @notebook)
+
+  :for_senior(visits) = @salon.grace.send(Server.home.get()) else panic("Grace is a senior")
+  by_age = @notebook.sorted_by(entry => (-entry.age, entry.number))
+  waiting = by_age.filter(entry => entry.status() is :waiting).map(entry => entry.id)
+  expect visits.waiting_count == waiting.size
+  expect visits.expected.map(job => job.id) == waiting[..min(20, waiting.size)]
+  expect visits.part_rated.map(job => job.id)
+    == by_age.filter(entry => entry.status() is :part_rated).map(entry => entry.id)
+}
+
+// A season is long enough for old jobs to drop out of the bars and the weak spots.
+test "the server agrees with a notebook all season, and after a crash" (seed: u32) {
+  set_time_limit(5m)
+  play(() => {
+    salon = open_salon()
+    apprentices = [(salon.ama, salon.ama_id), invited("Bisi")]
+    var season = Season { salon, apprentices, rng: random.new(seed) }
+    var numbers = List.filled_by(120, i => i + 1)
+    season.rng.shuffle(edit numbers)
+    for step, number in numbers {
+      if step % 10 == 0 { season.expect_agreement() }
+      season.take_a_step(number)
+    }
+
+    kill()
+    start([])
+    season.expect_agreement()
+  })
+}
