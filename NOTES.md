@@ -26,12 +26,15 @@ Jobs and ratings:
 - Who braided what is fixed once a rating is saved. So is the rest of the job, and it can't be removed.
 - An apprentice can't remove a job, so she can't drop a head that went badly.
 - A saved rating is never changed or lost. A correction is saved after it, under the name of whoever made it.
+- A job's ratings are numbered from 0 with no gap, in the order that they were saved. Each belongs to that job's apprentice.
+- A job, a correction and a rating each carry the time at which they were saved.
 - Only sections that were braided are rated.
 - Nothing is dated in the future, and no client returns before her hair was braided.
 
 Judging:
 
 - A job counts only when every section of both braiders has been rated.
+- An apprentice's standing in a style comes from just her jobs in that style, each going by its latest rating. She and the seniors see the same one.
 - A client who never returns is neither a pass nor a failure. Her job doesn't add to a run, or break one.
 - The apprentice's worst section is compared with the senior's worst on the same head. If it's no worse, her work held as well.
 - Rough wear isn't blamed on the learner, and good sections never hide a bad one.
@@ -45,6 +48,7 @@ Judging:
 - A rating can be saved part way and finished later, by any senior. The latest one saved is the one that counts.
 - A rating that was put on the wrong job can be withdrawn. That job then waits for its client again, and stays fixed.
 - "Latest" goes by the day of braiding and then by the job number, and not by when the client came back.
+- A style that doesn't yet last as well is "on the way" if its latest counted job held as well, and "needs practice" if that fell short. With no counted job, it has "no result yet".
 - After 12 weeks with no rating, a job is listed as "no return". It can still be rated.
 - "Where to practice" looks at her last 12 counted jobs, in any style. A section is red if it did worse than the senior's worst at least a quarter of the times that she braided it.
 - Only a senior who has accepted her invitation, and isn't disabled, can be put on a job. Jobs that already name her keep her.

@@ -13,33 +13,49 @@ Open http://127.0.0.1:8081, and sign in with those as the salon's owner. Set you
     stet prove --thorough             # proves the claims
     stet test --thorough --scripts    # runs the tests, and then tries the built server
 
-Start reading at share/verdict.stet and share/standing.stet, which judge a head and a style. src/state.stet has the rules that every change has to pass, and src/access.stet says who may see and do what. The rest of src/ is what the screens in site/src/ call.
+Start reading at share/verdict.stet and share/standing.stet, which judge a head and a style. src/state.stet has the rules that every change has to pass, and src/access.stet says who may see and do what. src/specs.stet says what the claims mean by "her jobs" and "its latest rating". The rest of src/ is what the screens in site/src/ call.
 
 ## What's proved
 
-For every change that the server can make, trusting Stet's store and its sign-in:
+The proofs trust Stet's store and its sign-in. They're about calls that end with an answer or a refusal, so they don't rule out a panic.
+
+For every change that the server can make:
 
 - Only a senior saves a rating, under her own name, and never for a job on which she was the apprentice.
 - A job that has a rating is never changed or removed, and nor is the rating.
+- A job's ratings are numbered from 0 with no gap, and a new one goes last. Each belongs to that job's apprentice.
 - A job is logged by its apprentice and stays hers. Only she or a senior corrects it, and only a senior who wasn't its apprentice removes it.
-- No return visit is dated before the braiding.
+- A job, a correction and a rating each carry the time at which they were saved. No return visit is dated before the braiding.
 - Only seniors change the styles, and none is deleted.
 
 For the functions that judge, whatever sections, ratings and verdicts they're given:
 
 - A job counts exactly when both braiders have sections and all of those are rated. It falls short exactly when the apprentice's worst is below the senior's worst.
 - So rough wear isn't blamed on her, and good sections don't hide a bad one.
-- A style lasts as well exactly when its last three counted jobs held as well.
-- A job that doesn't count makes no difference to a style's standing.
+- A job that doesn't count is "partly rated" if its client has come back. Otherwise it's "waiting" for 84 days, and then "no return".
+- A style "lasts as well" exactly when its last three counted jobs held as well. Otherwise it's "on the way" if the latest one did, "needs practice" if that fell short, and has "no result" if no job counts.
+- A job that doesn't count makes no difference to a style's standing, and no style needs practice unless a job fell short.
 
-No query can look inside a saved rating except through one function, which opens it only for a senior or the apprentice whom it judges.
+For what the server sends:
+
+- A job's outcome, on its own screen and in the jobs table, comes from its latest rating. Once a senior has saved a sheet, the marks that she gets back are the ones that count. Once she has withdrawn it, none do.
+- An apprentice's standings have each style that she has logged a job in, once. Each is worked out from all of her jobs in that style and no others, by day and then by number, using each job's latest rating. That covers her home screen, her progress screen and the seniors' overview.
+- A senior can open or look up any job, and an apprentice exactly her own. The jobs table sends her no row of anyone else's, and she's refused another's progress.
+- No query can look inside a saved rating except through one function, which opens it only for a senior or the apprentice whom it judges.
+
+The proofs about replies stop at the queries that are named above, so a new query needs a claim of its own. Most of them also rest on the ratings' being numbered and owned as the first list says. For ratings that an earlier release saved, that's checked and not proved.
+
+## What's checked as it runs
+
+- On every change: the rules of the first list, again. Also that no two jobs share a number and no two styles a name, that each braider has a section, that a job's senior works here, that its dates are within the limits, that a rating has just the braided sections, and that only a senior sets someone else's name.
+- When a release first starts on stored rows: that each job's style is on the list, and that its ratings have no gap and belong to its apprentice. If not, it doesn't start.
 
 ## What's only tested
 
-- Giving those functions the right things: a job's latest rating, and one apprentice's jobs in one style, in order.
-- That an apprentice sees no other apprentice's jobs or progress, by any route.
-- That a job's number is unique, that each braider has a section, that its senior works here, that its dates are within the limits, and that a rating has just the braided sections. These are also checked on every change.
-- Everything that the page shows, including the totals, the weak spots and the drawings.
+- That nothing else gives an apprentice away, such as a count or a refusal. src/access.tests tries every route in two salons that differ only in another's rating, her email address, or her job's style, sections, notes, day and senior. Which job numbers are in use isn't secret, and nothing tests how long a reply takes.
+- That a valid job, correction or rating is accepted, and saved as it was typed.
+- The rest of what's sent: the weak spots, the bars, the advice, the number of jobs not counted, the order of the styles, the seniors' lists of returns, a job's history, and that the jobs table leaves nothing out. src/model.tests compares most of these with a plain notebook, over generated seasons.
+- Everything that the page shows, including the totals, the labels and the drawings.
 - Accounts and roles, stale screens, people acting at once, lost replies, crashes and restarts.
 - That the built server gives the right figures for 3,000 jobs (test/busy_salon.mjs).
 
