@@ -69,10 +69,9 @@ pub fn all_ratings_are_in_sequence(db: State) -> Bool {
 }
 
 fn is_in_sequence(db: State, job_id: Str, number: Int) -> Bool {
-  claim if result {
-    spec total = db.ratings.count_in(:under(job_id))
-    0 <= number < total <= Int.max_value() and db.ratings.row((job_id, total - 1)) is not none
-  }
+  spec total = db.ratings.count_in(:under(job_id))
+  claim total <= Int.max_value()
+  claim result == (0 <= number < total and db.ratings.row((job_id, total - 1)) is not none)
 
   count = db.ratings.count_under(job_id)
   0 <= number < count and db.ratings.has((job_id, count - 1))

@@ -2,7 +2,6 @@
 // of the server's code. Heads and holds are written as in share/head.tests.
 import calls { Edit, Seen }
 import random
-import time { Date }
 import extra/data_table { Query }
 import server/scenarios { TestClient, kill, start }
 import ../share/dates { day }
