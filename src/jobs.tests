@@ -1,7 +1,9 @@
 // These call the server directly, as anyone could.
 import tasks
-import server/scenarios { anonymous }
+import server/scenarios { anonymous, wait }
+import ../share/dates { day }
 import ../share/head { sections_of }
+import ./home
 import ./main { play }
 import ./people { id_of, invited }
 import ./salon { open_salon }
@@ -101,6 +103,20 @@ test "only a senior removes a job, and only before it's rated" {
     salon.grace.send(salon.removal(unrated))
     expect salon.owner.send(late_rating) fails e
       and e.message == "That job isn't here. It may have been removed."
+  })
+}
+
+test "an apprentice can't hide a head from the seniors by giving it another number and day" {
+  play(() => {
+    salon = open_salon()
+    id = salon.log(on: "2027-03-01")
+    shown = salon.rating_form(id).job.details
+    hidden = Details { ..shown, number: 987_654, braided_on: day("2026-12-02") }
+    wait(25h)
+    _ = salon.ama.post_call(Server.jobs.correct(id, Edit.of(shown, hidden)))
+
+    expect salon.grace.send(Server.home.get()) is :for_senior(visits) and visits.waiting_count == 1
+    expect salon.grace.send(Server.home.look_up(1)).id == id
   })
 }
 
