@@ -28,6 +28,18 @@ pub fn are_changed_by_the_right_people(before: State, after: State, tx: Tx) -> B
   })
 }
 
+// A job is found by its number, and counts under its style and its day. So changing those would
+// drop a head as surely as removing it.
+pub fn stay_where_they_were_filed(before: State, after: State, tx: Tx) -> Bool {
+  after.jobs.all_changes(before.jobs, (_, old_job, new_job) => {
+    (some(earlier), some(job)) = (old_job, new_job) else return true
+    if earlier.apprentice_id != tx.user_id or tx.now - earlier.logged_at <= 24h { return true }
+    job.number == earlier.number
+      and job.style_id == earlier.style_id
+      and job.braided_on == earlier.braided_on
+  })
+}
+
 pub fn have_possible_days(before: State, after: State, now: Moment) -> Bool {
   after.jobs.all_changes(before.jobs, (_, old_job, new_job) => {
     job = new_job else return true

@@ -70,6 +70,13 @@ pub State is saved_state.Stored {
     )
     proved require kept_changes
 
+    stay_filed = job_rules.stay_where_they_were_filed(before, after, tx)
+    kept_filing = tx.keeps_rule(
+      "after a day, a job's apprentice can't change its number, style or day",
+      stay_filed,
+    )
+    proved require kept_filing
+
     possible_days = job_rules.have_possible_days(before, after, tx.now)
     kept_days =
       tx.keeps_rule("a job is logged soon after it's braided, and never before", possible_days)

@@ -33,6 +33,7 @@ fn rating_by(
 fn sample_state() -> State {
   var sample = State {}
   sample.styles.insert("box", Style { name: "Box braids" })
+  sample.styles.insert("twists", Style { name: "Passion twists" })
   sample.jobs.insert("open", amas_job(1))
   sample.jobs.insert("rated", amas_job(2))
   sample.ratings.insert(("rated", 0), rating_by("grace", "5?????-"))
@@ -40,9 +41,9 @@ fn sample_state() -> State {
 }
 
 // Returns the name of the first rule that this edit to the sample breaks, or none if it's allowed.
-fn broken_by(user_id: Str, role: Role, make_edit: fn(edit State)) -> Text? {
+fn broken_by(user_id: Str, role: Role, later: Duration = 0s, make_edit: fn(edit State)) -> Text? {
   before = sample_state()
-  var after = copy before, tx = saved_state.fake_tx(user_id, today(), role.rank)
+  var after = copy before, tx = saved_state.fake_tx(user_id, today() + later, role.rank)
   make_edit(edit after)
   saved_state.run_rules(before, after, edit tx)
   tx.broken_rule.map(rule => "{rule.text()}")
@@ -91,6 +92,24 @@ test "a correction and a rating are stamped with the time that they're saved" {
   withdrawal = Private("ama", Rating { saved: stamp, visit: none })
   expect broken_by("grace", :senior, db => db.ratings.put(("rated", 1), withdrawal))
     == "a rating is signed by its rater, and fits its job"
+}
+
+test "after a day, a job's apprentice can't change its number, style or day" {
+  refiled = each(
+    amas_job(9),
+    Job { ..amas_job(1), style_id: "twists" },
+    Job { ..amas_job(1), braided_on: day("2027-01-31") },
+  )
+  role = each(Role.apprentice, Role.owner)
+  expect broken_by_correcting(refiled, "ama", role, 24h) is none
+  expect broken_by_correcting(refiled, "grace", :senior, 25h) is none
+  expect broken_by_correcting(refiled, "ama", role, 24h + 1s)
+    == "after a day, a job's apprentice can't change its number, style or day"
+}
+
+fn broken_by_correcting(job: Job, user_id: Str, role: Role, later: Duration) -> Text? {
+  signed = Job { ..job, corrected: rows.Stamp { user_id, at: today() + later } }
+  broken_by(user_id, role, later: later, db => db.jobs.put("open", signed))
 }
 
 test "a job's day is neither in the future nor long past" {
