@@ -13,7 +13,7 @@
 Who may do what:
 
 - Only people who were invited can sign in. A visitor sees nothing of the salon.
-- An apprentice logs her own jobs, and can correct them until they're rated. She sees her own jobs, ratings and progress, and never another apprentice's.
+- An apprentice logs her own jobs, and can correct who braided what until they're rated. She sees her own jobs, ratings and progress, and never another apprentice's.
 - A senior braider sees every job and every apprentice's progress. She rates jobs, corrects or removes unrated ones, keeps the list of styles, and invites or disables apprentices.
 - An owner is a senior braider who also gives out roles.
 
@@ -24,7 +24,7 @@ Jobs and ratings:
 - Nobody logs a job in someone else's name, and a job never moves to another apprentice.
 - Apprentices can't enter ratings. Even after a promotion, nobody rates a job on which she was the apprentice.
 - Who braided what is fixed once a rating is saved. So is the rest of the job, and it can't be removed.
-- An apprentice can't remove a job, so she can't drop a head that went badly.
+- An apprentice can't drop a logged head that went badly. She can't remove a job, and from 24 hours after logging it she can't change its number, style or day. A senior can do those for her.
 - A saved rating is never changed or lost. A correction is saved after it, under the name of whoever made it.
 - A job's ratings are numbered from 0 with no gap, in the order that they were saved. Each belongs to that job's apprentice.
 - A job, a correction and a rating each carry the time at which they were saved.

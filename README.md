@@ -25,6 +25,7 @@ For every change that the server can make:
 - A job that has a rating is never changed or removed, and nor is the rating.
 - A job's ratings are numbered from 0 with no gap, and a new one goes last. Each belongs to that job's apprentice.
 - A job is logged by its apprentice and stays hers. Only she or a senior corrects it, and only a senior who wasn't its apprentice removes it.
+- From 24 hours after a job is logged, its apprentice can't change its number, style or day.
 - A job, a correction and a rating each carry the time at which they were saved. No return visit is dated before the braiding.
 - Only seniors change the styles, and none is deleted.
 

@@ -12,3 +12,6 @@ pub fn has_begun(day: Date, now: Moment) -> Bool { day <= time.date(now + 14h) }
 pub fn is_too_old_to_log(day: Date, logged_at: Moment) -> Bool {
   days_between(day, time.date(logged_at)) > max_days_to_log
 }
+
+// By then an apprentice may have seen or heard how the head is holding.
+pub fn is_late_change(changed_at: Moment, logged_at: Moment) -> Bool { changed_at - logged_at > 24h }

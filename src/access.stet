@@ -3,6 +3,7 @@
 import calls
 import server/backend { Staff, User }
 import server/private_rows { Private }
+import ../share/dates
 import ../share/roles { Role }
 import ./rows { Job, Rating, Style, Visit }
 import ./specs
@@ -131,6 +132,15 @@ pub fn job_refusal(db: State, user: User, id: Str, saved: Job, action: JobAction
     is_hers: saved.apprentice_id == user.id,
     is_fixed: is_fixed(db, id),
   )
+}
+
+// Its apprentice could otherwise hide a head that's going badly, or move it behind her good ones.
+pub fn check_may_refile(user: User, saved: Job, now: Moment) {
+  if saved.apprentice_id == user.id and dates.is_late_change(now, saved.logged_at) {
+    fail calls.forbidden(
+      "You logged this job over a day ago, so ask a senior braider to change its number, style or day."
+    )
+  }
 }
 
 pub fn is_fixed(db: State, job_id: Str) -> Bool { db.ratings.count_under(job_id) > 0 }

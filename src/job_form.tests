@@ -87,6 +87,23 @@ test "a job keeps a senior who has left, though a new one can't have her" {
   })
 }
 
+test "an apprentice is told to ask a senior for a late change of style, and the senior can make it" {
+  play(() => {
+    salon = open_salon()
+    id = salon.log("Box braids")
+    wait(25h)
+    ama = salon.ama.open_tab("/jobs/{id}/correct")
+    ama.type("Style", "Cornrows")
+    ama.click("Save job")
+    expect ama.has_text(css("form"), "ask a senior braider to change its number, style or day")
+
+    grace = salon.grace.open_tab("/jobs/{id}/correct")
+    grace.type("Style", "Cornrows")
+    grace.click("Save job")
+    expect grace.is_visible("Job 1 · Cornrows")
+  })
+}
+
 test "a correction that a rating overtakes is refused, and isn't offered again" {
   play(() => {
     salon = open_salon()

@@ -68,6 +68,10 @@ export mutation correct(
   Details { number: typed_number, style_id, braided_on, senior_id, sections, notes } =
     change.over(LoggedJob(id, saved).details)
   number = typed_number else saved.number
+  if number != saved.number or style_id != saved.style_id or braided_on != saved.braided_on {
+    access.check_may_refile(user, saved, tx.now)
+  }
+
   if style_id != saved.style_id { check_style(db, style_id) }
   if senior_id != saved.senior_id { check_senior(tx, senior_id, saved.apprentice_id) }
   check_day(braided_on, logged_at: saved.logged_at, now: tx.now)

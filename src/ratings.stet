@@ -37,7 +37,7 @@ export query form_for(user: User, db: State, id: Text) -> RatingForm {
 // while she can still change it back.
 fn late_correction(job: Job) -> Moment? {
   Stamp { user_id, at } = try job.corrected
-  if user_id == job.apprentice_id and at - job.logged_at > 24h { at } else { none }
+  if user_id == job.apprentice_id and dates.is_late_change(at, job.logged_at) { at } else { none }
 }
 
 pub fn sheet_of(job: Job, saved: Visit?) -> Sheet {

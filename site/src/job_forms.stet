@@ -22,7 +22,7 @@ view NewJobScreen() at "/log" in Shell {
   <hgroup>
     <h1>"Log a job"</h1>
     <p>
-      "Record a head that you shared with a senior braider. You can correct it until it's rated."
+      "Record a head that you shared with a senior braider. You can correct its number, style and day for 24 hours, and the rest until it's rated."
     </p>
   </hgroup>
   <form
