@@ -1,9 +1,10 @@
 // These rate jobs through the page.
-import calls { Seen }
+import calls { Edit, Seen }
 import test_tabs { css }
 import server/scenarios { wait }
 import ../share/head { marks_of }
 import ./job_report { tones }
+import ./jobs { Details }
 import ./main { play }
 import ./ratings
 import ./salon { open_salon }
@@ -98,6 +99,25 @@ test "a senior is told if the apprentice changed a job long after logging it" {
 
     _ = salon.grace.send(salon.correction(id, "aassss-"))
     expect salon.rating_form(id).late_correction is none
+  })
+}
+
+test "a senior who mends a job's number doesn't hide the apprentice's late swap" {
+  play(() => {
+    salon = open_salon()
+    id = salon.log()
+    wait(25h)
+    swapped = salon.ama.send(salon.correction(id, "sssaaaa"))
+    _ = salon.owner.send(Server.jobs.correct(id, Edit.of(swapped, Details {
+      ..swapped,
+      number: 7,
+    })))
+
+    tab = salon.grace.open_tab("/jobs/{id}/rate")
+    expect tab.has_text(css("main"), "The apprentice changed this job on Mar 2, 2027")
+    tab.click("Check it before you save.")
+    expect tab.texts(css(".history li > div"))
+      == ["Ama logged the job", "Ama last corrected the job", "Salon owner last corrected the job"]
   })
 }
 
