@@ -47,7 +47,7 @@ fn history_of(db: State, user: User, id: Str, job: Job) -> List<Event> {
   var history: List<Event> = [
     event(db, Stamp { user_id: job.apprentice_id, at: job.logged_at }, :logged),
   ]
-  if job.corrected is some(stamp) { history.push(event(db, stamp, :corrected)) }
+  for stamp in job.corrections { history.push(event(db, stamp, :corrected)) }
   for rating in access.ratings(db, user, id) {
     what: Happening = if rating.visit is none {
       :withdrew_rating

@@ -22,9 +22,19 @@ pub fn are_changed_by_the_right_people(before: State, after: State, tx: Tx) -> B
     earlier = old_job else return true
     is_hers = earlier.apprentice_id == tx.user_id
     match new_job {
-      some(job) => (is_senior(tx.role) or is_hers) and is_signed(job.corrected, tx)
+      some(job) => (is_senior(tx.role) or is_hers) and is_signed(job.corrections.last(), tx)
       none => is_senior(tx.role) and not is_hers
     }
+  })
+}
+
+pub fn keep_others_corrections(before: State, after: State, tx: Tx) -> Bool {
+  after.jobs.all_changes(before.jobs, (_, old_job, new_job) => {
+    job = new_job else return true
+    earlier: List<Stamp> = old_job?.corrections else []
+    none_is_lost = earlier.all(stamp => stamp.user_id == tx.user_id or job.corrections.has(stamp))
+    none_is_forged = job.corrections.all(stamp => is_signed(stamp, tx) or earlier.has(stamp))
+    none_is_lost and none_is_forged
   })
 }
 

@@ -79,7 +79,7 @@ export mutation correct(
 
   job = Job { ..saved, number, style_id, braided_on, senior_id, sections, notes }
   if job != saved {
-    db.jobs.put(id, Job { ..job, corrected: Stamp { user_id: user.id, at: tx.now } })
+    db.jobs.put(id, Job { ..job, corrections: [Stamp { user_id: user.id, at: tx.now }] })
   }
 
   LoggedJob(id, job).details

@@ -23,6 +23,13 @@ pub data RatingForm {
 }
 
 export query form_for(user: User, db: State, id: Text) -> RatingForm {
+  // Until a job is fixed, the senior is warned exactly if its apprentice has corrected it late.
+  claim if succeeds and db.ratings.count_in(:under(id)) == 0 and db.jobs.row(id) is some(saved) {
+    (result.late_correction is not none) == any stamp in saved.corrections {
+      stamp.user_id == saved.apprentice_id and stamp.at - saved.logged_at > 24h
+    }
+  }
+
   job = access.job(db, user, id, :rate)
   RatingForm {
     job: LoggedJob(id, job),
@@ -36,7 +43,7 @@ export query form_for(user: User, db: State, id: Text) -> RatingForm {
 // An apprentice who corrects a job days later may have seen how it has held, so the senior is told
 // while she can still change it back.
 fn late_correction(job: Job) -> Moment? {
-  Stamp { user_id, at } = try job.corrected
+  Stamp { user_id, at } = try job.corrections.last()
   if user_id == job.apprentice_id and dates.is_late_change(at, job.logged_at) { at } else { none }
 }
 

@@ -37,8 +37,35 @@ pub data Job {
   sections: Sections,
   notes: Note,
   logged_at: Moment,
+
+  // Each person's latest correction, oldest first.
+  corrections: List<Stamp> = [],
+} where apprentice_id != senior_id
+
+pub Job is store.Row {
+  version = 2
+
+  fn upgrade(take old: JobV1) -> Job {
+    JobV1 { number, style_id, braided_on, apprentice_id, senior_id, sections, notes, logged_at, corrected } = take old
+    corrections: List<Stamp> = if corrected is some(stamp) { [stamp] } else { [] }
+    Job { number, style_id, braided_on, apprentice_id, senior_id, sections, notes, logged_at, corrections }
+  }
+}
+
+// A job as the first releases saved it.
+data JobV1 {
+  number: JobNumber,
+  style_id: Text,
+  braided_on: Date,
+  apprentice_id: Text,
+  senior_id: Text,
+  sections: Sections,
+  notes: Note,
+  logged_at: Moment,
   corrected: Stamp? = none,
 } where apprentice_id != senior_id
+
+pub JobV1 is store.Row
 
 pub data JobIndexes { number: store.Index<Int>, apprentice: store.Index<Text> }
 

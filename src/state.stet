@@ -70,6 +70,10 @@ pub State is saved_state.Stored {
     )
     proved require kept_changes
 
+    others_stay = job_rules.keep_others_corrections(before, after, tx)
+    kept_corrections = tx.keeps_rule("nobody hides or forges another's correction", others_stay)
+    proved require kept_corrections
+
     stay_filed = job_rules.stay_where_they_were_filed(before, after, tx)
     kept_filing = tx.keeps_rule(
       "after a day, a job's apprentice can't change its number, style or day",

@@ -16,7 +16,7 @@ fn amas_job(number: rows.JobNumber, corrected_by: Str = "ama") -> Job {
     sections: sections_of("aaasss-"),
     notes: "",
     logged_at: today(),
-    corrected: rows.Stamp { user_id: corrected_by, at: today() },
+    corrections: [rows.Stamp { user_id: corrected_by, at: today() }],
   }
 }
 
@@ -34,8 +34,9 @@ fn sample_state() -> State {
   var sample = State {}
   sample.styles.insert("box", Style { name: "Box braids" })
   sample.styles.insert("twists", Style { name: "Passion twists" })
-  sample.jobs.insert("open", amas_job(1))
-  sample.jobs.insert("rated", amas_job(2))
+  sample.jobs.insert("open", Job { ..amas_job(1), corrections: [] })
+  sample.jobs.insert("corrected", amas_job(3))
+  sample.jobs.insert("rated", Job { ..amas_job(2), corrections: [] })
   sample.ratings.insert(("rated", 0), rating_by("grace", "5?????-"))
   sample
 }
@@ -86,12 +87,24 @@ test "a correction and a rating are stamped with the time that they're saved" {
   stamp = rows.Stamp { user_id: "grace", at: each(today() - 1s, today() + 1s) }
   expect broken_by("grace", :senior, db => db.jobs.put("open", Job {
     ..amas_job(9),
-    corrected: stamp,
+    corrections: [stamp],
   })) == "a senior removes a job, and she or its apprentice signs a correction"
 
   withdrawal = Private("ama", Rating { saved: stamp, visit: none })
   expect broken_by("grace", :senior, db => db.ratings.put(("rated", 1), withdrawal))
     == "a rating is signed by its rater, and fits its job"
+}
+
+test "nobody hides or forges another's correction" {
+  rule = "nobody hides or forges another's correction"
+  expect broken_by("grace", :owner, db => set_correctors(edit db, ["ama", "grace"])) is none
+  expect broken_by("grace", :owner, db => set_correctors(edit db, ["grace"])) == rule
+  expect broken_by("grace", :owner, db => set_correctors(edit db, ["ama", "lola", "grace"])) == rule
+}
+
+fn set_correctors(edit db: State, user_ids: [Str]) {
+  corrections = user_ids.map(user_id => rows.Stamp { user_id, at: today() })
+  db.jobs.put("corrected", Job { ..amas_job(3), corrections })
 }
 
 test "after a day, a job's apprentice can't change its number, style or day" {
@@ -108,7 +121,7 @@ test "after a day, a job's apprentice can't change its number, style or day" {
 }
 
 fn broken_by_correcting(job: Job, user_id: Str, role: Role, later: Duration) -> Text? {
-  signed = Job { ..job, corrected: rows.Stamp { user_id, at: today() + later } }
+  signed = Job { ..job, corrections: [rows.Stamp { user_id, at: today() + later }] }
   broken_by(user_id, role, later: later, db => db.jobs.put("open", signed))
 }
 
