@@ -28,6 +28,7 @@ Jobs and ratings:
 - A saved rating is never changed or lost. A correction is saved after it, under the name of whoever made it.
 - A job's ratings are numbered from 0 with no gap, in the order that they were saved. Each belongs to that job's apprentice.
 - A job, a correction and a rating each carry the time at which they were saved.
+- Nobody's correction hides another's.
 - Only sections that were braided are rated.
 - Nothing is dated in the future, and no client returns before her hair was braided.
 
@@ -52,6 +53,6 @@ Judging:
 - After 12 weeks with no rating, a job is listed as "no return". It can still be rated.
 - "Where to practice" looks at her last 12 counted jobs, in any style. A section is red if it did worse than the senior's worst at least a quarter of the times that she braided it.
 - Only a senior who has accepted her invitation, and isn't disabled, can be put on a job. Jobs that already name her keep her.
-- A job shows who last corrected it, and when. If that was its apprentice, over a day after she logged it, the rating sheet says so too.
+- A job shows everyone who has corrected it, and when each last did, but not what they changed. If its apprentice did so over 24 hours after logging it, the rating sheet warns of that until a rating is saved.
 - A new salon starts with eight common styles. A style can be renamed or retired, but not deleted, and no two share a name. A retired one isn't offered for new jobs, and its old jobs still count.
 - The server doesn't know the salon's time zone, so it refuses a day as "in the future" only if that day hasn't begun anywhere. A form starts with the device's own date.

@@ -25,6 +25,7 @@ For every change that the server can make:
 - A job that has a rating is never changed or removed, and nor is the rating.
 - A job's ratings are numbered from 0 with no gap, and a new one goes last. Each belongs to that job's apprentice.
 - A job is logged by its apprentice and stays hers. Only she or a senior corrects it, and only a senior who wasn't its apprentice removes it.
+- Nobody removes or forges the record that someone else corrected a job.
 - From 24 hours after a job is logged, its apprentice can't change its number, style or day.
 - A job, a correction and a rating each carry the time at which they were saved. No return visit is dated before the braiding.
 - Only seniors change the styles, and none is deleted.
@@ -40,6 +41,7 @@ For the functions that judge, whatever sections, ratings and verdicts they're gi
 For what the server sends:
 
 - A job's outcome, on its own screen and in the jobs table, comes from its latest rating. Once a senior has saved a sheet, the marks that she gets back are the ones that count. Once she has withdrawn it, none do.
+- Until a job has a rating, its sheet carries a warning exactly if the job records a correction by its apprentice over 24 hours after she logged it.
 - An apprentice's standings have each style that she has logged a job in, once. Each is worked out from all of her jobs in that style and no others, by day and then by number, using each job's latest rating. That covers her home screen, her progress screen and the seniors' overview.
 - A senior can open or look up any job, and an apprentice exactly her own. The jobs table sends her no row of anyone else's, and she's refused another's progress.
 - No query can look inside a saved rating except through one function, which opens it only for a senior or the apprentice whom it judges.

@@ -79,7 +79,9 @@ export mutation correct(
 
   job = Job { ..saved, number, style_id, braided_on, senior_id, sections, notes }
   if job != saved {
-    db.jobs.put(id, Job { ..job, corrections: [Stamp { user_id: user.id, at: tx.now }] })
+    var corrections = saved.corrections.filter(stamp => stamp.user_id != user.id)
+    corrections.push(Stamp { user_id: user.id, at: tx.now })
+    db.jobs.put(id, Job { ..job, corrections })
   }
 
   LoggedJob(id, job).details

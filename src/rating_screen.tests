@@ -98,6 +98,11 @@ test "a senior is told if the apprentice changed a job long after logging it" {
     expect tab.has_text(css(".alert"), "The apprentice changed this job on Mar 2, 2027")
 
     _ = salon.grace.send(salon.correction(id, "aassss-"))
+    expect salon.rating_form(id).late_correction is not none
+    expect salon.grace.send(Server.job_report.get(id)).history.map(event => event.who)
+      == ["Ama", "Ama", "Grace"]
+
+    salon.rate(id, "5?????-")
     expect salon.rating_form(id).late_correction is none
   })
 }

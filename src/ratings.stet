@@ -43,8 +43,11 @@ export query form_for(user: User, db: State, id: Text) -> RatingForm {
 // An apprentice who corrects a job days later may have seen how it has held, so the senior is told
 // while she can still change it back.
 fn late_correction(job: Job) -> Moment? {
-  Stamp { user_id, at } = try job.corrections.last()
-  if user_id == job.apprentice_id and dates.is_late_change(at, job.logged_at) { at } else { none }
+  late = job.corrections.last_where(stamp => {
+    stamp.user_id == job.apprentice_id and dates.is_late_change(stamp.at, job.logged_at)
+  })
+
+  late?.at
 }
 
 pub fn sheet_of(job: Job, saved: Visit?) -> Sheet {

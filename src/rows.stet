@@ -46,9 +46,30 @@ pub Job is store.Row {
   version = 2
 
   fn upgrade(take old: JobV1) -> Job {
-    JobV1 { number, style_id, braided_on, apprentice_id, senior_id, sections, notes, logged_at, corrected } = take old
+    JobV1 {
+      number,
+      style_id,
+      braided_on,
+      apprentice_id,
+      senior_id,
+      sections,
+      notes,
+      logged_at,
+      corrected,
+    } = take old
+
     corrections: List<Stamp> = if corrected is some(stamp) { [stamp] } else { [] }
-    Job { number, style_id, braided_on, apprentice_id, senior_id, sections, notes, logged_at, corrections }
+    Job {
+      number,
+      style_id,
+      braided_on,
+      apprentice_id,
+      senior_id,
+      sections,
+      notes,
+      logged_at,
+      corrections,
+    }
   }
 }
 
