@@ -144,3 +144,14 @@ test "two seniors with the sheet open rate different sections, and neither's is 
     expect salon.rating_form(id).sheet.marks == marks_of("25-----")
   })
 }
+
+test "an arrow key past the end of one section's holds doesn't rate the next section" {
+  play(() => {
+    salon = open_salon()
+    tab = salon.grace.open_tab("/jobs/{salon.log()}/rate")
+    tab.click("Front left: 5 Like new")
+    tab.press("right")
+    expect not tab.is_checked("Front right: 1 Came out")
+    expect tab.is_focused("Front left: 1 Came out")
+  })
+}
