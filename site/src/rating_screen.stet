@@ -73,6 +73,7 @@ view HoldPicker(edit sheet: Draft<Sheet>, marks: List<Mark>) {
               <label class="choice">
                 <input
                   type="radio"
+                  name="hold-{mark.zone.name}"
                   aria-label="{mark.zone.label}: {hold} {hold_name(hold)}"
                   value={hold}
                   checked={edit @sheet.marks[i].hold}

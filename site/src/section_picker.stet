@@ -59,6 +59,7 @@ pub view SectionPicker(edit job: Draft<Details>) {
               <label class="choice by-{braider.name}">
                 <input
                   type="radio"
+                  name="braider-{section.zone.name}"
                   aria-label="{section.zone.label}: {braider.label}"
                   value={braider}
                   checked={edit @job.sections[i].braider}
