@@ -155,3 +155,18 @@ test "an arrow key past the end of one section's holds doesn't rate the next sec
     expect tab.is_focused("Front left: 1 Came out")
   })
 }
+
+test "a senior who follows the warning's link still has her marks when she comes back" {
+  play(() => {
+    salon = open_salon()
+    id = salon.log(head: "as-----")
+    wait(25h)
+    _ = salon.ama.send(salon.correction(id, "sa-----"))
+    tab = salon.grace.open_tab("/jobs/{id}/rate")
+    tab.click("Front left: 2 Slipping")
+    tab.click("Front right: 4 Secure")
+    tab.click("Check it before you save.")
+    tab.click("Rate this head")
+    expect tab.texts(css(".tag")) == ["2", "4"]
+  })
+}
