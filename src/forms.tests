@@ -1,7 +1,8 @@
 // What has to be true of each of the three long forms.
 import test_tabs { BrowserTab, css }
-import server/scenarios { TestClient }
+import server/scenarios { TestClient, wait }
 import ../share/head { Zone }
+import ./job_report { tones }
 import ./main { play }
 import ./salon { open_salon }
 
@@ -37,5 +38,87 @@ test "the arrow keys go round one section's choices, and never into another's" {
         expect tab.is_checked("{zone.label}: {choice}")
       }
     }
+  })
+}
+
+// ## Unsaved work
+
+fn Form.text_field(self) -> Str {
+  if self is :rating { "Advice for the apprentice" } else { "Notes" }
+}
+
+fn Form.day_field(self) -> Str {
+  if self is :rating { "Client came back on" } else { "Braided on" }
+}
+
+// This uses each kind of control that the form has.
+fn Form.fill_in(self, tab: BrowserTab) {
+  if self is :rating {
+    for zone in Zone.all { tab.click("{zone.label}: {@choices()[Int(zone) % 5]}") }
+  } else {
+    tab.type("Style", "Cornrows")
+    tab.type("Senior braider", "Salon owner")
+    tab.click("The right")
+    tab.click(css("[data-zone=crown]"))
+    tab.click("Left nape: Apprentice")
+  }
+
+  tab.type(@day_field(), "2027-02-20")
+  tab.type(@text_field(), "Fine hair")
+}
+
+fn Form.entries(self, tab: BrowserTab) -> List<Text> {
+  var fields: List<Text> = [@day_field(), @text_field()]
+  if self is not :rating { fields += ["Style", "Senior braider"] }
+  fields.map(field => tab.value(field)) + [tones(tab)] + tab.texts(css(".tag"))
+}
+
+type Interruption = reload | link_and_back | link_and_link | closed_tab
+
+// Returns the tab in which the form is open again.
+fn Interruption.happen_to(self, tab: BrowserTab, person: TestClient) -> BrowserTab {
+  address = tab.address()
+  if self is :link_and_back | :link_and_link { tab.click("Jobs") }
+  match self {
+    :reload => tab.reload()
+    :link_and_back => tab.back()
+    :link_and_link => tab.visit(address)
+    :closed_tab => {
+      tab.close()
+      return person.open_tab(address)
+    }
+  }
+
+  tab
+}
+
+test "all that was entered outlasts an interruption, and can then be saved" {
+  (form, interruption) = (each(Form.all), each(Interruption.all))
+  play(() => {
+    (person, address) = form.set_up()
+    first = person.open_tab(address)
+    form.fill_in(first)
+    entered = form.entries(first)
+    wait(2s)
+
+    again = interruption.happen_to(first, person)
+    expect form.entries(again) == entered
+    again.click(css("form button.primary"))
+    expect again.is_visible("History") and again.is_visible("Fine hair")
+  })
+}
+
+test "nothing comes back once a form has been saved or canceled" {
+  (form, is_saved) = (each(Form.all), each(true, false))
+  play(() => {
+    (person, address) = form.set_up()
+    tab = person.open_tab(address)
+    form.fill_in(tab)
+    wait(2s)
+    tab.click(if is_saved { css("form button.primary") } else { "Cancel" })
+    tab.visit(address)
+
+    elsewhere = person.open_tab(address, browser: "phone")
+    expect tab.screen() == elsewhere.screen()
   })
 }
