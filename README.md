@@ -58,13 +58,13 @@ The proofs about replies stop at the queries that are named above, so a new quer
 - That nothing else gives an apprentice away, such as a count or a refusal. src/access.tests tries every route in two salons that differ only in another's rating, her email address, or her job's style, sections, notes, day and senior. Which job numbers are in use isn't secret, and nothing tests how long a reply takes.
 - That a valid job, correction or rating is accepted, and saved as it was typed.
 - The rest of what's sent: the weak spots, the bars, the advice, the number of jobs not counted, the order of the styles, the seniors' lists of returns, a job's history, and that the jobs table leaves nothing out. src/model.tests compares most of these with a plain notebook, over generated seasons.
-- Everything that the page shows, including the totals, the labels and the drawings.
+- Everything that the page shows, including the totals, the labels and the drawings. Also that the forms work by keyboard, and keep what was entered through a reload, a link or a closed tab.
 - Accounts and roles, stale screens, people acting at once, lost replies, crashes and restarts.
 - That the built server gives the right figures for 3,000 jobs (test/busy_salon.mjs).
 
 ## Stet's parts
 
-The page uses the look, data_table, dialog, menus, toasts, tooltips, avatar and icons. The head and the bars are drawn by hand, since there's no part for charts. It leaves out combobox, since a salon's styles and seniors fit a plain select, which is easier on a phone. It leaves out tabs, since each screen has one subject and its own address, and shortcuts, since it's used at the chair. It leaves out uploads, since a photo would identify a client who is meant to be only a number.
+The page uses the look, data_table, drafts, dialog, menus, toasts, tooltips, avatar and icons. The head and the bars are drawn by hand, since there's no part for charts. It leaves out combobox, since a salon's styles and seniors fit a plain select, which is easier on a phone. It leaves out tabs, since each screen has one subject and its own address, and shortcuts, since it's used at the chair. It leaves out uploads, since a photo would identify a client who is meant to be only a number.
 
 ## Putting it online
 Stet's pages are experimental, and `stet doc KNOWN.pages` lists their known bugs.

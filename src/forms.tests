@@ -2,6 +2,7 @@
 import test_tabs { BrowserTab, css }
 import server/scenarios { TestClient, wait }
 import ../share/head { Zone }
+import ./account { sign_in_by_form }
 import ./job_report { tones }
 import ./main { play }
 import ./salon { open_salon }
@@ -120,5 +121,35 @@ test "nothing comes back once a form has been saved or canceled" {
 
     elsewhere = person.open_tab(address, browser: "phone")
     expect tab.screen() == elsewhere.screen()
+  })
+}
+
+test "an unsaved rating is erased from the device at a sign-out" {
+  play(() => {
+    (grace, address) = Form.rating.set_up()
+    tab = grace.open_tab(address)
+    Form.rating.fill_in(tab)
+    wait(2s)
+    tab.click("Your account")
+    tab.click("Sign out")
+    sign_in_by_form(tab, "grace", "a-password")
+    tab.visit(address)
+    expect tab.is_visible("0 of 7 rated. The job counts once they all are.")
+    expect not tab.screen().contains("Fine hair")
+  })
+}
+
+test "what can no longer go back into its form can still be read" {
+  form = each(Form.correction, Form.rating)
+  play(() => {
+    salon = open_salon()
+    (id, person) = (salon.log(), salon.owner)
+    address: Text = if form is :rating { "/jobs/{id}/rate" } else { "/jobs/{id}/correct" }
+    tab = person.open_tab(address)
+    form.fill_in(tab)
+    tab.click("Jobs")
+    salon.rate(id, "5555555")
+    tab.visit(address)
+    expect tab.is_visible("Fine hair")
   })
 }

@@ -16,8 +16,8 @@ import ./reset_screens
 import ./sign_in { Welcome }
 import ./styles_screen
 
-// The page's settings, which an ordinary app leaves as they are.
-const config = site.Config {}
+// A salon's tablet is shared, so an unsaved rating mustn't stay on it after a sign-out.
+const config = site.Config { erase_unsent_at_sign_out: true }
 
 // This takes a screen's place if there's no such address, or if a query that the screen awaits is
 // refused.

@@ -1,4 +1,5 @@
 // The screens for logging a job and for correcting one.
+import drafts
 import editing { Draft }
 import router
 import ../../share/head { Section, Zone }
@@ -38,9 +39,10 @@ view NewJobScreen() at "/log" in Shell {
       choices={@choices}
       number_hint="Leave it blank to get the next one."
     />
+    <drafts.Autosave name="new job"/>
     <div class="row">
       <button class="primary">"Save job"</button>
-      <button type="button" on.click={router.return_to("/")}>"Cancel"</button>
+      <button type="button" on.click={form.reset(); router.return_to("/")}>"Cancel"</button>
     </div>
   </form>
 }
@@ -64,9 +66,10 @@ view CorrectionScreen(id: Text) at "/jobs/{id}/correct" in Shell {
       choices={@saved.choices}
       number_hint="If you change it, change the client's booking too."
     />
+    <drafts.Autosave name="correction"/>
     <div class="row">
       <button class="primary">"Save job"</button>
-      <button type="button" on.click={router.return_to("/jobs/{id}")}>"Cancel"</button>
+      <button type="button" on.click={form.reset(); router.return_to("/jobs/{id}")}>"Cancel"</button>
     </div>
   </form>
 }

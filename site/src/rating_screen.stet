@@ -1,6 +1,7 @@
 // The sheet that a senior fills in at a return visit. It doesn't show who braided each section, so
 // that the hair is judged and not the braider.
 import calls
+import drafts
 import editing { Draft }
 import locale
 import router
@@ -52,9 +53,10 @@ view RatingScreen(id: Text) at "/jobs/{id}/rate" in Shell {
         </label>
       </div>
     </div>
+    <drafts.Autosave name="rating"/>
     <div class="row">
       <button class="primary">"Save rating"</button>
-      <button type="button" on.click={router.return_to("/jobs/{id}")}>"Cancel"</button>
+      <button type="button" on.click={form.reset(); router.return_to("/jobs/{id}")}>"Cancel"</button>
       <p class="muted">"After this, who braided what can't be changed."</p>
     </div>
   </form>
