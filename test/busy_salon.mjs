@@ -99,11 +99,22 @@ async function checkTheFigures() {
   console.timeEnd("three queries over every job")
 }
 
+// It may be answered or refused, as long as it doesn't keep a core from everyone else.
+async function askForAnAbsurdOrder() {
+  const ama = await signIn("ama")
+  const sort = Array.from({ length: 120_000 }, (_, i) => `s${i}`).join(",")
+  const began = performance.now()
+  await Promise.allSettled([ama("job_list/find", { query: { sort } })])
+  const seconds = (performance.now() - began) / 1000
+  assert.ok(seconds < 5, `one query took ${seconds.toFixed()} s`)
+}
+
 await start({})
 await kill()
 await start({ ADMIN_EMAIL: "owner@example.com", ADMIN_PASSWORD: password, SMTP: "log" })
 await fillTheSalon()
 await kill()
 await start({})
+await askForAnAbsurdOrder()
 await checkTheFigures()
 await kill()
