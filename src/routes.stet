@@ -20,6 +20,9 @@ import ./styles
 pub fn config() -> http.Config {
   http.Config {
     logged_params: ["id"],  // The log shows each mutation's id, so it mustn't be a secret.
+
+    // This is twice the largest form. A table's query of 1 MB would take 20 seconds to read.
+    max_body: 16 << 10,
   }
 }
 
