@@ -70,6 +70,15 @@ test "a job with no number gets the one after the highest, or else the lowest th
   })
 }
 
+test "one apprentice can't go on logging jobs without end" {
+  play(() => {
+    salon = open_salon()
+    logging = Server.jobs.log(salon.details())
+    for _ in 0..100 { _ = salon.ama.post_call(logging) }
+    expect salon.ama.send(logging) fails e and e.kind is :invalid
+  })
+}
+
 test "its apprentice or a senior corrects a job, until one section is rated" {
   play(() => {
     (salon, (bisi, _)) = (open_salon(), invited("Bisi"))
