@@ -88,12 +88,21 @@ data JobV1 {
 
 pub JobV1 is store.Row
 
-pub data JobIndexes { number: store.Index<Int>, apprentice: store.Index<Text> }
+// Nobody braids this many heads in a day. The seniors' screens read every job, so with no limit one
+// account could break them.
+pub const max_jobs_in_a_day = 40
+
+pub data JobIndexes {
+  number: store.Index<Int>,
+  apprentice: store.Index<Text>,
+  working_day: store.Index<(Text, Date)>,
+}
 
 pub JobIndexes is store.Indexes<Text, Job> {
   fn add_keys(edit self, _id: Text, job: Job) {
     @number.add_unique(job.number)
     @apprentice.add(job.apprentice_id)
+    @working_day.add((job.apprentice_id, job.braided_on))
   }
 }
 

@@ -86,6 +86,14 @@ pub State is saved_state.Stored {
       tx.keeps_rule("a job is logged soon after it's braided, and never before", possible_days)
     proved require kept_days
 
+    days_have_room = jobs.all_new_values(
+      before.jobs,
+      job => (job.apprentice_id, job.braided_on),
+      her_day => jobs.count_by(it => it.working_day, her_day) <= 40,
+    )
+    kept_limit = tx.keeps_rule("an apprentice has at most 40 jobs on one day", days_have_room)
+    proved require kept_limit
+
     rated_jobs_stay = job_rules.are_fixed_once_rated(before, after)
     kept_rated_jobs = tx.keeps_rule("a job is fixed once a rating is saved", rated_jobs_stay)
     proved require kept_rated_jobs

@@ -136,6 +136,17 @@ test "a job's day is neither in the future nor long past" {
     == "a job is logged soon after it's braided, and never before"
 }
 
+// The sample has three of hers on that day.
+test "an apprentice has at most 40 jobs on one day" {
+  rule = "an apprentice has at most 40 jobs on one day"
+  expect broken_by("ama", :apprentice, db => add_jobs(edit db, 37)) != rule
+  expect broken_by("ama", :apprentice, db => add_jobs(edit db, 38)) == rule
+}
+
+fn add_jobs(edit db: State, count: u8) {
+  for i in 0..Int(count) { db.jobs.put("new {i}", amas_job(100 + i)) }
+}
+
 // The sample has no accounts, so even Grace isn't a senior who works here.
 test "a job is shared with a senior braider who works here" {
   expect broken_by("ama", :apprentice, db => db.jobs.put("new", amas_job(9)))
