@@ -46,6 +46,7 @@ Judging:
 - A section is rated from 1 (came out) to 5 (like new). A head is "rough wear" if the senior's own worst section is 1 or 2.
 - The job number is the one on the salon's ticket, in digits only, so that it can't be a name. If it's left blank, the job gets one more than the highest in use. An apprentice can therefore tell that a number is in use, though not by whom.
 - A job can't be dated more than 90 days before it was logged.
+- An apprentice can't have more than 40 jobs dated on one day.
 - A rating can be saved part way and finished later, by any senior. The latest one saved is the one that counts.
 - A rating that was put on the wrong job can be withdrawn. That job then waits for its client again, and stays fixed.
 - "Latest" goes by the day of braiding and then by the job number, and not by when the client came back.

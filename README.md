@@ -28,6 +28,7 @@ For every change that the server can make:
 - Nobody removes or forges the record that someone else corrected a job.
 - From 24 hours after a job is logged, its apprentice can't change its number, style or day.
 - A job, a correction and a rating each carry the time at which they were saved. No return visit is dated before the braiding.
+- No job is added or moved to a day on which its apprentice already has 40.
 - Only seniors change the styles, and none is deleted.
 
 For the functions that judge, whatever sections, ratings and verdicts they're given:

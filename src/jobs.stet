@@ -37,6 +37,7 @@ export mutation log(user: User, edit db: State, edit tx: Tx, details: Details) -
   check_style(db, details.style_id)
   check_senior(tx, details.senior_id, user.id)
   check_day(details.braided_on, logged_at: tx.now, now: tx.now)
+  check_day_has_room(db, user.id, details.braided_on)
   number = details.number else next_number(db)
   check_number_is_free(db, number)
 
@@ -75,6 +76,7 @@ export mutation correct(
   if style_id != saved.style_id { check_style(db, style_id) }
   if senior_id != saved.senior_id { check_senior(tx, senior_id, saved.apprentice_id) }
   check_day(braided_on, logged_at: saved.logged_at, now: tx.now)
+  if braided_on != saved.braided_on { check_day_has_room(db, saved.apprentice_id, braided_on) }
   if number != saved.number { check_number_is_free(db, number) }
 
   job = Job { ..saved, number, style_id, braided_on, senior_id, sections, notes }
@@ -132,6 +134,19 @@ fn check_day(day: Date, logged_at: Moment, now: Moment) {
   if dates.is_too_old_to_log(day, logged_at) {
     fail calls.invalid(
       "A job can't be dated more than {dates.max_days_to_log} days before it's logged.",
+      field: "braided_on",
+    )
+  }
+}
+
+// Nobody braids this many heads in a day. The seniors' screens read every job, so with no limit one
+// account could break them.
+const max_jobs_in_a_day = 40
+
+fn check_day_has_room(db: State, apprentice_id: Str, day: Date) {
+  if db.jobs.count_by(it => it.working_day, (apprentice_id, day)) >= max_jobs_in_a_day {
+    fail calls.invalid(
+      "An apprentice can't have more than {max_jobs_in_a_day} jobs on one day.",
       field: "braided_on",
     )
   }

@@ -76,6 +76,14 @@ test "one apprentice can't go on logging jobs without end" {
     logging = Server.jobs.log(salon.details())
     for _ in 0..100 { _ = salon.ama.post_call(logging) }
     expect salon.ama.send(logging) fails e and e.kind is :invalid
+
+    // Her other days and other apprentices aren't affected, but she can't move a job to that day.
+    other = salon.rating_form(salon.log(on: "2027-02-02")).job
+    expect other.details.number == 41
+    _ = invited("Bisi").0.send(logging)
+    moving = Edit.of(other.details, Details { ..other.details, braided_on: day("2027-02-01") })
+    expect salon.ama.send(Server.jobs.correct(other.id, moving)) fails e
+      and e.message == "An apprentice can't have more than 40 jobs on one day."
   })
 }
 

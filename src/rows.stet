@@ -88,10 +88,6 @@ data JobV1 {
 
 pub JobV1 is store.Row
 
-// Nobody braids this many heads in a day. The seniors' screens read every job, so with no limit one
-// account could break them.
-pub const max_jobs_in_a_day = 40
-
 pub data JobIndexes {
   number: store.Index<Int>,
   apprentice: store.Index<Text>,

@@ -8,7 +8,8 @@ import { setTimeout as sleep } from "node:timers/promises"
 
 const jobCount = 3000
 const password = "a-long-enough-password"
-const today = new Date().toISOString().slice(0, 10)
+const startedAt = Date.now()
+const daysAgo = days => new Date(startedAt - days * 86_400_000).toISOString().slice(0, 10)
 const zones = ["front_left", "front_right", "left_side", "crown", "right_side", "left_nape", "right_nape"]
 
 let server
@@ -61,7 +62,7 @@ async function braid(apprentice, senior, choices, number) {
   const details = {
     number,
     style_id: choices.styles[number % choices.styles.length].id,
-    braided_on: today,
+    braided_on: daysAgo(number % 75), // That gives each day its full 40.
     senior_id: choices.seniors[0].id,
     sections: zones.map((zone, i) => ({ zone, braider: i < 3 ? "apprentice" : "senior" })),
     notes: "n".repeat(500),
@@ -72,7 +73,7 @@ async function braid(apprentice, senior, choices, number) {
   const { job, sheet } = await senior("ratings/form_for", { id })
   const herHold = number % 3 === 1 ? 4 : 3
   const marks = zones.map((zone, i) => ({ zone, hold: i < 3 ? herHold : 4 }))
-  const rated = { returned_on: today, marks, advice: "a".repeat(500) }
+  const rated = { returned_on: daysAgo(0), marks, advice: "a".repeat(500) }
   await senior("ratings/save", { seen: job, change: { was: sheet, now: rated } })
 }
 
