@@ -32,6 +32,13 @@ test "a senior adds and renames styles, but no two get the same name" with test_
   })
 }
 
+test "a doubled space doesn't make a second style" {
+  play(() => {
+    expect signed_in("owner").send(Server.styles.add("Box  braids")) fails e
+      and e.message == "“Box braids” is already on the list."
+  })
+}
+
 test "a retired style takes no new jobs, but its old ones go on" with test_tabs {
   play(() => {
     salon = open_salon()
