@@ -39,6 +39,37 @@ test "a doubled space doesn't make a second style" {
   })
 }
 
+table Unseen       | characters: Str {
+  space            | " "
+  tab              | "\t"
+  new_line         | "\n"
+  no_break_space   | "\u{a0}"
+  zero_width_space | "\u{200b}"
+  soft_hyphen      | "\u{ad}"
+  direction_mark   | "\u{200e}"
+}
+
+fn characters_of(run: [Unseen]) -> Text {
+  run[..min(4, run.size)].map(it => it.characters).join("")
+}
+
+test "a name is taken exactly if it reads the same as another" (
+  start: List<Unseen>,
+  middle: List<Unseen>,
+  end: List<Unseen>,
+) {
+  var db = State {}
+  db.styles.insert("box", rows.Style { name: "Box braids" })
+  word = each("braids", "BRAIDS", "twists")
+  typed: Text = "{characters_of(start)}Box {characters_of(middle)}{word}{characters_of(end)}"
+  if word == "twists" {
+    check_name_is_free(db, typed, "new")
+  } else {
+    expect check_name_is_free(db, typed, "new") fails e and e.kind is :invalid
+    check_name_is_free(db, typed, "box")
+  }
+}
+
 test "a retired style takes no new jobs, but its old ones go on" with test_tabs {
   play(() => {
     salon = open_salon()
