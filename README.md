@@ -61,6 +61,7 @@ The proofs about replies stop at the queries that are named above, so a new quer
 - The rest of what's sent: the weak spots, the bars, the advice, the number of jobs not counted, the order of the styles, the seniors' lists of returns, a job's history, and that the jobs table leaves nothing out. src/model.tests compares most of these with a plain notebook, over generated seasons.
 - Everything that the page shows, including the totals, the labels and the drawings. Also that the forms work by keyboard, and keep what was entered through a reload, a link or a closed tab.
 - Accounts and roles, stale screens, people acting at once, lost replies, crashes and restarts.
+- That a style is refused if only its spacing or invisible characters set it apart from another.
 - That a call of over 16 KiB is refused, and that the largest forms fit.
 - That the built server gives the right figures for 3,000 jobs (test/busy_salon.mjs).
 

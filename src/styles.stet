@@ -54,6 +54,17 @@ export mutation set_retired(user: User, edit db: State, id: Text, is_retired: Bo
 }
 
 fn check_name_is_free(db: State, name: Str, own_id: Str) {
-  (id, other) = db.styles.find(it => it.name, unicode.name_key(name)) else return
-  if id != own_id { fail calls.invalid("“{other.name}” is already on the list.") }
+  wanted = as_read(name)
+  for (id, other) in db.styles.all().to_list() {
+    if id != own_id and as_read(other.name) == wanted {
+      fail calls.invalid("“{other.name}” is already on the list.")
+    }
+  }
+}
+
+// This isn't the unique index's key, since a salon that already has such a pair then couldn't
+// start.
+fn as_read(name: Str) -> Text {
+  visible = unicode.split_where(unicode.name_key(name), unicode.is_default_ignorable).join("")
+  unicode.words(visible).join(" ")
 }
