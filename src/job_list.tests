@@ -47,3 +47,11 @@ test "the second page starts where the first one ends" {
     expect listed(salon.grace.open_tab("/jobs?page=2")) == ["Job 2", "Job 1"]
   })
 }
+
+test "a job is found by the name that the table gives it" {
+  play(() => {
+    salon = open_salon()
+    for _ in 0..2 { _ = salon.log() }
+    expect listed(salon.grace.open_tab("/jobs?search=Job+2")) == ["Job 2"]
+  })
+}
