@@ -1,8 +1,10 @@
+import calls { Edit }
 import test_tabs { BrowserTab, css }
 import server/scenarios
+import ./account
 import ./jobs
 import ./main { play }
-import ./people { invited }
+import ./people { id_of, invited }
 import ./salon { open_salon }
 
 with scenarios, test_tabs
@@ -53,5 +55,26 @@ test "a job is found by the name that the table gives it" {
     salon = open_salon()
     for _ in 0..2 { _ = salon.log() }
     expect listed(salon.grace.open_tab("/jobs?search=Job+2")) == ["Job 2"]
+  })
+}
+
+// The owner is called Jo, so that a search which took "Job" to be in every row would find too many.
+test "a row is found by any two of its job, style, apprentice and senior, as they're shown" {
+  play(() => {
+    (salon, (bisi, _)) = (open_salon(), invited("Bisi"))
+    _ = salon.owner.send(Server.account.rename(Edit.of("Salon owner", "Jo")))
+    _ = salon.log("Box braids")
+    details = jobs.Details { ..salon.details("Cornrows"), senior_id: id_of(salon.owner, "owner") }
+    id = bisi.send(Server.jobs.log(details))
+
+    cells = salon.grace.open_tab("/jobs").texts(css("tbody tr:first-child > *"))
+    shown = [0, 1, 2, 6].map(column => cells[column])
+    expect shown == ["Job 2", "Cornrows", "Bisi", "Jo"]
+    for one in shown {
+      for other in shown {
+        found = salon.grace.send(Server.job_list.find(Query { search: "{one} {other}" }))
+        expect found.rows.map(job => job.id) == [id]
+      }
+    }
   })
 }
