@@ -58,3 +58,4 @@ Judging:
 - A new salon starts with eight common styles. A style can be renamed or retired, but not deleted, and no two share a name, even with other capitals, extra spaces or invisible characters. A retired one isn't offered for new jobs, and its old jobs still count.
 - The server doesn't know the salon's time zone, so it refuses a day as "in the future" only if that day hasn't begun anywhere. A form starts with the device's own date.
 - A job, a correction or a rating that hasn't been saved stays on that device until it's saved or canceled, or its author signs out. If it can't go back into its form, as with a rating that was begun on an earlier day, it's listed to copy from.
+- The jobs table's search looks at a job's number, style, apprentice and senior, and not at its outcome or day.

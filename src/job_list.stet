@@ -16,7 +16,9 @@ export query find(user: User, db: State, now: Now, query: Query) -> ServerPage<S
   (statuses, styles) = (query.filter_values("status"), query.filter_values("style"))
   found.retain(job => statuses.is_empty() or statuses.has(job.status.name))
   found.retain(job => styles.is_empty() or styles.has(job.style))
-  for word in query.search_words() {
+
+  // Every row shows the word "Job", so that one rules nothing out.
+  for word in query.search_words().filter(typed => typed != "job") {
     invariant if db.is_valid() {
       every row in found { row.is_fit_for(user, db, now) }
     }
