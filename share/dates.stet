@@ -14,4 +14,6 @@ pub fn is_too_old_to_log(day: Date, logged_at: Moment) -> Bool {
 }
 
 // By then an apprentice may have seen or heard how the head is holding.
-pub fn is_late_change(changed_at: Moment, logged_at: Moment) -> Bool { changed_at - logged_at > 24h }
+pub fn is_late_change(changed_at: Moment, logged_at: Moment) -> Bool {
+  changed_at - logged_at > 24h
+}

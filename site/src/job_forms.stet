@@ -42,7 +42,15 @@ view NewJobScreen() at "/log" in Shell {
     <drafts.Autosave name="new job"/>
     <div class="row">
       <button class="primary">"Save job"</button>
-      <button type="button" on.click={form.reset(); router.return_to("/")}>"Cancel"</button>
+      <button
+        type="button"
+        on.click={
+          form.reset()
+          router.return_to("/")
+        }
+      >
+        "Cancel"
+      </button>
     </div>
   </form>
 }
@@ -69,7 +77,15 @@ view CorrectionScreen(id: Text) at "/jobs/{id}/correct" in Shell {
     <drafts.Autosave name="correction"/>
     <div class="row">
       <button class="primary">"Save job"</button>
-      <button type="button" on.click={form.reset(); router.return_to("/jobs/{id}")}>"Cancel"</button>
+      <button
+        type="button"
+        on.click={
+          form.reset()
+          router.return_to("/jobs/{id}")
+        }
+      >
+        "Cancel"
+      </button>
     </div>
   </form>
 }

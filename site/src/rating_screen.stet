@@ -56,7 +56,15 @@ view RatingScreen(id: Text) at "/jobs/{id}/rate" in Shell {
     <drafts.Autosave name="rating"/>
     <div class="row">
       <button class="primary">"Save rating"</button>
-      <button type="button" on.click={form.reset(); router.return_to("/jobs/{id}")}>"Cancel"</button>
+      <button
+        type="button"
+        on.click={
+          form.reset()
+          router.return_to("/jobs/{id}")
+        }
+      >
+        "Cancel"
+      </button>
       <p class="muted">"After this, who braided what can't be changed."</p>
     </div>
   </form>
