@@ -39,15 +39,20 @@ For the functions that judge, whatever sections, ratings and verdicts they're gi
 - A style "lasts as well" exactly when its last three counted jobs held as well. Otherwise it's "on the way" if the latest one did, "needs practice" if that fell short, and has "no result" if no job counts.
 - A job that doesn't count makes no difference to a style's standing, and no style needs practice unless a job fell short.
 
+For a call that's accepted:
+
+- A new job or a correction is saved as it was sent.
+- A sheet is saved as it was sent, and is then the one that counts. It's only accepted if the job is still as the senior saw it. Once she has withdrawn it, none counts.
+
 For what the server sends:
 
-- A job's outcome, on its own screen and in the jobs table, comes from its latest rating. Once a senior has saved a sheet, the marks that she gets back are the ones that count. Once she has withdrawn it, none do.
+- A job's outcome, on its own screen and in the jobs table, comes from its latest rating, and goes with that job's own style, day, sections and braiders. The marks on its screen are that rating's too.
 - Until a job has a rating, its sheet carries a warning exactly if the job records a correction by its apprentice over 24 hours after she logged it.
 - An apprentice's standings have each style that she has logged a job in, once. Each is worked out from all of her jobs in that style and no others, by day and then by number, using each job's latest rating. That covers her home screen, her progress screen and the seniors' overview.
 - A senior can open or look up any job, and an apprentice exactly her own. The jobs table sends her no row of anyone else's, and she's refused another's progress.
 - No query can look inside a saved rating except through one function, which opens it only for a senior or the apprentice whom it judges.
 
-The proofs about replies stop at the queries that are named above, so a new query needs a claim of its own. Most of them also rest on the ratings' being numbered and owned as the first list says. For ratings that an earlier release saved, that's checked and not proved.
+The proofs about calls and replies stop at those that are named above, so a new one needs a claim of its own. Most of them also rest on the ratings' being numbered and owned as the first list says. For ratings that an earlier release saved, that's checked and not proved.
 
 ## What's checked as it runs
 
@@ -57,8 +62,8 @@ The proofs about replies stop at the queries that are named above, so a new quer
 ## What's only tested
 
 - That nothing else gives an apprentice away, such as a count or a refusal. src/access.tests tries every route in two salons that differ only in another's rating, her email address, or her job's style, sections, notes, day and senior. Which job numbers are in use isn't secret, and nothing tests how long a reply takes.
-- That a valid job, correction or rating is accepted, and saved as it was typed.
-- The rest of what's sent: the weak spots, the bars, the advice, the number of jobs not counted, the order of the styles, the seniors' lists of returns, a job's history, and that the jobs table leaves nothing out. src/model.tests compares most of these with a plain notebook, over generated seasons.
+- That a valid job, correction or rating is accepted, and that the page sends what was typed.
+- The rest of what's sent: the weak spots, the bars, the advice, the number of jobs not counted, the order of the styles, the seniors' lists of returns, a job's history, and that the jobs table and the seniors' overview leave nothing out. src/model.tests compares most of these with a plain notebook, over generated seasons.
 - Everything that the page shows, including the totals, the labels and the drawings. Also that the forms work by keyboard, and keep what was entered through a reload, a link or a closed tab.
 - Accounts and roles, stale screens, people acting at once, lost replies, crashes and restarts.
 - That a style is refused if only its spacing or invisible characters set it apart from another.

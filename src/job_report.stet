@@ -29,6 +29,14 @@ export query get(user: User, db: State, now: Now, id: Text) -> JobReport {
     db.jobs.row(id) is some(saved) and result.summary.is_true_to(db, now, id, saved)
   }
 
+  // The marks that are drawn on the head are the ones that the outcome came from.
+  claim if succeeds and db.is_valid() {
+    match specs.latest_visit(db, id) {
+      some(latest) => result.sheet.marks == latest.marks
+      none => every mark in result.sheet.marks { mark.hold is none }
+    }
+  }
+
   job = access.job(db, user, id, :see)
   JobReport {
     job: LoggedJob(id, job),

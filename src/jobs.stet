@@ -22,6 +22,15 @@ pub data Details {
   notes: Note,
 }
 
+pub spec fn Details.describe(self, job: Job) -> Bool {
+  (@number is none or @number == job.number)
+    and @style_id == job.style_id
+    and @braided_on == job.braided_on
+    and @senior_id == job.senior_id
+    and @sections == job.sections
+    and @notes == job.notes
+}
+
 // A job as someone saw it. A call that rests on who braided what passes this back, and is refused
 // if the job has changed since.
 pub data LoggedJob { id: Text, details: Details }
@@ -33,6 +42,8 @@ pub fn LoggedJob.new(id: Str, job: Job) -> LoggedJob {
 
 // Returns the new job's id.
 export mutation log(user: User, edit db: State, edit tx: Tx, details: Details) -> Text {
+  claim if succeeds { db.jobs.row(result) is some(job) and details.describe(job) }
+
   access.check_may_log(user)
   check_style(db, details.style_id)
   check_senior(tx, details.senior_id, user.id)
@@ -65,6 +76,12 @@ export mutation correct(
   id: Text,
   change: Edit<Details>,
 ) -> Details {
+  claim if succeeds {
+    (old db).jobs.row(id) is some(earlier)
+      and db.jobs.row(id) is some(later)
+      and change.over(LoggedJob(id, earlier).details).describe(later)
+  }
+
   saved = access.job(db, user, id, :correct)
   Details { number: typed_number, style_id, braided_on, senior_id, sections, notes } =
     change.over(LoggedJob(id, saved).details)

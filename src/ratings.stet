@@ -69,7 +69,19 @@ export mutation save(
 ) -> Sheet {
   // The sheet that the senior gets back is the one that now counts.
   claim if succeeds and (old db).is_valid() {
-    specs.latest_visit(db, seen.value.id) is some(latest) and latest.marks == result.marks
+    specs.latest_visit(db, seen.value.id) is some(latest)
+      and latest.marks == result.marks
+      and latest.returned_on == result.returned_on
+      and latest.advice == result.advice
+  }
+
+  // It's the one that she filled in, and the job that it fixes is the one that she saw.
+  claim if succeeds and (old db).is_valid() and (old db).jobs.row(seen.value.id) is some(rated) {
+    result == change.over(sheet_of(rated, specs.latest_visit(old db, seen.value.id)))
+  }
+
+  claim if succeeds {
+    db.jobs.row(seen.value.id) is some(fixed) and seen.value.details.describe(fixed)
   }
 
   id = seen.value.id
@@ -114,6 +126,10 @@ fn checked_visit(sheet: Sheet, job: Job, now: Moment) -> Visit {
 fn wrong_day(reason: Str) -> calls.CallError { calls.invalid(reason, field: "returned_on") }
 
 fn add_rating(edit db: State, tx: Tx, id: Str, job: Job, visit: Visit?) {
+  claim if (old db).has_ratings_in_sequence() {
+    db.has_ratings_in_sequence() and specs.latest_visit(db, id) == visit
+  }
+
   rating = Rating { saved: Stamp { user_id: tx.user_id, at: tx.now }, visit }
   db.ratings.insert((id, db.ratings.count_under(id)), Private(job.apprentice_id, rating))
 }

@@ -28,7 +28,7 @@ pub data Summary {
 
 pub Summary is fields.Fields
 
-// It has this job's style and sections, and the outcome of its latest rating.
+// It has this job's style, day, braiders and sections, and the outcome of its latest rating.
 pub spec fn Summary.is_true_to(self, db: State, now: Moment, id: Str, job: Job) -> Bool {
   has_returned = specs.latest_visit(db, id) is not none
   days = time.date(now).day_number() - job.braided_on.day_number()
@@ -36,6 +36,9 @@ pub spec fn Summary.is_true_to(self, db: State, now: Moment, id: Str, job: Job) 
     and @number == job.number
     and @style_id == job.style_id
     and @style == db.styles.row(job.style_id)?.name
+    and @braided_on == job.braided_on
+    and @apprentice == (db.names.row(job.apprentice_id) else "Someone")
+    and @senior == (db.names.row(job.senior_id) else "Someone")
     and @sections == job.sections
     and @verdict == specs.verdict_on(db, id, job)
     and @status == status_of(@verdict, has_returned, days)
