@@ -3,10 +3,16 @@
 ## Open questions for the owner
 
 1. **When does a style "now last as well"?** The brief gives no number. Here it's when her three latest counted jobs in that style all held as well as the senior's. One that falls short starts the run again.
-2. **Should a head count if the senior's braids came out too?** The brief compares worst with worst, so it's a tie, and counts for the apprentice. Three such heads would show a style as lasting on thin evidence, so the app marks each one "rough wear".
+2. **Should a head count if the senior's braids came out too?** The brief compares worst with worst, so it's a tie, and counts for the apprentice. Three heads on which all her braids came out show as "lasts as well" if one of the senior's sections did too. Each job is marked "rough wear", but the style's badge isn't. The alternative is not to count such a head.
 3. **May a senior rate a head that she braided herself?** Here she may, since a small salon may have only one senior. Each rating shows who gave it.
 4. **Is the salon's owner a senior braider?** Here she is, so she can share a head and rate one.
 5. **Can more than two people share a head?** The brief says "both braiders", so a job has one apprentice and one senior.
+6. **Should the senior confirm a job when it's braided?** Here it's the apprentice's word. She can leave a bad head unlogged, or log one up to 90 days later, once she has seen which sections held, and the rating sheet doesn't warn of that. The alternatives are a confirmation, or a limit of a day or two.
+7. **Should all of a head be rated at one visit?** Here a rating can be finished at any time. If the senior's sections are rated after two days and the apprentice's after eight weeks, the extra wear is blamed on her. The alternative is to have every section rated again on a later day.
+8. **How soon can a return visit be?** Here it can be on the day of braiding, when every section is like new, and three such heads show as "lasts as well". The alternative is a least time, such as a week.
+9. **Should a freed job number be given out again?** Here, if the highest-numbered job is removed or renumbered, the next blank one can get its number. If that's still on a client's booking, a senior could rate the wrong job. The alternative is never to reuse one.
+10. **May two people have the same name?** Here anyone can take any name, so an apprentice could appear in a job's history under a senior's. It gives her no rights. The alternative is that only seniors set names.
+11. **Are two limits that the brief doesn't give right?** An apprentice has 24 hours to correct a job's number, style or day herself, and can have 40 jobs on one day.
 
 ## Rules that always hold
 

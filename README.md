@@ -70,6 +70,8 @@ The proofs about calls and replies stop at those that are named above, so a new 
 - That a call of over 16 KiB is refused, and that the largest forms fit.
 - That the built server gives the right figures for 3,000 jobs (test/busy_salon.mjs).
 
+The seniors' Returns, Apprentices and Jobs screens read every job. With the longest notes, they answer in 0.2 s for 20,000 jobs, and run out of a request's memory before 60,000.
+
 ## Stet's parts
 
 The page uses the look, data_table, drafts, dialog, menus, toasts, tooltips, avatar and icons. The head and the bars are drawn by hand, since there's no part for charts. It leaves out combobox, since a salon's styles and seniors fit a plain select, which is easier on a phone. It leaves out tabs, since each screen has one subject and its own address, and shortcuts, since it's used at the chair. It leaves out uploads, since a photo would identify a client who is meant to be only a number.
