@@ -2,12 +2,13 @@
 import calls { Edit, Seen }
 import test_tabs { css }
 import server/scenarios { wait }
+import ../share/dates { day }
 import ../share/head { marks_of }
 import ./job_report { tones }
 import ./jobs { Details }
 import ./main { play }
 import ./ratings
-import ./salon { open_salon }
+import ./salon { mark, open_salon }
 
 with scenarios, test_tabs
 
@@ -168,5 +169,27 @@ test "a senior who follows the warning's link still has her marks when she comes
     tab.click("Check it before you save.")
     tab.click("Rate this head")
     expect tab.texts(css(".tag")) == ["2", "4"]
+  })
+}
+
+test "a senior whose marked section is corrected to unbraided is told once, and then saves" {
+  play(() => {
+    salon = open_salon()
+    id = salon.log()
+    tab = salon.grace.open_tab("/jobs/{id}/rate")
+    mark(tab, "4434455")
+    tab.type("Client came back on", "2027-02-27")
+    tab.type("Advice for the apprentice", "Smaller partings.")
+    _ = salon.ama.send(salon.correction(id, "aa-ssss"))
+    wait(3s)
+    tab.click("Save rating")
+    expect tab.has_text(css("body"), "has changed since")
+
+    tab.click("Save rating")
+    expect tab.is_visible("Ama's braids held as well as Grace's")
+    expect tab.texts(css(".outcome dl > div")) == ["Ama's worst 4 Secure", "Grace's worst 4 Secure"]
+    expect tab.texts(css(".tag")) == ["4", "4", "4", "4", "5", "5"]
+    saved = salon.rating_form(id).sheet
+    expect saved.returned_on == day("2027-02-27") and saved.advice == "Smaller partings."
   })
 }

@@ -1,5 +1,6 @@
 // The people and the calls that the scenes share. A scene starts on Monday 2027-03-01.
 import calls { Edit, ExportCall, Seen }
+import test_tabs { BrowserTab }
 import server/scenarios { TestClient }
 import ../share/dates { day }
 import ../share/head { marks_of, sections_of }
@@ -83,4 +84,12 @@ pub fn Salon.rating(
 // Has Grace rate a job.
 pub fn Salon.rate(self, id: Str, holds: Str, on: Str = "2027-03-01", advice: jobs.Note = "") {
   _ = @grace.send(@rating(id, holds, on, advice))
+}
+
+// Picks these holds on an open sheet, and leaves the other sections alone.
+pub fn mark(tab: BrowserTab, holds: Str) {
+  names = ["Came out", "Slipping", "Loosening", "Secure", "Like new"]
+  for given in marks_of(holds) {
+    if given.hold is some(hold) { tab.click("{given.zone.label}: {hold} {names[hold - 1]}") }
+  }
 }
