@@ -3,7 +3,7 @@ import calls { Edit, Seen }
 import test_tabs { css }
 import server/scenarios { wait }
 import ../share/dates { day }
-import ../share/head { marks_of }
+import ../share/head { braided_zones, marks_of, sections_of }
 import ./job_report { tones }
 import ./jobs { Details }
 import ./main { play }
@@ -191,5 +191,69 @@ test "a senior whose marked section is corrected to unbraided is told once, and 
     expect tab.texts(css(".tag")) == ["4", "4", "4", "4", "5", "5"]
     saved = salon.rating_form(id).sheet
     expect saved.returned_on == day("2027-02-27") and saved.advice == "Smaller partings."
+  })
+}
+
+// Where the senior is when the job is corrected.
+type Whereabouts = watching | cut_off | on_another_screen
+
+// She has marked every section of "aaasss-" but the crown. Each case has the corrections in turn,
+// and the marks that she should be left with.
+test "whatever is corrected under a sheet, she keeps all that still applies and can save it" {
+  set_time_limit(2m)
+  whereabouts = each(Whereabouts.all)
+  (heads, kept) = each(
+    ("aa-sss-", "12-?45-"),
+    ("aaa-ss-", "123-45-"),
+    ("aaassss", "123?45?"),
+    ("-aass-s", "-23?4-?"),
+    ("sssaaa-", "123?45-"),
+    ("---a--s", "---?--?"),
+    ("aa-sss- aaasss-", "12??45-"),
+  )
+
+  play(() => {
+    salon = open_salon()
+    id = salon.log(head: "aaasss-")
+    tab = salon.grace.open_tab("/jobs/{id}/rate")
+    mark(tab, "123?45-")
+    tab.type("Client came back on", "2027-02-27")
+    tab.type("Advice for the apprentice", "Smaller partings.")
+    wait(2s)
+
+    // A section that's only unbraided for a moment has to be seen like that, to lose its mark.
+    corrections = heads.words().list()
+    for head in corrections[..corrections.size - 1] {
+      _ = salon.ama.send(salon.correction(id, head))
+      wait(3s)
+    }
+
+    head = corrections[corrections.size - 1]
+    if whereabouts is :cut_off { tab.set_network(:hold_streams) }
+    if whereabouts is :on_another_screen { tab.click("Jobs") }
+    _ = salon.ama.send(salon.correction(id, head))
+    wait(3s)
+    if whereabouts is :on_another_screen {
+      tab.visit("/jobs/{id}/rate")
+    } else {
+      tab.click("Save rating")
+      told = if whereabouts is :watching { "has changed since" } else { "This job was corrected" }
+      expect tab.has_text(css("body"), told)
+    }
+
+    holds = marks_of(kept).filter_map(it => "{try it.hold}")
+    expect tab.texts(css(".choice-row > span"))
+      == braided_zones(sections_of(head)).map(zone => "{zone.label}")
+    expect tab.texts(css(".tag")) == holds
+
+    wait(1s)
+    tab.click("Save rating")
+    if holds.is_empty() {
+      expect tab.is_visible("Rate at least one section.")
+    } else {
+      expect tab.address() == "/jobs/{id}" and tab.texts(css(".tag")) == holds
+      saved = salon.rating_form(id).sheet
+      expect saved.returned_on == day("2027-02-27") and saved.advice == "Smaller partings."
+    }
   })
 }
