@@ -1,5 +1,6 @@
 // All that's known about one job.
 import server/backend { Now, User }
+import ../share/head { Zone, hold_at }
 import ./access
 import ./account { name_of }
 import ./jobs { LoggedJob }
@@ -32,7 +33,9 @@ export query get(user: User, db: State, now: Now, id: Text) -> JobReport {
   // The marks that are drawn on the head are the ones that the outcome came from.
   claim if succeeds and db.is_valid() {
     match specs.latest_visit(db, id) {
-      some(latest) => result.sheet.marks == latest.marks
+      some(latest) => every zone: Zone {
+        hold_at(result.sheet.marks, zone) == hold_at(latest.marks, zone)
+      }
       none => every mark in result.sheet.marks { mark.hold is none }
     }
   }
@@ -41,7 +44,7 @@ export query get(user: User, db: State, now: Now, id: Text) -> JobReport {
   JobReport {
     job: LoggedJob(id, job),
     summary: summarize(db, user, now, id, job),
-    sheet: sheet_of(job, access.visit(db, user, id)),
+    sheet: sheet_of(access.visit(db, user, id)),
     history: history_of(db, user, id, job),
     is_fixed: access.is_fixed(db, id),
     may_correct: access.job_refusal(db, user, id, job, :correct) is none,
@@ -60,7 +63,7 @@ fn history_of(db: State, user: User, id: Str, job: Job) -> List<Event> {
     what: Happening = if rating.visit is none {
       :withdrew_rating
     } else {
-      :rated(sheet_of(job, rating.visit))
+      :rated(sheet_of(rating.visit))
     }
 
     history.push(event(db, rating.saved, what))

@@ -60,7 +60,7 @@ test "a senior is stopped once if sections are swapped while she rates" {
     wait(3s)
     tab.click("Save rating")
     expect tab.has_text(css("body"), "has changed since")
-    expect salon.rating_form(id).sheet.marks == marks_of("??-----")
+    expect salon.rating_form(id).sheet.marks == marks_of("???????")
 
     tab.click("Save rating")
     expect tab.is_visible("Partly rated") and tab.is_visible("Ama last corrected the job")
@@ -142,7 +142,7 @@ test "two seniors with the sheet open rate different sections, and neither's is 
     owner.click("Save rating")
     expect owner.is_checked("Front left: 2 Slipping")
     owner.click("Save rating")
-    expect salon.rating_form(id).sheet.marks == marks_of("25-----")
+    expect salon.rating_form(id).sheet.marks == marks_of("25?????")
   })
 }
 
@@ -195,7 +195,7 @@ test "a senior whose marked section is corrected to unbraided is told once, and 
 }
 
 // Where the senior is when the job is corrected.
-type Whereabouts = watching | cut_off | on_another_screen
+type Whereabouts = watching | already_saving | on_another_screen
 
 // She has marked every section of "aaasss-" but the crown. Each case has the corrections in turn,
 // and the marks that she should be left with.
@@ -226,19 +226,32 @@ test "whatever is corrected under a sheet, she keeps all that still applies and 
     for head in corrections[..corrections.size - 1] {
       _ = salon.ama.send(salon.correction(id, head))
       wait(3s)
+      tab.click("Save rating")
+      expect tab.has_text(css("body"), "has changed since")
+      wait(1s)
     }
 
     head = corrections[corrections.size - 1]
-    if whereabouts is :cut_off { tab.set_network(:hold_streams) }
-    if whereabouts is :on_another_screen { tab.click("Jobs") }
-    _ = salon.ama.send(salon.correction(id, head))
-    wait(3s)
-    if whereabouts is :on_another_screen {
-      tab.visit("/jobs/{id}/rate")
-    } else {
-      tab.click("Save rating")
-      told = if whereabouts is :watching { "has changed since" } else { "This job was corrected" }
-      expect tab.has_text(css("body"), told)
+    correction = salon.correction(id, head)
+    match whereabouts {
+      :watching => {
+        _ = salon.ama.send(correction)
+        wait(3s)
+        tab.click("Save rating")
+        expect tab.has_text(css("body"), "has changed since")
+      }
+      :already_saving => {
+        tab.set_network(:late_request(1500ms))
+        tab.click("Save rating")
+        _ = salon.ama.send(correction)
+        wait(3s)
+        expect tab.has_text(css("body"), "This job was corrected while you were rating it.")
+      }
+      :on_another_screen => {
+        tab.click("Jobs")
+        _ = salon.ama.send(correction)
+        tab.visit("/jobs/{id}/rate")
+      }
     }
 
     holds = marks_of(kept).filter_map(it => "{try it.hold}")

@@ -4,14 +4,15 @@ import time { Date }
 import server/backend { Tx, User }
 import server/private_rows { Private }
 import ../share/dates
-import ../share/head { Mark }
+import ../share/head { Mark, Zone, hold_at }
 import ./access
 import ./jobs { LoggedJob, Note }
 import ./rows { Job, Rating, Stamp, Visit }
 import ./specs
 import ./state { State }
 
-// What a senior fills in. It has a mark for each section that was braided.
+// What a senior fills in. It has a mark for every zone, so that a correction of the job doesn't
+// change the sheet under her. One that wasn't braided has no hold.
 pub data Sheet { returned_on: Date?, marks: List<Mark>, advice: Note }
 
 pub data RatingForm {
@@ -35,7 +36,7 @@ export query form_for(user: User, db: State, id: Text) -> RatingForm {
     job: LoggedJob(id, job),
     number: job.number,
     style: access.style_name(db, job.style_id),
-    sheet: sheet_of(job, access.visit(db, user, id)),
+    sheet: sheet_of(access.visit(db, user, id)),
     late_correction: if access.is_fixed(db, id) { none } else { late_correction(job) },
   }
 }
@@ -50,13 +51,12 @@ fn late_correction(job: Job) -> Moment? {
   late?.at
 }
 
-pub fn sheet_of(job: Job, saved: Visit?) -> Sheet {
-  if saved is some(Visit { returned_on, marks, advice }) {
-    return Sheet { returned_on, marks, advice }
+pub fn sheet_of(saved: Visit?) -> Sheet {
+  Sheet {
+    returned_on: saved?.returned_on,
+    marks: Zone.all.map(zone => Mark { zone, hold: hold_at(saved?.marks else [], zone) }),
+    advice: saved?.advice else "",
   }
-
-  unrated = head.braided_zones(job.sections).map(zone => Mark { zone, hold: none })
-  Sheet { returned_on: none, marks: unrated, advice: "" }
 }
 
 // Saving fixes the job, so this refuses if it has been corrected since the senior saw it.
@@ -70,14 +70,15 @@ export mutation save(
   // The sheet that the senior gets back is the one that now counts.
   claim if succeeds and (old db).is_valid() {
     specs.latest_visit(db, seen.value.id) is some(latest)
-      and latest.marks == result.marks
+      and (every mark in latest.marks { result.marks.has(mark) })
+      and (every mark in result.marks { mark.hold is none or latest.marks.has(mark) })
       and latest.returned_on == result.returned_on
       and latest.advice == result.advice
   }
 
   // It's the one that she filled in, and the job that it fixes is the one that she saw.
-  claim if succeeds and (old db).is_valid() and (old db).jobs.row(seen.value.id) is some(rated) {
-    result == change.over(sheet_of(rated, specs.latest_visit(old db, seen.value.id)))
+  claim if succeeds and (old db).is_valid() {
+    result == change.over(sheet_of(specs.latest_visit(old db, seen.value.id)))
   }
 
   claim if succeeds {
@@ -92,7 +93,7 @@ export mutation save(
   )
 
   saved = access.visit(db, user, id)
-  sheet = change.over(sheet_of(job, saved))
+  sheet = change.over(sheet_of(saved))
   visit = checked_visit(sheet, job, tx.now)
   if saved != visit { add_rating(edit db, tx, id, job, visit) }
   sheet
@@ -104,7 +105,7 @@ export mutation withdraw(user: User, edit db: State, edit tx: Tx, id: Text, seen
 
   job = access.job(db, user, id, :rate)
   saved = access.visit(db, user, id) else return
-  seen.check_unchanged(sheet_of(job, saved))
+  seen.check_unchanged(sheet_of(saved))
   add_rating(edit db, tx, id, job, none)
 }
 
@@ -112,15 +113,17 @@ fn checked_visit(sheet: Sheet, job: Job, now: Moment) -> Visit {
   returned_on = sheet.returned_on else fail wrong_day("Enter the day that the client came back.")
   if not dates.has_begun(returned_on, now) { fail wrong_day("That day hasn't come yet.") }
   if returned_on < job.braided_on { fail wrong_day("That's before this head was braided.") }
-  if sheet.marks.map(mark => mark.zone) != head.braided_zones(job.sections) {
+  braided = head.braided_zones(job.sections)
+  marks = sheet.marks.filter(mark => braided.has(mark.zone) or mark.hold is not none)
+  if marks.map(mark => mark.zone) != braided {
     fail calls.invalid("Those aren't the sections that were braided.")
   }
 
-  if not sheet.marks.any(mark => mark.hold is not none) {
+  if not marks.any(mark => mark.hold is not none) {
     fail calls.invalid("Rate at least one section.")
   }
 
-  Visit { returned_on, marks: sheet.marks, advice: sheet.advice }
+  Visit { returned_on, marks, advice: sheet.advice }
 }
 
 fn wrong_day(reason: Str) -> calls.CallError { calls.invalid(reason, field: "returned_on") }

@@ -1,5 +1,5 @@
 // Says how a job came out, and why.
-import ../../share/head { Braider, Hold, Mark }
+import ../../share/head { Braider, Hold, Mark, braided_zones, hold_at }
 import ../../share/status { weeks_to_return }
 import ../../share/verdict { Verdict }
 import ../../src/summary { Summary }
@@ -38,8 +38,8 @@ fn explanation(job: Summary, marks: [Mark]) -> Text {
   if job.verdict is some(compared) { return reason_for(compared) }
   match job.status {
     :part_rated => {
-      left = marks.count(mark => mark.hold is none).with_noun("section", "sections")
-      "With {left} still to rate, this job doesn't count yet."
+      left = braided_zones(job.sections).count(zone => hold_at(marks, zone) is none)
+      "With {left.with_noun("section", "sections")} still to rate, this job doesn't count yet."
     }
     :no_return =>
       "It's been over {weeks_to_return} weeks. This job is neither a pass nor a failure."

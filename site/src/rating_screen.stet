@@ -5,7 +5,7 @@ import drafts
 import editing { Draft }
 import locale
 import router
-import ../../share/head { Mark, Zone }
+import ../../share/head { Mark, Zone, braided_zones }
 import ../../src/ratings { Sheet }
 import ./head_map { HeadMap, Patch }
 import ./layout { Field, Shell }
@@ -19,7 +19,18 @@ view RatingScreen(id: Text) at "/jobs/{id}/rate" in Shell {
     if @shown.sheet.returned_on is none { new.returned_on.set(@opened_on) }
   })
 
-  live marks = @draft.marks.filter_map(mark => mark.value())
+  live braided = braided_zones(@shown.job.details.sections)
+  live all_marks = @draft.marks.filter_map(mark => mark.value())
+  live marks = @all_marks.filter(mark => @braided.has(mark.zone))
+
+  // The job may be corrected after she has marked a section, even while she's on another screen.
+  task clear_unbraided_sections {
+    restart on @braided, @all_marks
+
+    for mark in @all_marks.filter(it => it.hold is not none and not @braided.has(it.zone)) {
+      @draft.marks[Int(mark.zone)].hold.set(none)
+    }
+  }
 
   <title>"Rate job {@shown.number}"</title>
   <hgroup>
@@ -76,7 +87,7 @@ view HoldPicker(edit sheet: Draft<Sheet>, marks: List<Mark>) {
     <fieldset name="marks" class="stack">
       <hgroup><h2>"Rate each section"</h2><p role="status">{work_left(marks)}</p></hgroup>
       <div class="choice-rows">
-        for i, mark in marks {
+        for mark in marks {
           <div class="choice-row" role="radiogroup" aria-label={mark.zone.label}>
             <span>{mark.zone.label}</span>
             for hold in all_holds {
@@ -86,7 +97,7 @@ view HoldPicker(edit sheet: Draft<Sheet>, marks: List<Mark>) {
                   name="hold-{mark.zone.name}"
                   aria-label="{mark.zone.label}: {hold} {hold_name(hold)}"
                   value={hold}
-                  checked={edit @sheet.marks[i].hold}
+                  checked={edit @sheet.marks[Int(mark.zone)].hold}
                 />
                 <b>"{hold}"</b>
                 <span>{hold_name(hold)}</span>
