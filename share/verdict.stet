@@ -5,12 +5,12 @@ pub data Verdict { apprentice_worst: Hold, senior_worst: Hold }
 
 pub fn Verdict.held_as_well(self) -> Bool { @apprentice_worst >= @senior_worst }
 
-// Whether even the senior's braids did badly. It's shown, but never changes the outcome.
+// Whether even the senior's braids did badly. This is only shown, beside a job that counts.
 pub fn Verdict.is_rough_wear(self) -> Bool { @senior_worst <= 2 }
 
-// Returns none if the job doesn't count yet.
+// Returns none until the head is fully rated. finding.stet says whether the verdict counts.
 pub fn judge(sections: [Section], marks: [Mark]) -> Verdict? {
-  // A job counts exactly when both braiders have sections, and all of them have been rated.
+  // There's a verdict exactly when both braiders have sections, and all of them have been rated.
   claim (result is not none)
     == (is_fully_rated(:apprentice, sections, marks) and is_fully_rated(:senior, sections, marks))
   claim if result is some(verdict) {

@@ -134,7 +134,7 @@ test "an unsaved rating is erased from the device at a sign-out" {
     tab.click("Sign out")
     sign_in_by_form(tab, "grace", "a-password")
     tab.visit(address)
-    expect tab.is_visible("0 of 7 rated. The job counts once they all are.")
+    expect tab.is_visible("0 of 7 rated. The job can't count until they all are.")
     expect not tab.screen().contains("Fine hair")
   })
 }

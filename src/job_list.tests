@@ -78,3 +78,19 @@ test "a row is found by any two of its job, style, apprentice and senior, as the
     }
   })
 }
+
+test "the table shows the jobs that are too worn or too soon, and filters by each" {
+  play(() => {
+    salon = open_salon()
+    salon.rate(salon.log(on: "2027-02-01"), "1111555")
+    salon.rate(salon.log(on: "2027-02-23"), "5555555")
+    salon.rate(salon.log(on: "2027-02-22"), "5555555")
+
+    tab = salon.grace.open_tab("/jobs?filter=status:too_worn")
+    expect tab.texts(css("tbody tr"))
+      == ["Job 1 Box braids Ama Too worn to judge Feb 1, 2027 Grace"]
+    tab.visit("/jobs?filter=status:too_soon")
+    expect tab.texts(css("tbody tr"))
+      == ["Job 2 Box braids Ama Too soon to tell Feb 23, 2027 Grace"]
+  })
+}

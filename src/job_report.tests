@@ -4,7 +4,7 @@ import server/scenarios { becomes_true, kill, start, wait }
 import ../share/head { Zone }
 import ./main { play }
 import ./people { invited }
-import ./salon { open_salon }
+import ./salon { mark, open_salon }
 
 with scenarios, test_tabs
 
@@ -101,5 +101,60 @@ test "the sections are drawn clockwise from the face, with the client's left on 
           ?.ends_with("rotate({30 + 60 * i})")
         == true
     }
+  })
+}
+
+test "a head that came back early or worn gets its outcome, and says why if it doesn't count" {
+  too_soon = "Too soon to tell The client came back fewer than 7 days after the braiding, so this job doesn't count. It's neither a pass nor a failure."
+  too_worn = "Too worn to judge Both braiders had a section come out, so this job doesn't count. It's neither a pass nor a failure."
+  held =
+    "Ama's braids held as well as Grace's Her worst section did no worse than the senior's worst."
+  held_roughly =
+    "Ama's braids held as well as Grace's This head had rough wear, which isn't held against her."
+  fell_short =
+    "Ama's braids fell short of Grace's Her worst section did worse than all of the senior's."
+  cases = [
+    ("2027-02-23", "5555555", too_soon),
+    ("2027-02-22", "5555555", held),
+    ("2027-02-27", "2555555", fell_short),
+    ("2027-02-01", "1111555", too_worn),
+    ("2027-02-27", "1111555", too_worn),
+    ("2027-02-01", "2441555", held_roughly),
+    ("2027-02-01", "2222222", held_roughly),
+    ("2027-02-01", "1442555", fell_short),
+  ]
+
+  play(() => {
+    salon = open_salon()
+    tab = salon.ama.open_tab("/")
+    for (braided_on, holds, outcome) in cases {
+      id = salon.log(on: braided_on)
+      salon.rate(id, holds, advice: "Less gel.")
+      tab.visit("/jobs/{id}")
+      expect tab.texts(css(".outcome hgroup")) == [outcome]
+      expect tab.texts(css(".tag")).join("") == holds and tab.is_visible("Less gel.")
+    }
+  })
+}
+
+test "a job that's too worn or too soon stays fixed, and its rating can be replaced or withdrawn" {
+  holds = each("1111555", "5555555")
+  play(() => {
+    salon = open_salon()
+    id = salon.log(on: "2027-02-27")
+    salon.rate(id, holds)
+    expect salon.ama.send(salon.correction(id, "sssaaaa")) fails e and e.kind is :forbidden
+
+    tab = salon.grace.open_tab("/jobs/{id}")
+    tab.click("Change rating")
+    mark(tab, "2555???")
+    tab.click("Save rating")
+    expect tab.is_visible("Ama's braids fell short of Grace's")
+
+    salon.rate(id, holds)
+    tab.reload()
+    tab.click("Withdraw rating")
+    tab.click("Withdraw")
+    expect tab.is_visible("Waiting for the client to come back")
   })
 }

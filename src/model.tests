@@ -2,6 +2,7 @@
 // of the server's code. Heads and holds are written as in share/head.tests.
 import calls { Edit, Seen }
 import random
+import time
 import extra/data_table { Query }
 import server/scenarios { TestClient, kill, start }
 import ../share/dates { day }
@@ -22,7 +23,8 @@ with scenarios
 
 // ## The notebook
 
-// `holds` is none until the client has come back. `age` is the number of days since the braiding.
+// `holds` is none until the client has come back. `age` is the number of days since the braiding,
+// and `days_worn` is how many had passed when she came.
 data Entry {
   id: Text,
   apprentice: Int,
@@ -31,6 +33,7 @@ data Entry {
   age: Int,
   head: Text,
   holds: Text? = none,
+  days_worn: Int = 0,
   is_fixed: Bool = false,
 }
 
@@ -47,7 +50,9 @@ fn Entry.status(self) -> Status {
   }
 
   (some(hers), some(seniors)) = (@worst('a'), @worst('s')) else return :part_rated
-  if hers < seniors { :fell_short } else { :held_as_well }
+  if hers < seniors { return :fell_short }
+  if hers == '1' { return :too_worn }
+  if @days_worn <= 6 { :too_soon } else { :held_as_well }
 }
 
 // Returns the entries that count, oldest first.
@@ -92,7 +97,7 @@ const style_names: List<Text> = ["Box braids", "Box braids", "Cornrows"]
 const heads: List<Text> = ["aaassss", "sssaaaa", "asasas-", "a-----s", "-saaaaa"]
 
 // There are few, so that jobs often share a day. They include both sides of the 12 weeks.
-const ages: List<Int> = [0, 1, 30, 84, 85, 90]
+const ages: List<Int> = [0, 1, 7, 30, 30, 84, 85, 90]
 
 type Season {
   salon: Salon,
@@ -107,8 +112,12 @@ fn Season.new_entry(edit self, id: Str, apprentice: Int, number: JobNumber) -> E
   Entry { id, apprentice, number, style: @pick(style_names), age: @pick(ages), head: @pick(heads) }
 }
 
+fn days_ago(days: Int) -> time.Date {
+  day("2027-03-01").plus_days(-days) else panic("that's a real day")
+}
+
 fn Season.details(self, entry: Entry) -> Details {
-  braided_on = day("2027-03-01").plus_days(-entry.age) else panic("that's a real day")
+  braided_on = days_ago(entry.age)
   Details { ..@salon.details(entry.style, head: entry.head), number: entry.number, braided_on }
 }
 
@@ -148,7 +157,9 @@ fn Season.rate(edit self, at: Int) {
   }
 
   if @rng.below(6) == 0 and not holds.ends_with("-") { holds = "{holds.first_bytes(6)}?" }
-  @salon.rate(@notebook[at].id, holds)
+  days_worn = min(@pick([6, 7, 7, 90, 90, 90, 90, 90]), @notebook[at].age)
+  @salon.rate(@notebook[at].id, holds, on: "{days_ago(@notebook[at].age - days_worn)}")
+  @notebook[at].days_worn = days_worn
   @notebook[at].holds = holds
   @notebook[at].is_fixed = true
 }

@@ -58,7 +58,7 @@ test "progress shows the styles that last, the weak spots and the latest advice"
       "The last 3 in a row held as well.",
       "1 in a row, and 2 to go.",
       "The latest job fell short.",
-      "No head has been fully rated.",
+      "No job counts yet.",
     ]
     expect tab.texts(css(".counts")) == [
       "3 of 4 held as well · 2 not counted",
@@ -149,5 +149,41 @@ test "of two jobs on one day, the higher number is the later, whichever was logg
     salon.rate(salon.ama.send(Server.jobs.log(jobs.Details { ..details, number: 9 })), "1115555")
     salon.rate(salon.ama.send(Server.jobs.log(jobs.Details { ..details, number: 8 })), "5555555")
     expect comes_to_say(salon.ama.open_tab("/"), "The latest job fell short.")
+  })
+}
+
+test "three heads that are too worn give no result, on her screen and for the seniors" {
+  play(() => {
+    salon = open_salon()
+    for _ in 0..3 { salon.rate(salon.log("Cornrows"), "1111555") }
+    for tab in [salon.ama.open_tab("/"), salon.grace.open_tab("/apprentices/{salon.ama_id}")] {
+      expect tab.texts(css(".style-card"))
+        == ["Cornrows No result yet No job counts yet. 3 not counted"]
+      expect tab.count(css(".weak-spots .tag")) == 0
+    }
+
+    expect salon.grace.open_tab("/apprentices").texts(css(".apprentice li"))
+      == ["Cornrows No result yet"]
+  })
+}
+
+test "a head that's too worn or too soon doesn't add to a run, or break one" {
+  play(() => {
+    salon = open_salon()
+    for day in 1..=5 {
+      salon.rate(
+        salon.log(on: "2027-02-0{day}"),
+        if day == 3 { "1111111" } else { "4444444" },
+        on: if day == 4 { "2027-02-06" } else { "2027-03-01" },
+      )
+    }
+
+    tab = salon.ama.open_tab("/")
+    expect tab.texts(css(".style-card header, .next-step, .counts")) == [
+      "Box braids Lasts as well",
+      "The last 3 in a row held as well.",
+      "3 of 3 held as well · 2 not counted",
+    ]
+    expect tab.texts(css(".weak-spots .tag")) == ["0/3", "0/3", "0/3"]
   })
 }

@@ -24,7 +24,7 @@ test "one senior begins a rating without seeing who braided what, and another fi
     expect grace.value("Client came back on") == "2027-03-01"
     grace.click("Front left: 5 Like new")
     grace.click("Right nape: 4 Secure")
-    expect grace.is_visible("2 of 3 rated. The job counts once they all are.")
+    expect grace.is_visible("2 of 3 rated. The job can't count until they all are.")
     grace.click("Save rating")
     expect grace.is_visible("Partly rated") and not grace.is_visible("Remove")
 

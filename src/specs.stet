@@ -2,9 +2,11 @@
 // rows. Nothing here runs. It mustn't call access.stet, or one slip would change both.
 import server/backend { User }
 import server/private_rows { Private }
+import ../share/finding { Finding, finding_of }
+import ../share/head { hold_at }
 import ../share/roles { Role }
 import ../share/standing { Tally, tally_of }
-import ../share/verdict { Verdict, judge }
+import ../share/verdict { Verdict }
 import ./rows { Job, Rating, Visit }
 import ./state { State }
 
@@ -79,8 +81,17 @@ pub proof fn the_highest_numbered_rating_counts(db: State, job_id: Str, number: 
 
 // ## Judging
 
+pub spec fn finding_on(db: State, id: Str, job: Job) -> Finding? {
+  visit = try latest_visit(db, id)
+  finding_of(
+    job.sections,
+    visit.marks,
+    visit.returned_on.day_number() - job.braided_on.day_number(),
+  )
+}
+
 pub spec fn verdict_on(db: State, id: Str, job: Job) -> Verdict? {
-  judge(job.sections, (try latest_visit(db, id)).marks)
+  (try finding_on(db, id, job)).verdict()
 }
 
 // The verdict on each of these jobs that's in this style, in the same order.
@@ -106,4 +117,24 @@ pub spec fn are_standings_in(shown: [(Text, Text, Tally)], work: [(Text, Job)], 
         and name == db.styles.row(id)?.name
         and tally == tally_of(verdicts_in(id, work, db))
     }
+}
+
+// ## What must never mislead the owner about an apprentice
+
+// Every job that a tally takes for a pass was worn for a week, and none of her sections came out.
+pub proof fn a_pass_shows_that_her_braids_last(db: State, id: Str, job: Job) {
+  require verdict_on(db, id, job) is some(known) and known.held_as_well()
+  claim latest_visit(db, id) is some(visit)
+    and visit.returned_on.day_number() - job.braided_on.day_number() >= 7
+    and every section in job.sections {
+      if section.braider is :apprentice {
+        hold_at(visit.marks, section.zone) is some(hold) and hold > 1
+      }
+    }
+}
+
+// A tally ignores such a job, as share/standing.stet shows.
+pub proof fn too_worn_or_too_soon_is_neither_pass_nor_failure(db: State, id: Str, job: Job) {
+  require finding_on(db, id, job) is some(:too_worn | :too_soon)
+  claim verdict_on(db, id, job) is none
 }

@@ -3,12 +3,13 @@ import fields
 import time { Date }
 import server/backend { User }
 import ../share/dates
+import ../share/finding { Finding, finding_of }
 import ../share/head { Section }
 import ../share/status { Status, status_of }
-import ../share/verdict { Verdict, judge }
+import ../share/verdict { Verdict }
 import ./access
 import ./account { name_of }
-import ./rows { Job }
+import ./rows { Job, Visit }
 import ./specs
 import ./state { State }
 
@@ -30,7 +31,6 @@ pub Summary is fields.Fields
 
 // It has this job's style, day, braiders and sections, and the outcome of its latest rating.
 pub spec fn Summary.is_true_to(self, db: State, now: Moment, id: Str, job: Job) -> Bool {
-  has_returned = specs.latest_visit(db, id) is not none
   days = time.date(now).day_number() - job.braided_on.day_number()
   @id == id
     and @number == job.number
@@ -41,7 +41,7 @@ pub spec fn Summary.is_true_to(self, db: State, now: Moment, id: Str, job: Job) 
     and @senior == (db.names.row(job.senior_id) else "Someone")
     and @sections == job.sections
     and @verdict == specs.verdict_on(db, id, job)
-    and @status == status_of(@verdict, has_returned, days)
+    and @status == status_of(specs.finding_on(db, id, job), days)
 }
 
 // It's true to a saved job that `user` may see.
@@ -54,8 +54,7 @@ pub spec fn Summary.is_fit_for(self, user: User, db: State, now: Moment) -> Bool
 pub fn summarize(db: State, user: User, now: Moment, id: Str, job: Job) -> Summary {
   claim if db.is_valid() and specs.may_see_job(db, user, id) { result.is_true_to(db, now, id, job) }
 
-  visit = access.visit(db, user, id)
-  outcome = judge(job.sections, visit?.marks else [])
+  found = finding_at(access.visit(db, user, id), job)
   Summary {
     id,
     number: job.number,
@@ -65,13 +64,14 @@ pub fn summarize(db: State, user: User, now: Moment, id: Str, job: Job) -> Summa
     apprentice: name_of(db, job.apprentice_id),
     senior: name_of(db, job.senior_id),
     sections: job.sections,
-    status: status_of(
-      outcome,
-      has_returned: visit is not none,
-      days_since_braiding: dates.days_between(job.braided_on, time.date(now)),
-    ),
-    verdict: outcome,
+    status: status_of(found, dates.days_between(job.braided_on, time.date(now))),
+    verdict: found?.verdict(),
   }
+}
+
+pub fn finding_at(rated: Visit?, job: Job) -> Finding? {
+  visit = try rated
+  finding_of(job.sections, visit.marks, dates.days_between(job.braided_on, visit.returned_on))
 }
 
 pub fn summarize_all(db: State, user: User, now: Moment, jobs: [(Text, Job)]) -> List<Summary> {

@@ -57,7 +57,7 @@ async function invite(owner, name) {
   return signIn(name)
 }
 
-// Of each three jobs, one holds as well, one falls short, and one's client never returns.
+// Of each three jobs, one ties, one falls short, and one's client never returns.
 async function braid(apprentice, senior, choices, number) {
   const details = {
     number,
@@ -93,11 +93,13 @@ async function checkTheFigures() {
   console.time("three queries over every job")
   const [{ styles }] = await owner("apprentices/list")
   const total = figure => styles.reduce((sum, style) => sum + style.tally[figure], 0)
-  assert.equal(total("counted"), (jobCount / 3) * 2)
-  assert.equal(total("held_as_well"), jobCount / 3)
+  const tooSoon = 2 * 40 // These are the ties that were braided 1 and 4 days ago.
+  assert.equal(total("counted"), (jobCount / 3) * 2 - tooSoon)
+  assert.equal(total("held_as_well"), jobCount / 3 - tooSoon)
   assert.equal((await owner("job_list/find", { query: {} })).total, jobCount)
   assert.equal((await owner("job_list/find", { query: { filter: "status:waiting" } })).total, jobCount / 3)
   console.timeEnd("three queries over every job")
+  assert.equal((await owner("job_list/find", { query: { filter: "status:too_soon" } })).total, tooSoon)
 }
 
 // It may be answered or refused, as long as it doesn't keep a core from everyone else.

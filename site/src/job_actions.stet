@@ -23,13 +23,13 @@ view RatingButtons(report: JobReport) {
   if @status is not :waiting | :no_return { <WithdrawButton report={report}/> }
   <a
     class="button"
-    class.primary={report.summary.verdict is none}
+    class.primary={@status is :waiting | :no_return | :part_rated}
     href="/jobs/{report.job.id}/rate"
   >
     match @status {
       :waiting | :no_return => "Rate this head"
       :part_rated => "Finish rating"
-      :held_as_well | :fell_short => "Change rating"
+      :too_soon | :too_worn | :held_as_well | :fell_short => "Change rating"
     }
   </a>
 }

@@ -1,4 +1,5 @@
 // Says how a job came out, and why.
+import ../../share/finding { days_to_tell }
 import ../../share/head { Braider, Hold, Mark, braided_zones, hold_at }
 import ../../share/status { weeks_to_return }
 import ../../share/verdict { Verdict }
@@ -28,7 +29,7 @@ fn headline(job: Summary) -> Text {
   match job.status {
     :waiting => "Waiting for the client to come back"
     :no_return => "The client hasn't come back"
-    :part_rated => "Partly rated"
+    :part_rated | :too_soon | :too_worn => job.status.label
     :held_as_well => "{job.apprentice}'s braids held as well as {job.senior}'s"
     :fell_short => "{job.apprentice}'s braids fell short of {job.senior}'s"
   }
@@ -41,6 +42,8 @@ fn explanation(job: Summary, marks: [Mark]) -> Text {
       left = braided_zones(job.sections).count(zone => hold_at(marks, zone) is none)
       "With {left.with_noun("section", "sections")} still to rate, this job doesn't count yet."
     }
+    :too_soon => "The client came back fewer than {days_to_tell} days after the braiding, so this job doesn't count. It's neither a pass nor a failure."
+    :too_worn => "Both braiders had a section come out, so this job doesn't count. It's neither a pass nor a failure."
     :no_return =>
       "It's been over {weeks_to_return} weeks. This job is neither a pass nor a failure."
     else => "Put job number {job.number} on her booking, so that a senior can find it at her return visit."

@@ -15,10 +15,10 @@ pub view StatusBadge(job: Summary) {
 }
 
 table tone_of(status: Status) -> Literal {
-  :held_as_well          => "success"
-  :fell_short            => "danger"
-  :part_rated            => "warning"
-  :waiting or :no_return => ""
+  :held_as_well                                    => "success"
+  :fell_short                                      => "danger"
+  :part_rated                                      => "warning"
+  :waiting or :no_return or :too_soon or :too_worn => ""
 }
 
 // The apprentice's worst section against the senior's, if the job counts.

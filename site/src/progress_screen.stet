@@ -20,7 +20,7 @@ pub view ProgressReport(shown: Progress, is_own: Bool) {
     <hgroup>
       <h1>{@heading}</h1>
       <p>
-        "A style lasts as well once {run_needed} rated jobs in a row hold as well as the senior's."
+        "A style lasts as well once {run_needed} counted jobs in a row hold as well as the senior's."
       </p>
     </hgroup>
     if is_own { <LogJobButton/> }

@@ -112,8 +112,8 @@ view HoldPicker(edit sheet: Draft<Sheet>, marks: List<Mark>) {
 
 fn work_left(marks: [Mark]) -> Text {
   rated = marks.count(mark => mark.hold is not none)
-  if rated == marks.size { return "All {rated} are rated, so this job will count." }
-  "{rated} of {marks.size} rated. The job counts once they all are."
+  if rated == marks.size { return "All {rated} are rated." }
+  "{rated} of {marks.size} rated. The job can't count until they all are."
 }
 
 fn patch_for(zone: Zone, marks: [Mark]) -> Patch {

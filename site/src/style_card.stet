@@ -70,7 +70,7 @@ fn next_step(tally: Tally) -> Text {
     :lasts_as_well => "The last {tally.run} in a row held as well."
     :on_the_way => "{tally.run} in a row, and {run_needed - tally.run} to go."
     :needs_practice => "The latest job fell short."
-    :no_result => "No head has been fully rated."
+    :no_result => "No job counts yet."
   }
 }
 
