@@ -44,7 +44,7 @@ Judging:
 - A head has seven sections. One can be left unbraided, as for a shaved side.
 - A section is rated from 1 (came out) to 5 (like new). A head is "rough wear" if the senior's own worst section is 1 or 2.
 - A fully rated job is "too worn to judge" if both worst sections are 1. Otherwise, one that would hold as well is "too soon to tell" if the client came back fewer than 7 days after the braiding. One that falls short counts however early she came. This goes for every rating, whenever it was saved.
-- A too-soon job is listed on Returns as waiting, until 12 weeks after its braiding. Its number opens its sheet, even after that.
+- A too-soon job is listed on Returns as waiting, until 12 weeks after its braiding. Its number opens its sheet, even after that. "See them all" filters the jobs table by outcome, so that shows the older ones too.
 - The job number is the one on the salon's ticket, in digits only, so that it can't be a name. If it's left blank, the job gets one more than the highest in use, which may be one that a removed job had. An apprentice can therefore tell that a number is in use, though not by whom.
 - A job can't be dated more than 90 days before it was logged.
 - An apprentice can't have more than 40 jobs dated on one day.

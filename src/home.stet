@@ -1,12 +1,15 @@
 // The first screen: her own progress for an apprentice, and the return visits for a senior.
 import calls
+import time
 import server/backend { Now, User }
+import ../share/dates
+import ../share/status { weeks_to_return }
 import ./access
 import ./jobs { JobNumber }
 import ./progress { Progress, progress_of }
 import ./specs
 import ./state { State }
-import ./summary { Summary, summarize_all }
+import ./summary { Summary, finding_at, summarize_all }
 
 pub type Home = for_apprentice(progress: Progress) | for_senior(visits: Visits)
 
@@ -26,12 +29,18 @@ export query get(user: User, db: State, now: Now) -> Home {
   ratable = access.jobs(db, user)
     .filter(((id, job)) => access.job_refusal(db, user, id, job, :rate) is none)
   summaries = summarize_all(db, user, now, ratable)
-  waiting = summaries.filter(job => job.status is :waiting)
+  waiting = summaries.filter(job => is_expected_back(job, now))
   :for_senior(Visits {
     part_rated: summaries.filter(job => job.status is :part_rated),
     expected: waiting[..min(expected_shown, waiting.size)],
     waiting_count: waiting.size,
   })
+}
+
+// A client who came back too soon may still come again.
+fn is_expected_back(job: Summary, now: Moment) -> Bool {
+  job.status is :waiting | :too_soon
+    and dates.days_between(job.braided_on, time.date(now)) <= weeks_to_return * 7
 }
 
 pub data Found { id: Text, is_to_rate: Bool }
@@ -50,6 +59,6 @@ export query look_up(user: User, db: State, number: JobNumber) -> Found {
   Found {
     id,
     is_to_rate: access.job_refusal(db, user, id, job, :rate) is none
-      and access.visit(db, user, id) is none,
+      and finding_at(access.visit(db, user, id), job) is none | some(:too_soon),
   }
 }

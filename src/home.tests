@@ -68,3 +68,22 @@ test "a long wait list is counted in full, and leads to the rest" {
     expect tab.count(css(".row-link")) == 21
   })
 }
+
+test "a too-soon job waits for a return until 12 weeks after its braiding, and a worn one doesn't" {
+  play(() => {
+    salon = open_salon()
+    salon.rate(salon.log(on: "2026-12-06"), "5555555", on: "2026-12-08")
+    salon.rate(salon.log(on: "2026-12-07"), "5555555", on: "2026-12-08")
+    salon.rate(salon.log(on: "2027-02-27"), "1111555")
+    for _ in 0..20 { _ = salon.log() }
+
+    tab = salon.grace.open_tab("/")
+    expect tab.is_visible("Waiting for a return (21)")
+    expect tab.texts(css(".waiting li div a"))[..2] == ["Job 2 · Box braids", "Job 4 · Box braids"]
+    tab.click("See them all")
+    expect tab.is_visible("Job 2") and not tab.is_visible("Job 3")
+    expect [1, 2, 3].map(number => salon.grace.send(Server.home.look_up(number)).is_to_rate)
+      == [true, true, false]
+    expect not salon.ama.send(Server.home.look_up(2)).is_to_rate
+  })
+}

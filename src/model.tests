@@ -219,7 +219,11 @@ fn Season.expect_agreement(self) {
 
   :for_senior(visits) = @salon.grace.send(Server.home.get()) else panic("Grace is a senior")
   by_age = @notebook.sorted_by(entry => (-entry.age, entry.number))
-  waiting = by_age.filter(entry => entry.status() is :waiting).map(entry => entry.id)
+  waiting = by_age
+    .filter(
+      entry => entry.status() is :waiting or (entry.status() is :too_soon and entry.age <= 84)
+    )
+    .map(entry => entry.id)
   expect visits.waiting_count == waiting.size
   expect visits.expected.map(job => job.id) == waiting[..min(20, waiting.size)]
   expect visits.part_rated.map(job => job.id)

@@ -29,7 +29,7 @@ view ReturnVisits(visits: Visits) {
     <header>
       <h2>"Waiting for a return ({visits.waiting_count})"</h2>
       if visits.waiting_count > visits.expected.size {
-        <a href="/jobs?filter=status:waiting">"See them all"</a>
+        <a href="/jobs?filter=status:waiting,status:too_soon">"See them all"</a>
       }
     </header>
     if visits.expected.is_empty() {
