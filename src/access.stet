@@ -169,8 +169,16 @@ pub fn visit(db: State, user: User, job_id: Str) -> Visit? {
       == if specs.may_see_job(db, user, job_id) { specs.latest_visit(db, job_id) } else { none }
   }
 
-  latest = try db.ratings.get((job_id, db.ratings.count_under(job_id) - 1))
-  (try open_rating(user, latest)).visit
+  (try latest_rating(db, user, job_id)).visit
+}
+
+pub fn latest_rating(db: State, user: User, job_id: Str) -> Rating? {
+  claim if db.is_valid() {
+    result
+      == if specs.may_see_job(db, user, job_id) { specs.latest_rating(db, job_id) } else { none }
+  }
+
+  open_rating(user, try db.ratings.get((job_id, db.ratings.count_under(job_id) - 1)))
 }
 
 // This is the only way to look inside a rating, as a claim in main.stet says.

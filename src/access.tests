@@ -92,6 +92,8 @@ test "an apprentice can't tell another's style, sections, notes, day or senior" 
       style: "Box braids",
       sheet: Sheet { returned_on: none, marks: marks_of("???????"), advice: "" },
       late_correction: none,
+      lapsed_rating: none,
+      lapses: 0,
     }
 
     for outsider in [bisi, anonymous()] { pry(outsider, guessed) }

@@ -4,9 +4,9 @@ import calls { Edit, Seen }
 import random
 import time
 import extra/data_table { Query }
-import server/scenarios { TestClient, kill, start }
+import server/scenarios { TestClient, kill, start, wait }
 import ../share/dates { day }
-import ../share/head { Zone, sections_of }
+import ../share/head { Zone, marks_of, sections_of }
 import ../share/standing { Tally }
 import ../share/status { Status }
 import ./apprentices
@@ -230,6 +230,14 @@ fn Season.expect_agreement(self) {
     == by_age.filter(entry => entry.status() is :part_rated).map(entry => entry.id)
 }
 
+fn Season.expect_sheets(self, is_next_day: Bool) {
+  for entry in @notebook {
+    has_lapsed = is_next_day and entry.status() is :part_rated | :too_soon
+    holds: Text = if entry.holds is some(saved) and not has_lapsed { saved } else { "???????" }
+    expect @salon.rating_form(entry.id).sheet.marks == marks_of(holds.replace("-", "?"))
+  }
+}
+
 // A season is long enough for old jobs to drop out of the bars and the weak spots.
 test "the server agrees with a notebook all season, and after a crash" (seed: u32) {
   set_time_limit(5m)
@@ -247,5 +255,8 @@ test "the server agrees with a notebook all season, and after a crash" (seed: u3
     kill()
     start([])
     season.expect_agreement()
+    season.expect_sheets(is_next_day: false)
+    wait(25h)
+    season.expect_sheets(is_next_day: true)
   })
 }

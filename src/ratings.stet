@@ -1,7 +1,7 @@
 // Rating how well each section of a job has held, when its client comes back.
 import calls { Edit, Seen }
 import time { Date }
-import server/backend { Tx, User }
+import server/backend { Now, Tx, User }
 import server/private_rows { Private }
 import ../share/dates
 import ../share/head { Mark, Zone, hold_at }
@@ -10,10 +10,15 @@ import ./jobs { LoggedJob, Note }
 import ./rows { Job, Rating, Stamp, Visit }
 import ./specs
 import ./state { State }
+import ./summary { finding_at }
 
 // What a senior fills in. It has a mark for every zone, so that a correction of the job doesn't
 // change the sheet under her. One that wasn't braided has no hold.
 pub data Sheet { returned_on: Date?, marks: List<Mark>, advice: Note }
+
+spec fn Sheet.is_blank(self) -> Bool {
+  @returned_on is none and @advice == "" and every mark in @marks { mark.hold is none }
+}
 
 pub data RatingForm {
   job: LoggedJob,
@@ -21,9 +26,23 @@ pub data RatingForm {
   style: Text,
   sheet: Sheet,
   late_correction: Moment?,
+
+  // When the job's latest rating was saved, if it has lapsed. That's why the sheet is blank.
+  lapsed_rating: Moment?,
+
+  // How many of its ratings have lapsed. A sheet that's open starts over when this goes up.
+  lapses: Int,
 }
 
-export query form_for(user: User, db: State, id: Text) -> RatingForm {
+export query form_for(user: User, db: State, now: Now, id: Text) -> RatingForm {
+  claim if succeeds and db.is_valid() {
+    if specs.is_left_unfinished(db, id, now) {
+      result.sheet.is_blank() and result.lapsed_rating is not none
+    } else {
+      result.sheet == sheet_of(specs.latest_visit(db, id)) and result.lapsed_rating is none
+    }
+  }
+
   // Until a job is fixed, the senior is warned exactly if its apprentice has corrected it late.
   claim if succeeds and db.ratings.count_in(:under(id)) == 0 and db.jobs.row(id) is some(saved) {
     (result.late_correction is not none) == any stamp in saved.corrections {
@@ -32,13 +51,37 @@ export query form_for(user: User, db: State, id: Text) -> RatingForm {
   }
 
   job = access.job(db, user, id, :rate)
+  latest = access.latest_rating(db, user, id)
   RatingForm {
     job: LoggedJob(id, job),
     number: job.number,
     style: access.style_name(db, job.style_id),
-    sheet: sheet_of(access.visit(db, user, id)),
+    sheet: sheet_of(visit_to_go_on_from(latest, job, now)),
     late_correction: if access.is_fixed(db, id) { none } else { late_correction(job) },
+    lapsed_rating: if has_lapsed(latest, job, now) { latest?.saved.at } else { none },
+    lapses: count_lapses(access.ratings(db, user, id), job, now),
   }
+}
+
+// A head is rated at one visit, or the wear between two would be blamed on whoever was rated last.
+// So a rating that's left unfinished for over a day lapses, and the next one starts from nothing.
+fn has_lapsed(saved: Rating?, job: Job, now: Moment) -> Bool {
+  rating = saved else return false
+  now - rating.saved.at > 24h and finding_at(rating.visit, job) is some(:part_rated | :too_soon)
+}
+
+fn visit_to_go_on_from(latest: Rating?, job: Job, now: Moment) -> Visit? {
+  if has_lapsed(latest, job, now) { none } else { latest?.visit }
+}
+
+fn count_lapses(history: [Rating], job: Job, now: Moment) -> Int {
+  var lapses = 0
+  for i, rating in history {
+    stood_until = history.get(i + 1)?.saved.at else now
+    if has_lapsed(rating, job, stood_until) { lapses += 1 }
+  }
+
+  lapses
 }
 
 // An apprentice who corrects a job days later may have seen how it has held, so the senior is told
@@ -78,7 +121,12 @@ export mutation save(
 
   // It's the one that she filled in, and the job that it fixes is the one that she saw.
   claim if succeeds and (old db).is_valid() {
-    result == change.over(sheet_of(specs.latest_visit(old db, seen.value.id)))
+    if specs.is_left_unfinished(old db, seen.value.id, tx.now) {
+      // She began with a blank sheet, so the unfinished rating has lent it nothing.
+      sheet_of(none).is_blank() and result == change.over(sheet_of(none))
+    } else {
+      result == change.over(sheet_of(specs.latest_visit(old db, seen.value.id)))
+    }
   }
 
   claim if succeeds {
@@ -92,7 +140,7 @@ export mutation save(
     message: "This job was corrected while you were rating it. Check it, and then save again.",
   )
 
-  saved = access.visit(db, user, id)
+  saved = visit_to_go_on_from(access.latest_rating(db, user, id), job, tx.now)
   sheet = change.over(sheet_of(saved))
   visit = checked_visit(sheet, job, tx.now)
   if saved != visit { add_rating(edit db, tx, id, job, visit) }

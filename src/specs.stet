@@ -59,15 +59,17 @@ pub spec fn is_oldest_first(listed: [(Text, Job)]) -> Bool {
 
 // ## Ratings
 
-// What a job's latest rating found. The lemma below shows that this is the latest.
-pub spec fn latest_visit(db: State, job_id: Str) -> Visit? {
+// The lemma below shows that this is the latest.
+pub spec fn latest_rating(db: State, job_id: Str) -> Rating? {
   count = db.ratings.count_in(:under(job_id))
   if not 0 < count <= Int.max_value() { return none }
-  visit_in(try db.ratings.row((job_id, count - 1)))
+  rating_in(try db.ratings.row((job_id, count - 1)))
 }
 
-spec fn visit_in(stored: Private<Rating>) -> Visit? {
-  (try stored.read(private_rows.read_as(stored.owner))).visit
+pub spec fn latest_visit(db: State, job_id: Str) -> Visit? { (try latest_rating(db, job_id)).visit }
+
+spec fn rating_in(stored: Private<Rating>) -> Rating? {
+  stored.read(private_rows.read_as(stored.owner))
 }
 
 // A new rating goes after the others, so the one with the highest number was saved last.
@@ -75,7 +77,7 @@ pub proof fn the_highest_numbered_rating_counts(db: State, job_id: Str, number: 
   require db.is_valid()
   require every other: Int { other <= number or db.ratings.row((job_id, other)) is none }
   claim if db.ratings.row((job_id, number)) is some(stored) {
-    latest_visit(db, job_id) == visit_in(stored)
+    latest_rating(db, job_id) == rating_in(stored)
   }
 }
 
@@ -92,6 +94,14 @@ pub spec fn finding_on(db: State, id: Str, job: Job) -> Finding? {
 
 pub spec fn verdict_on(db: State, id: Str, job: Job) -> Verdict? {
   (try finding_on(db, id, job)).verdict()
+}
+
+// The job is partly rated or too soon to tell, and has been for over 24 hours.
+pub spec fn is_left_unfinished(db: State, id: Str, now: Moment) -> Bool {
+  db.jobs.row(id) is some(job)
+    and finding_on(db, id, job) is some(:part_rated | :too_soon)
+    and latest_rating(db, id) is some(latest)
+    and now - latest.saved.at > 24h
 }
 
 // The verdict on each of these jobs that's in this style, in the same order.

@@ -6,31 +6,13 @@ import editing { Draft }
 import locale
 import router
 import ../../share/head { Mark, Zone, braided_zones }
-import ../../src/ratings { Sheet }
+import ../../src/ratings { RatingForm, Sheet }
 import ./head_map { HeadMap, Patch }
 import ./layout { Field, Shell }
 import ./wording { all_holds, hold_name, today }
 
 view RatingScreen(id: Text) at "/jobs/{id}/rate" in Shell {
   live shown = await Server.ratings.form_for(id)
-  live decision = calls.deciding_on(@shown.job)
-  var opened_on = today()
-  var draft = Draft.of(@shown.sheet).preset((edit new) => {
-    if @shown.sheet.returned_on is none { new.returned_on.set(@opened_on) }
-  })
-
-  live braided = braided_zones(@shown.job.details.sections)
-  live all_marks = @draft.marks.filter_map(mark => mark.value())
-  live marks = @all_marks.filter(mark => @braided.has(mark.zone))
-
-  // The job may be corrected after she has marked a section, even while she's on another screen.
-  task clear_unbraided_sections {
-    restart on @braided, @all_marks
-
-    for mark in @all_marks.filter(it => it.hold is not none and not @braided.has(it.zone)) {
-      @draft.marks[Int(mark.zone)].hold.set(none)
-    }
-  }
 
   <title>"Rate job {@shown.number}"</title>
   <hgroup>
@@ -47,6 +29,36 @@ view RatingScreen(id: Text) at "/jobs/{id}/rate" in Shell {
       </span>
     </p>
   }
+  if @shown.lapsed_rating is some(at) {
+    <p class="alert">
+      "This sheet is blank because the last rating was saved over 24 hours ago, on {locale.date_time(at)}. A head is judged at one visit, so rate every section as it is today."
+    </p>
+  }
+
+  // Nothing that was entered before a rating lapsed may go into the next, even if it wasn't saved.
+  <SheetForm id={id} shown={@shown} key={@shown.lapses}/>
+}
+
+view SheetForm(id: Text, shown: RatingForm) {
+  live decision = calls.deciding_on(shown.job)
+  var opened_on = today()
+  var draft = Draft.of(shown.sheet).preset((edit new) => {
+    if shown.sheet.returned_on is none { new.returned_on.set(@opened_on) }
+  })
+
+  live braided = braided_zones(shown.job.details.sections)
+  live all_marks = @draft.marks.filter_map(mark => mark.value())
+  live marks = @all_marks.filter(mark => @braided.has(mark.zone))
+
+  // The job may be corrected after she has marked a section, even while she's on another screen.
+  task clear_unbraided_sections {
+    restart on @braided, @all_marks
+
+    for mark in @all_marks.filter(it => it.hold is not none and not @braided.has(it.zone)) {
+      @draft.marks[Int(mark.zone)].hold.set(none)
+    }
+  }
+
   <form
     edits={edit @draft}
     key={id}
@@ -64,7 +76,7 @@ view RatingScreen(id: Text) at "/jobs/{id}/rate" in Shell {
         </label>
       </div>
     </div>
-    <drafts.Autosave name="rating"/>
+    <drafts.Autosave name={if shown.lapses == 0 { "rating" } else { "rating {shown.lapses}" }}/>
     <div class="row">
       <button class="primary">"Save rating"</button>
       <button
