@@ -92,6 +92,7 @@ test "an apprentice can't tell another's style, sections, notes, day or senior" 
       style: "Box braids",
       sheet: Sheet { returned_on: none, marks: marks_of("???????"), advice: "" },
       late_correction: none,
+      days_logged_late: none,
       lapsed_rating: none,
       lapses: 0,
     }

@@ -270,3 +270,29 @@ test "whatever is corrected under a sheet, she keeps all that still applies and 
     }
   })
 }
+
+test "a sheet says if its job was logged over 2 days after the braiding, until a rating is saved" {
+  play(() => {
+    salon = open_salon()
+    (prompt, late) = (salon.log(on: "2027-02-27"), salon.log(on: "2027-02-26"))
+
+    // It goes by the day of logging, and not by today.
+    wait(24h * 5)
+    tab = salon.grace.open_tab("/jobs/{prompt}/rate")
+    expect tab.count(css(".alert")) == 0
+    tab.visit("/jobs/{late}/rate")
+    logged_late = "This job was logged 3 days after it was braided, so the apprentice may already have seen how it was holding."
+    expect tab.texts(css(".alert")) == [logged_late]
+
+    _ = salon.ama.send(salon.correction(late, "sssaaaa"))
+    tab.reload()
+    expect tab.count(css(".alert")) == 2 and tab.is_visible(logged_late)
+    expect tab.has_text(css("main"), "The apprentice changed this job on Mar 6, 2027")
+
+    mark(tab, "4444444")
+    tab.click("Save rating")
+    expect tab.is_visible("Ama's braids held as well as Grace's")
+    tab.click("Change rating")
+    expect tab.count(css(".alert")) == 0
+  })
+}

@@ -27,6 +27,9 @@ pub data RatingForm {
   sheet: Sheet,
   late_correction: Moment?,
 
+  // How many days after its braiding the job was logged, if that's worth a warning.
+  days_logged_late: Int?,
+
   // When the job's latest rating was saved, if it has lapsed. That's why the sheet is blank.
   lapsed_rating: Moment?,
 
@@ -50,14 +53,26 @@ export query form_for(user: User, db: State, now: Now, id: Text) -> RatingForm {
     }
   }
 
+  // She's also warned if it was logged over 2 days after its braiding, until a rating is saved.
+  claim if succeeds and db.jobs.row(id) is some(saved) {
+    spec days = time.date(saved.logged_at).day_number() - saved.braided_on.day_number()
+    if days > 2 and db.ratings.count_in(:under(id)) == 0 {
+      result.days_logged_late == days
+    } else {
+      result.days_logged_late is none
+    }
+  }
+
   job = access.job(db, user, id, :rate)
   latest = access.latest_rating(db, user, id)
+  is_fixed = access.is_fixed(db, id)
   RatingForm {
     job: LoggedJob(id, job),
     number: job.number,
     style: access.style_name(db, job.style_id),
     sheet: sheet_of(visit_to_go_on_from(latest, job, now)),
-    late_correction: if access.is_fixed(db, id) { none } else { late_correction(job) },
+    late_correction: if is_fixed { none } else { late_correction(job) },
+    days_logged_late: if is_fixed { none } else { days_logged_late(job) },
     lapsed_rating: if has_lapsed(latest, job, now) { latest?.saved.at } else { none },
     lapses: count_lapses(access.ratings(db, user, id), job, now),
   }
@@ -92,6 +107,12 @@ fn late_correction(job: Job) -> Moment? {
   })
 
   late?.at
+}
+
+// The same goes for one who logs a job days after braiding it.
+fn days_logged_late(job: Job) -> Int? {
+  days = dates.days_between(job.braided_on, time.date(job.logged_at))
+  if days > 2 { days } else { none }
 }
 
 pub fn sheet_of(saved: Visit?) -> Sheet {

@@ -21,6 +21,11 @@ view RatingScreen(id: Text) at "/jobs/{id}/rate" in Shell {
       "{@shown.style}, braided {locale.date(@shown.job.details.braided_on)}. Who braided each section is left off this sheet, so rate just what you see."
     </p>
   </hgroup>
+  if @shown.days_logged_late is some(days) {
+    <p class="alert warning">
+      "This job was logged {days} days after it was braided, so the apprentice may already have seen how it was holding."
+    </p>
+  }
   if @shown.late_correction is some(at) {
     <p class="alert warning">
       <span>
