@@ -50,7 +50,7 @@ Judging:
 - An apprentice can't have more than 40 jobs dated on one day.
 - A senior may rate a head that she braided herself. Each rating shows who gave it.
 - A rating can be saved part way and finished within 24 hours, by any senior. The latest one saved is the one that counts.
-- Over 24 hours after a partly rated or too-soon job's latest rating was saved, its sheet is blank, has today's date and says why. A sheet that's open at that time starts over too. The earlier rating stays on the job's screen until another is saved, and in its history for good. Any other job's sheet opens with its saved marks.
+- Over 24 hours after a partly rated or too-soon job's latest rating was saved, its sheet is blank, has today's date and says why. A sheet that's open at that time starts over too, and anything unsaved on it is listed to copy from. The earlier rating stays on the job's screen until another is saved, and in its history for good. Any other job's sheet opens with its saved marks.
 - If a job is corrected while a senior is rating it, she's told once, and can then save. Her sheet has just the sections that are now braided, and keeps her marks on those, her date and her advice. A section that becomes braided starts unrated.
 - If a job was logged more than 2 days after its day of braiding, going by the date in UTC, its sheet says how many days after, until a rating is saved. The job still counts.
 - A rating that was put on the wrong job can be withdrawn. That job then waits for its client again, and stays fixed.

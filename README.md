@@ -1,6 +1,8 @@
 # Braids That Last
 
-A web app for a braiding salon. An apprentice logs a head that she shared with a senior, under a job number, by marking who braided each section. When the client comes back, a senior rates how each section has held, on a sheet that leaves off who braided it. The app compares the apprentice's worst section with the senior's worst, and shows the styles in which her work now lasts as well, and the parts of the head to practice.
+A web app for a braiding salon. An apprentice logs a head that she shared with a senior, under a job number, by marking who braided each section. When the client comes back, a senior rates how each section has held, on a sheet that leaves off who braided it. The app compares the apprentice's worst section with the senior's worst, and shows the styles in which her work now lasts as well, and the parts of the head to practice. A head that's too worn to judge, or that came back too soon to tell, is neither a pass nor a failure.
+
+The app can't know of a head that's never logged, so an apprentice's standing is only as complete as her log. It does warn the senior of one that was logged over 2 days after its braiding.
 
 NOTES.md has the salon's rules, and the questions that the brief left open.
 
@@ -13,7 +15,7 @@ Open http://127.0.0.1:8081, and sign in with those as the salon's owner. Set you
     stet prove --thorough             # proves the claims
     stet test --thorough --scripts    # runs the tests, and then tries the built server
 
-Start reading at share/verdict.stet and share/standing.stet, which judge a head and a style. src/state.stet has the rules that every change has to pass, and src/access.stet says who may see and do what. src/specs.stet says what the claims mean by "her jobs" and "its latest rating". The rest of src/ is what the screens in site/src/ call.
+Start reading at share/verdict.stet, share/finding.stet and share/standing.stet, which judge a head, say whether it counts, and judge a style. src/state.stet has the rules that every change has to pass, and src/access.stet says who may see and do what. src/specs.stet says what the claims mean by "her jobs" and "its latest rating". The rest of src/ is what the screens in site/src/ call.
 
 ## What's proved
 
@@ -33,9 +35,11 @@ For every change that the server can make:
 
 For the functions that judge, whatever sections, ratings and verdicts they're given:
 
-- A job counts exactly when both braiders have sections and all of those are rated. It falls short exactly when the apprentice's worst is below the senior's worst.
+- A job is judged exactly when both braiders have sections and all of those are rated. It falls short exactly when the apprentice's worst is below the senior's worst, however early the client came back.
 - So rough wear isn't blamed on her, and good sections don't hide a bad one.
-- A job that doesn't count is "partly rated" if its client has come back. Otherwise it's "waiting" for 84 days, and then "no return".
+- A judged job is "too worn" exactly when both worst sections are 1. Otherwise it's "too soon" exactly when it didn't fall short and was worn for under 7 days. Those two don't count, and every other judged job does.
+- So no job that's taken for a pass was worn for under 7 days, or had a section of hers come out. The days go by the dates that were entered.
+- A job that isn't judged is "partly rated" if its client has come back. Otherwise it's "waiting" for 84 days, and then "no return".
 - A style "lasts as well" exactly when its last three counted jobs held as well. Otherwise it's "on the way" if the latest one did, "needs practice" if that fell short, and has "no result" if no job counts.
 - A job that doesn't count makes no difference to a style's standing, and no style needs practice unless a job fell short.
 
@@ -43,11 +47,14 @@ For a call that's accepted:
 
 - A new job or a correction is saved as it was sent.
 - A sheet is saved as it was sent, and is then the one that counts. It's only accepted if the job is still as the senior saw it. Once she has withdrawn it, none counts.
+- Over 24 hours after a partly rated or too-soon job's latest rating was saved, a sheet is only accepted as an edit of a blank one, and the server adds nothing to it. That the page starts an open sheet over is only tested.
 
 For what the server sends:
 
 - A job's outcome, on its own screen and in the jobs table, comes from its latest rating, and goes with that job's own style, day, sections and braiders. The marks on its screen are that rating's too.
 - Until a job has a rating, its sheet carries a warning exactly if the job records a correction by its apprentice over 24 hours after she logged it.
+- A sheet says how many days late its job was logged exactly if that's more than 2, and no rating has been saved.
+- A sheet is blank, and carries the reason, once a partly rated or too-soon job's latest rating is over 24 hours old. Otherwise it has the latest rating's marks.
 - An apprentice's standings have each style that she has logged a job in, once. Each is worked out from all of her jobs in that style and no others, by day and then by number, using each job's latest rating. That covers her home screen, her progress screen and the seniors' overview.
 - A senior can open or look up any job, and an apprentice exactly her own. The jobs table sends her no row of anyone else's, and she's refused another's progress.
 - No query can look inside a saved rating except through one function, which opens it only for a senior or the apprentice whom it judges.
@@ -63,8 +70,8 @@ The proofs about calls and replies stop at those that are named above, so a new 
 
 - That nothing else gives an apprentice away, such as a count or a refusal. src/access.tests tries every route in two salons that differ only in another's rating, her email address, or her job's style, sections, notes, day and senior. Which job numbers are in use isn't secret, and nothing tests how long a reply takes.
 - That a valid job, correction or rating is accepted, and that the page sends what was typed.
-- The rest of what's sent: the weak spots, the bars, the advice, the number of jobs not counted, the order of the styles, the seniors' lists of returns, a job's history, and that the jobs table and the seniors' overview leave nothing out. src/model.tests compares most of these with a plain notebook, over generated seasons.
-- Everything that the page shows, including the totals, the labels and the drawings. Also that the forms work by keyboard, and keep what was entered through a reload, a link or a closed tab.
+- The rest of what's sent: the weak spots, the bars, the advice, the number of jobs not counted, the order of the styles, the seniors' lists of returns, whether a job's number opens its sheet, a job's history, and that the jobs table and the seniors' overview leave nothing out. src/model.tests compares most of these with a plain notebook, over generated seasons.
+- Everything that the page shows, including the totals, the labels and the drawings. Also that the forms work by keyboard, and keep what was entered through a reload, a link or a closed tab, and that a sheet keeps what still applies when its job is corrected.
 - Accounts and roles, stale screens, people acting at once, lost replies, crashes and restarts.
 - That a style is refused if only its spacing or invisible characters set it apart from another.
 - That a call of over 16 KiB is refused, and that the largest forms fit.
