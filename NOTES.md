@@ -2,15 +2,15 @@
 
 ## Open questions for the owner
 
-1. **Should finishing a rating in stages start its 24 hours again?** They run from the latest save, so a sheet that's added to every 23 hours keeps its first marks for days. The alternative is to count from the first save of that visit.
+1. **Should a former apprentice or a retired style still carry a label?** "Signed off" and "On hold" stay on her card and on Apprentices, as part of the record, and a senior can still take the sign-off back. "Ready to sign off" is hidden, since nobody could act on it.
 
 ## Rules that always hold
 
 Who may do what:
 
 - Only people who were invited can sign in. A visitor sees nothing of the salon.
-- An apprentice logs her own jobs, and can correct who braided what until they're rated. She sees her own jobs, ratings and progress, and never another apprentice's.
-- A senior braider sees every job and every apprentice's progress. She rates jobs, corrects or removes unrated ones, keeps the list of styles, and invites or disables apprentices.
+- An apprentice logs her own jobs, and can correct who braided what until they're rated. She sees her own jobs, ratings, progress and sign-offs, and never another apprentice's.
+- A senior braider sees every job and every apprentice's progress. She rates jobs, corrects or removes unrated ones, signs apprentices off, keeps the list of styles, and invites or disables apprentices.
 - An owner is a senior braider who also gives out roles.
 
 Jobs and ratings:
@@ -39,6 +39,12 @@ Judging:
 - A job that's too worn or too soon is neither a pass nor a failure. It doesn't add to a run, break one or enter "Where to practice".
 - Rough wear isn't blamed on the learner, and good sections never hide a bad one.
 
+Signing off:
+
+- Nobody shows as "Signed off" in a style unless a senior signed her off in it, and she's still ready in it now.
+- Only a senior signs off or takes back, under her own name, and never for herself, even after a promotion.
+- No sign-off or taking back is ever changed or lost.
+
 ## Other rules that a user would notice
 
 - A head has seven sections. One can be left unbraided, as for a shaved side.
@@ -50,7 +56,7 @@ Judging:
 - An apprentice can't have more than 40 jobs dated on one day.
 - A senior may rate a head that she braided herself. Each rating shows who gave it.
 - A rating can be saved part way and finished within 24 hours, by any senior. The latest one saved is the one that counts.
-- Over 24 hours after a partly rated or too-soon job's latest rating was saved, its sheet is blank, has today's date and says why. A sheet that's open at that time starts over too, and anything unsaved on it is listed to copy from. The earlier rating stays on the job's screen until another is saved, and in its history for good. Any other job's sheet opens with its saved marks.
+- Over 24 hours after a partly rated or too-soon job's latest rating was saved, its sheet is blank, has today's date and says why. Each save starts the 24 hours again. A sheet that's open at that time starts over too, and anything unsaved on it is listed to copy from. The earlier rating stays on the job's screen until another is saved, and in its history for good. Any other job's sheet opens with its saved marks.
 - If a job is corrected while a senior is rating it, she's told once, and can then save. Her sheet has just the sections that are now braided, and keeps her marks on those, her date and her advice. A section that becomes braided starts unrated.
 - If a job was logged more than 2 days after its day of braiding, going by the date in UTC, its sheet says how many days after, until a rating is saved. The job still counts.
 - A rating that was put on the wrong job can be withdrawn. That job then waits for its client again, and stays fixed.
@@ -59,6 +65,16 @@ Judging:
 - A style that doesn't yet last as well is "on the way" if its latest counted job held as well, and "needs practice" if that fell short. With no counted job, it has "no result yet".
 - After 12 weeks with no rating, a job is listed as "no return". It can still be rated.
 - "Where to practice" looks at her last 12 counted jobs, in any style. A section is red if it did worse than the senior's worst at least a quarter of the times that she braided it.
+- Her run in a style is her counted jobs since the last that fell short. She has shown a section if she braided it on a job in that run, and it was rated 3 or better. She's ready when the run has at least three jobs that between them show all seven sections.
+- Her card names the sections still to show, and so does the form for a new job once she picks the style. The drawn head labels the client's left and right.
+- A senior can sign her off in a style in which she's ready, unless she's already "Signed off", and may add a note of up to 500 characters. The sign-off rests on the whole run.
+- If the run or her sign-off has changed since the senior saw them, nothing is saved and she's told. A new rating of one of the run's jobs is such a change. A job that's outside the run and stays outside it isn't.
+- Her latest sign-off is "On hold" while a job of hers in the style falls short that's the first it rests on or comes after it, or while the jobs that it rests on wouldn't make her ready by themselves. That goes by the latest ratings, so mending one can lift the hold. Further good jobs can't, but once she's ready she can be signed off afresh.
+- A hold links to the jobs at fault. Those are the ones that fell short, and those of the sign-off's own that have lost something which the rest don't make up for.
+- A senior can take back the latest sign-off, on hold or not, with a reason of up to 500 characters that isn't blank. That doesn't bring back an earlier one. If her sign-off has changed since the senior saw it, nothing is saved.
+- After a taking back she isn't ready until her run has a job braided after that day, going by the date in UTC. The jobs of any later sign-off have to go on including such a job.
+- Her card lists every sign-off and taking back, oldest first. Apprentices begins with the holds and then those ready to sign off, each by name and then style. Someone who is on hold and ready again is listed once, as a hold. Styles tells only seniors who's signed off, and the rating sheet shows none of this.
+- A promoted or disabled apprentice, or a retired style, gets no new sign-off, and is left out of that list and those names until she or the style returns. Renaming a style keeps its sign-offs.
 - Two people may have the same name.
 - Only a senior who has accepted her invitation, and isn't disabled, can be put on a job. Jobs that already name her keep her.
 - A job shows everyone who has corrected it, and when each last did, but not what they changed. If its apprentice did so over 24 hours after logging it, the rating sheet warns of that until a rating is saved.
