@@ -2,6 +2,7 @@
 import calls
 import server/backend { Now, User }
 import ../share/head { Zone, hold_at }
+import ../share/readiness { Gaps, gaps_in, run_of }
 import ../share/standing { Tally, tally_of }
 import ./access
 import ./rows { Visit }
@@ -32,6 +33,7 @@ pub data StyleProgress {
   tally: Tally,
   uncounted: Int,
   latest: List<Summary>,
+  gaps: Gaps,
 }
 
 // How often she has braided a section lately, and how often it did worse than the senior's worst.
@@ -109,6 +111,7 @@ fn style_progress(id: Str, jobs: [Summary]) -> StyleProgress {
     tally: tally_of(jobs.map(job => job.verdict)),
     uncounted: jobs.size - counted.size,
     latest: last_few(counted, jobs_per_style),
+    gaps: gaps_in(run_of(jobs.map(job => job.evidence()))),
   }
 }
 

@@ -152,13 +152,15 @@ test "of two jobs on one day, the higher number is the later, whichever was logg
   })
 }
 
+const all_seven = "front left, front right, left side, crown, right side, left nape, right nape"
+
 test "three heads that are too worn give no result, on her screen and for the seniors" {
   play(() => {
     salon = open_salon()
     for _ in 0..3 { salon.rate(salon.log("Cornrows"), "1111555") }
     for tab in [salon.ama.open_tab("/"), salon.grace.open_tab("/apprentices/{salon.ama_id}")] {
       expect tab.texts(css(".style-card"))
-        == ["Cornrows No result yet No job counts yet. 3 not counted"]
+        == ["Cornrows No result yet No job counts yet. Still to show: {all_seven}. 3 not counted"]
       expect tab.count(css(".weak-spots .tag")) == 0
     }
 

@@ -86,6 +86,22 @@ pub fn Salon.rate(self, id: Str, holds: Str, on: Str = "2027-03-01", advice: job
   _ = @grace.send(@rating(id, holds, on, advice))
 }
 
+// Has an apprentice log a job, which is then rated 4 all over, and returns its id.
+pub fn Salon.good_job(self, apprentice: TestClient, on: Str, head: Str, style: Str = "Box braids") -> Text {
+  id = apprentice.send(Server.jobs.log(@details(style, on, head)))
+  @rate(id, "4444444")
+  id
+}
+
+// The fewest jobs that make her ready: the fronts, the sides, and then the crown and the napes.
+pub fn Salon.three_jobs(self, apprentice: TestClient, style: Str = "Box braids") -> List<Text> {
+  [
+    @good_job(apprentice, "2027-02-01", "aasssss", style),
+    @good_job(apprentice, "2027-02-03", "ssasass", style),
+    @good_job(apprentice, "2027-02-05", "sssasaa", style),
+  ]
+}
+
 // Picks these holds on an open sheet, and leaves the other sections alone.
 pub fn mark(tab: BrowserTab, holds: Str) {
   names = ["Came out", "Slipping", "Loosening", "Secure", "Like new"]

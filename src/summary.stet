@@ -4,7 +4,8 @@ import time { Date }
 import server/backend { User }
 import ../share/dates
 import ../share/finding { Finding, finding_of }
-import ../share/head { Section }
+import ../share/head { Section, Zone }
+import ../share/readiness { Evidence, zones_shown }
 import ../share/status { Status, status_of }
 import ../share/verdict { Verdict }
 import ./access
@@ -13,7 +14,7 @@ import ./rows { Job, Visit }
 import ./specs
 import ./state { State }
 
-// `verdict` is none unless the job counts.
+// `verdict` is none unless the job counts. `shown` has her sections that were rated 3 or better.
 pub data Summary {
   key id: Text,
   number: Int,
@@ -25,9 +26,14 @@ pub data Summary {
   sections: List<Section>,
   status: Status,
   verdict: Verdict?,
+  shown: List<Zone>,
 }
 
 pub Summary is fields.Fields
+
+pub fn Summary.evidence(self) -> Evidence {
+  Evidence { id: @id, number: @number, braided_on: @braided_on, verdict: @verdict, shown: @shown }
+}
 
 // It has this job's style, day, braiders and sections, and the outcome of its latest rating.
 pub spec fn Summary.is_true_to(self, db: State, now: Moment, id: Str, job: Job) -> Bool {
@@ -54,7 +60,8 @@ pub spec fn Summary.is_fit_for(self, user: User, db: State, now: Moment) -> Bool
 pub fn summarize(db: State, user: User, now: Moment, id: Str, job: Job) -> Summary {
   claim if db.is_valid() and specs.may_see_job(db, user, id) { result.is_true_to(db, now, id, job) }
 
-  found = finding_at(access.visit(db, user, id), job)
+  rated = access.visit(db, user, id)
+  found = finding_at(rated, job)
   Summary {
     id,
     number: job.number,
@@ -66,6 +73,7 @@ pub fn summarize(db: State, user: User, now: Moment, id: Str, job: Job) -> Summa
     sections: job.sections,
     status: status_of(found, dates.days_between(job.braided_on, time.date(now))),
     verdict: found?.verdict(),
+    shown: if rated is some(visit) { zones_shown(job.sections, visit.marks) } else { [] },
   }
 }
 

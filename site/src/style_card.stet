@@ -5,6 +5,7 @@ import ../../share/head { Braider, Hold }
 import ../../share/standing { Standing, Tally, run_needed }
 import ../../src/progress { StyleProgress }
 import ../../src/summary { Summary }
+import ./wording { zone_names }
 
 pub view StyleCard(shown: StyleProgress) {
   live standing = shown.tally.standing()
@@ -15,6 +16,9 @@ pub view StyleCard(shown: StyleProgress) {
       <StandingBadge standing={@standing}/>
     </header>
     <p class="next-step">{next_step(shown.tally)}</p>
+    if not shown.gaps.to_show.is_empty() {
+      <p class="to-show">"Still to show: {zone_names(shown.gaps.to_show)}."</p>
+    }
     if not shown.latest.is_empty() {
       <div class="bars">
         for job in shown.latest { <JobBars job={job}/> }

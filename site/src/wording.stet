@@ -2,7 +2,7 @@
 import locale
 import time { Date }
 import ../../share/dates
-import ../../share/head { Hold }
+import ../../share/head { Hold, Zone }
 
 pub const all_holds: List<Hold> = [1, 2, 3, 4, 5]
 
@@ -13,6 +13,8 @@ pub table hold_name(hold: Hold) -> Str {
   4    => "Secure"
   else => "Like new"
 }
+
+pub fn zone_names(zones: [Zone]) -> Text { zones.map(zone => zone.label.lower_ascii()).join(", ") }
 
 // The date on this device.
 pub fn today() -> Date {
