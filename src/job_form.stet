@@ -1,11 +1,14 @@
 // What a job's form offers to choose from.
-import server/backend { User }
+import server/backend { Now, User }
+import ../share/head { Zone }
+import ../share/readiness { gaps_in, run_of }
 import ./access
 import ./account { name_of }
 import ./job_rules { is_working_senior }
 import ./jobs { Details, LoggedJob }
 import ./rows { Job }
 import ./state { State, database }
+import ./summary { evidence_in, summarize_all }
 
 pub data Choice { key id: Text, name: Text }
 pub data Choices { styles: List<Choice>, seniors: List<Choice> }
@@ -14,6 +17,17 @@ pub data Correction { details: Details, choices: Choices }
 export query for_new_job(user: User) -> Choices {
   access.check_may_log(user)
   choices_for(database.state(), user, none)
+}
+
+pub data ToShow { key style_id: Text, zones: List<Zone> }
+
+// The sections that she still has to show in each style, so that she can plan her share.
+export query still_to_show(user: User, db: State, now: Now) -> List<ToShow> {
+  access.check_may_log(user)
+  her_jobs = summarize_all(db, user, now, access.jobs_of(db, user, user.id))
+  access.styles(db, user).map(((style_id, _)) => {
+    ToShow { style_id, zones: gaps_in(run_of(evidence_in(style_id, her_jobs))).to_show }
+  })
 }
 
 export query for_correction(user: User, id: Text) -> Correction {

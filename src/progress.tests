@@ -152,7 +152,7 @@ test "of two jobs on one day, the higher number is the later, whichever was logg
   })
 }
 
-const all_seven = "front left, front right, left side, crown, right side, left nape, right nape"
+pub const all_seven = "front left, front right, left side, crown, right side, left nape, right nape"
 
 test "three heads that are too worn give no result, on her screen and for the seniors" {
   play(() => {

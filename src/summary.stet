@@ -97,6 +97,11 @@ pub fn summarize_all(db: State, user: User, now: Moment, jobs: [(Text, Job)]) ->
   jobs.map(((id, job)) => summarize(db, user, now, id, job))
 }
 
+// Returns what the jobs in one style have to say, in the same order.
+pub fn evidence_in(style_id: Str, summaries: [Summary]) -> List<Evidence> {
+  summaries.filter(job => job.style_id == style_id).map(job => job.evidence())
+}
+
 pub spec fn are_true_to(summaries: [Summary], db: State, now: Moment, jobs: [(Text, Job)]) -> Bool {
   summaries.size == jobs.size
     and every i in 0..jobs.size { summaries[i].is_true_to(db, now, jobs[i].0, jobs[i].1) }

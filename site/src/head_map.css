@@ -4,6 +4,7 @@
 
 .skin { fill: var(--accent) }
 .caption { font-size: 8px; fill: var(--muted-foreground) }
+.side { font-size: 10px }
 .hair { fill: var(--hair); stroke: var(--background); stroke-width: 3.5; transition: fill .15s }
 .mini-head .hair { stroke-width: 8 }
 .braid { fill: #fff; opacity: .28 }

@@ -33,6 +33,8 @@ pub view HeadMap(patches: List<Patch>, is_pickable: Bool = false, on.pick: Zone)
     <ellipse class="skin" cx="-103" cy="0" rx="9" ry="21"/>
     <ellipse class="skin" cx="103" cy="0" rx="9" ry="21"/>
     <text class="caption" x="20" y="-122">"Face"</text>
+    <text class="caption side" x="-117" y="115">"Client's left"</text>
+    <text class="caption side" x="117" y="115" text-anchor="end">"Client's right"</text>
     for patch in patches {
       <g
         class="zone tone-{patch.tone.name}"

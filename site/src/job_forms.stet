@@ -3,14 +3,15 @@ import drafts
 import editing { Draft }
 import router
 import ../../share/head { Section, Zone }
-import ../../src/job_form { Choice, Choices }
+import ../../src/job_form { Choice, Choices, ToShow }
 import ../../src/jobs { Details }
 import ./layout { Field, Shell }
 import ./section_picker { SectionPicker }
-import ./wording { today }
+import ./wording { today, zone_names }
 
 view NewJobScreen() at "/log" in Shell {
   live choices = await Server.job_form.for_new_job()
+  live to_show = await Server.job_form.still_to_show()
   var opened_on = today()
   var draft = Draft<Details>.blank().preset((edit new) => {
     new.braided_on.set(@opened_on)
@@ -38,6 +39,7 @@ view NewJobScreen() at "/log" in Shell {
       job={edit @draft}
       choices={@choices}
       number_hint="Leave it blank to get the next one."
+      to_show={@to_show}
     />
     <drafts.Autosave name="new job"/>
     <div class="row">
@@ -90,7 +92,7 @@ view CorrectionScreen(id: Text) at "/jobs/{id}/correct" in Shell {
   </form>
 }
 
-view JobFields(edit job: Draft<Details>, choices: Choices, number_hint: Str) {
+view JobFields(edit job: Draft<Details>, choices: Choices, number_hint: Str, to_show: List<ToShow> = []) {
   <div class="fields">
     <Select label="Style" choices={choices.styles} chosen={edit @job.style_id}/>
     <Select label="Senior braider" choices={choices.seniors} chosen={edit @job.senior_id}/>
@@ -103,6 +105,15 @@ view JobFields(edit job: Draft<Details>, choices: Choices, number_hint: Str) {
       value={edit @job.number}
     />
   </div>
+  if to_show.first_where(it => it.style_id == @job.style_id.text()) is some(picked) {
+    <p class="alert to-show" role="status">
+      if picked.zones.is_empty() {
+        "You've shown all seven sections in this style."
+      } else {
+        "Still to show in this style: {zone_names(picked.zones)}."
+      }
+    </p>
+  }
   <SectionPicker job={edit @job}/>
   <div>
     <label>"Notes" <textarea rows="2" value={edit @job.notes}></textarea></label>
