@@ -2,7 +2,7 @@
 import time { Date }
 import unicode
 import server/store
-import ../share/head { Mark, Sections }
+import ../share/head { Mark, Sections, Zone }
 
 pub type UserName = Text
   where not unicode.trim(it).is_empty() and it.char_count() <= 100,
@@ -14,6 +14,10 @@ pub type StyleName = Text
 
 pub type JobNumber = Int where 1 <= it <= 999_999_999, "Enter a job number of up to nine digits."
 pub type Note = Text where it.char_count() <= 500, "Keep this to 500 characters."
+
+pub type Reason = Text
+  where not unicode.trim(it).is_empty() and it.char_count() <= 500,
+    "Give a reason of up to 500 characters."
 
 // A retired style isn't offered for new jobs.
 pub data Style { name: StyleName, is_retired: Bool = false }
@@ -107,3 +111,11 @@ pub data Visit { returned_on: Date, marks: List<Mark>, advice: Note }
 
 // `visit` is none if this withdraws the rating before it.
 pub data Rating { saved: Stamp, visit: Visit? }
+
+// A job that a sign-off rests on. `shown` is as it was then, so that a hold can say what was lost.
+pub data Support { job_id: Text, number: Int, shown: List<Zone> }
+
+pub type Ruling = signed_off(rests_on: List<Support>, note: Note) | took_back(reason: Reason)
+
+// What a senior decided about one apprentice in one style.
+pub data Decision { saved: Stamp, ruling: Ruling }
