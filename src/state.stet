@@ -6,7 +6,8 @@ import server/saved_state
 import server/store
 import ../share/roles { Role }
 import ./job_rules
-import ./rows { Job, JobIndexes, Rating, Style, StyleIndexes, UserName, Visit }
+import ./sign_off_rules
+import ./rows { Decision, Job, JobIndexes, Rating, Style, StyleIndexes, UserName, Visit }
 
 // access.stet says who may see these rows.
 pub type State {
@@ -18,6 +19,10 @@ pub type State {
   // By the job's id, and then in the order that they were saved. The last one is the one that
   // counts. Each belongs to the apprentice whose work it judges.
   pub ratings: store.Table<(Text, Int), Private<Rating>> = store.Table(),
+
+  // By the apprentice's id and the style's. Each row has her sign-offs and takings back in that
+  // style, oldest first, and belongs to her.
+  pub decisions: store.Table<(Text, Text), Private<List<Decision>>> = store.Table(),
 }
 
 pub State is store.Tables
@@ -44,7 +49,7 @@ pub State is saved_state.Stored {
   // nothing is saved. To add a rule, copy one of these, and test it in state.tests.
   fn rules(before: State, after: State, edit tx: saved_state.Tx) {
     // A new table won't compile until it's listed here. Give it a rule, or write `name: _`.
-    State { names, styles, jobs, ratings } = after
+    State { names, styles, jobs, ratings, decisions } = after
     is_senior = roles.is_senior(tx.role)
 
     only_own_name = names.all_changes(before.names, (member_id, _, _) => member_id == tx.user_id)
@@ -119,6 +124,30 @@ pub State is saved_state.Stored {
 
     kept_fit = tx.keeps_rule("a rating is signed by its rater, and fits its job", ratings_fit)
     proved require kept_fit
+
+    decisions_stay = decisions.all_changes(before.decisions, (_, old_row, new_row) => {
+      sign_off_rules.keeps_decisions(old_row, new_row)
+    })
+
+    kept_decisions =
+      tx.keeps_rule("a sign-off or a taking back is never changed or lost", decisions_stay)
+    proved require kept_decisions
+
+    decided_by_a_senior = decisions.all_changes(
+      before.decisions,
+      ((apprentice_id, _), old_row, new_row) => {
+        is_senior
+          and apprentice_id != tx.user_id
+          and new_row?.owner == apprentice_id
+          and sign_off_rules.signs_new_decisions(old_row, new_row, tx)
+      },
+    )
+
+    kept_deciders = tx.keeps_rule(
+      "a senior signs off or takes back, under her own name and never for herself",
+      decided_by_a_senior,
+    )
+    proved require kept_deciders
 
     has_senior = jobs.all_new_values(
       before.jobs,

@@ -30,6 +30,14 @@ fn rating_by(
   Private(owner, Rating { saved: rows.Stamp { user_id, at: today() }, visit })
 }
 
+fn sign_off_by(user_id: Str, at: Moment = today()) -> Decision {
+  Decision { saved: rows.Stamp { user_id, at }, ruling: :signed_off([], "") }
+}
+
+fn taking_back_by(user_id: Str, at: Moment = today()) -> Decision {
+  Decision { saved: rows.Stamp { user_id, at }, ruling: :took_back("Too slow") }
+}
+
 fn sample_state() -> State {
   var sample = State {}
   sample.styles.insert("box", Style { name: "Box braids" })
@@ -38,6 +46,7 @@ fn sample_state() -> State {
   sample.jobs.insert("corrected", amas_job(3))
   sample.jobs.insert("rated", Job { ..amas_job(2), corrections: [] })
   sample.ratings.insert(("rated", 0), rating_by("grace", "5?????-"))
+  sample.decisions.insert(("ama", "box"), Private("ama", [sign_off_by("lola")]))
   sample
 }
 
@@ -235,4 +244,43 @@ test "a rating is signed by its rater, and fits its job" {
   )
   expect broken_by("grace", :senior, db => db.ratings.put(("open", 0), misfit))
     == "a rating is signed by its rater, and fits its job"
+}
+
+// The sample has Lola's sign-off of Ama in box braids.
+fn set_decisions(edit db: State, style_id: Str, decisions: List<Decision>, owner: Str = "ama") {
+  db.decisions.put(("ama", style_id), Private(owner, decisions))
+}
+
+test "a sign-off or a taking back is never changed or lost" {
+  rule = "a sign-off or a taking back is never changed or lost"
+  (saved, new) = (sign_off_by("lola"), taking_back_by("grace"))
+  expect broken_by("grace", :senior, db => set_decisions(edit db, "box", [saved, new])) is none
+  expect broken_by("grace", :owner, db => db.decisions.remove(("ama", "box"))) == rule
+
+  reworded = Decision { ..saved, ruling: :signed_off([], "Fine") }
+  rewritten: List<Decision> = each([], [new], [new, saved], [reworded], [reworded, new])
+  expect broken_by("grace", :owner, db => set_decisions(edit db, "box", rewritten)) == rule
+}
+
+test "a senior signs off or takes back, under her own name and never for herself" {
+  rule = "a senior signs off or takes back, under her own name and never for herself"
+  expect broken_by("grace", :senior, db => set_decisions(edit db, "twists", [sign_off_by("grace")]))
+    is none
+  expect broken_by("grace", :senior, db => {
+    set_decisions(edit db, "twists", [sign_off_by("grace")], owner: "bisi")
+  }) == rule
+
+  (user_id, role, signed_as, at) = each(
+    ("ama", Role.apprentice, "ama", today()),
+    ("bisi", Role.apprentice, "bisi", today()),
+    ("ama", Role.owner, "ama", today()),
+    ("grace", Role.senior, "lola", today()),
+    ("grace", Role.senior, "grace", today() - 1s),
+  )
+  expect broken_by(user_id, role, db => set_decisions(edit db, "twists", [
+    sign_off_by(signed_as, at),
+  ])) == rule
+  expect broken_by(user_id, role, db => {
+    set_decisions(edit db, "box", [sign_off_by("lola"), taking_back_by(signed_as, at)])
+  }) == rule
 }
