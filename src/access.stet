@@ -5,7 +5,7 @@ import server/backend { Staff, User }
 import server/private_rows { Private }
 import ../share/dates
 import ../share/roles { Role }
-import ./rows { Job, Rating, Style, Visit }
+import ./rows { Decision, Job, Rating, Style, Visit }
 import ./specs
 import ./state { State }
 
@@ -22,6 +22,10 @@ pub fn styles(db: State, _user: User) -> List<(Text, Style)> {
   db.styles.all_by(it => it.name).to_list()
 }
 
+pub fn style(db: State, id: Str) -> Style {
+  db.styles.get(id) else fail calls.not_found("There's no such style.")
+}
+
 pub fn style_name(db: State, id: Str) -> Text {
   db.styles.get(id)?.name else panic("a job's style is never deleted")
 }
@@ -34,7 +38,7 @@ pub fn check_may_keep_styles(user: User) {
 
 pub fn style_to_change(db: State, user: User, id: Str) -> Style {
   check_may_keep_styles(user)
-  db.styles.get(id) else fail calls.not_found("There's no such style.")
+  style(db, id)
 }
 
 // ## Jobs
@@ -157,6 +161,8 @@ table job_rules(action: JobAction, is_senior: Bool, is_hers: Bool, is_fixed: Boo
 
 // ## Ratings
 
+pub fn times_rated(db: State, job_id: Str) -> Int { db.ratings.count_under(job_id) }
+
 // Returns every rating that has been saved for a job, oldest first.
 pub fn ratings(db: State, user: User, job_id: Str) -> List<Rating> {
   db.ratings.all().under(job_id).values().filter_map(stored => open_rating(user, stored))
@@ -187,4 +193,33 @@ pub fn open_rating(user: User, stored: Private<Rating>) -> Rating? {
 
   if not may_see_work_of(user, stored.owner) { return none }
   stored.read(private_rows.read_as(stored.owner))
+}
+
+// ## Sign-offs
+
+// Returns her sign-offs and takings back in one style, oldest first. This is the only way to look
+// inside them, as a claim in main.stet says.
+pub fn decisions(db: State, user: User, apprentice_id: Str, style_id: Str) -> List<Decision> {
+  claim if specs.may_see(user, apprentice_id) {
+    result == specs.decisions_on(db, apprentice_id, style_id)
+  } else {
+    result.is_empty()
+  }
+
+  if not may_see_work_of(user, apprentice_id) { return [] }
+  stored = db.decisions.get((apprentice_id, style_id)) else return []
+  stored.read(private_rows.read_as(apprentice_id)) else panic("her decisions belong to her")
+}
+
+pub fn may_decide(user: User, apprentice_id: Str) -> Bool {
+  // The rules in state.stet would all hold if nobody could, so this says exactly who can.
+  claim result == (user.role >= Role.senior.rank and user.id != apprentice_id)
+
+  roles.is_senior(user.role) and user.id != apprentice_id
+}
+
+pub fn check_may_decide(user: User, apprentice_id: Str) {
+  if not may_decide(user, apprentice_id) {
+    fail calls.forbidden("Only a senior braider signs off or takes back, and never for herself.")
+  }
 }

@@ -169,6 +169,7 @@ fn set_up_users(name: Str) -> Customer {
       "/_calls/jobs/remove",
       "/_calls/people/*",
       "/_calls/ratings/*",
+      "/_calls/sign_offs/*",
       "/_calls/styles/* except /_calls/styles/list",
     ],
     refused: [

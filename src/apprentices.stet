@@ -7,6 +7,7 @@ import ../share/standing { Tally }
 import ./access
 import ./account { name_of }
 import ./progress { jobs_and_styles, tallies_in }
+import ./sign_off_card { has_moved_on }
 import ./specs
 import ./state { State, database }
 
@@ -50,15 +51,11 @@ fn card_for(db: State, user: User, now: Moment, member: Member) -> Apprentice {
   claim if specs.is_senior(user) { succeeds }
   claim if succeeds and db.is_valid() { result.id == member.id and result.has_her_standings(db) }
 
-  (_, styles) = jobs_and_styles(db, user, now, member.id)
+  is_former = has_moved_on(member)
+  (_, styles) = jobs_and_styles(db, user, now, member.id, is_former)
   tallies = styles.map(style => StyleTally { id: style.id, name: style.name, tally: style.tally })
   prove tallies.map(it => (it.id, it.name, it.tally)) == tallies_in(styles)
-  Apprentice {
-    id: member.id,
-    name: name_of(db, member.id),
-    is_former: member.disabled or roles.is_senior(member.role),
-    styles: tallies,
-  }
+  Apprentice { id: member.id, name: name_of(db, member.id), is_former, styles: tallies }
 }
 
 spec fn Apprentice.has_her_standings(self, db: State) -> Bool {

@@ -24,7 +24,9 @@ export query get(user: User, db: State, now: Now) -> Home {
     result is :for_apprentice(hers) and hers.has_standings_of(db, user.id)
   }
 
-  if access.is_apprentice(user) { return :for_apprentice(progress_of(db, user, now, user.id)) }
+  if access.is_apprentice(user) {
+    return :for_apprentice(progress_of(db, user, now, user.id, is_former: false))
+  }
 
   ratable = access.jobs(db, user)
     .filter(((id, job)) => access.job_refusal(db, user, id, job, :rate) is none)

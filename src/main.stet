@@ -17,8 +17,13 @@ import ./people
 import ./routes
 import ./state { database }
 
-// No query can look inside a rating except through access.open_rating, which tests who is asking.
-claim never uses private_rows.read_as except [access.open_rating, state.State.rules]
+// No query can look inside a rating or a sign-off except through the first two of these, which test
+// who is asking.
+claim never uses private_rows.read_as except [
+  access.open_rating,
+  access.decisions,
+  state.State.rules,
+]
 
 fn main() {
   system.private_file_modes()  // so that this machine's other users can't read what it saves

@@ -15,7 +15,7 @@ import ./job_list
 import ./jobs { Details, JobNumber }
 import ./main { play }
 import ./people { invited }
-import ./progress { ZoneRecord }
+import ./progress { Progress, ZoneRecord }
 import ./ratings
 import ./salon { Salon, open_salon }
 
@@ -197,7 +197,7 @@ fn Season.expect_progress(self, apprentice: Int) {
   expect_jobs(client, hers)
 
   shown = @salon.grace.send(Server.progress.of_apprentice(id))
-  expect client.send(Server.home.get()) == :for_apprentice(shown)
+  expect client.send(Server.home.get()) == :for_apprentice(Progress { ..shown, may_decide: false })
   expect shown.zones == Zone.all.map(zone => record_of(zone, hers))
   expect shown.styles.map(style => style.name).sorted()
     == hers.group_by(it => it.style).keys().sorted()

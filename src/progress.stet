@@ -1,18 +1,21 @@
 // How an apprentice is getting on: the styles in which her work lasts, and where it doesn't.
 import calls
 import server/backend { Now, User }
+import server/saved_state
 import ../share/head { Zone, hold_at }
-import ../share/readiness { Gaps, gaps_in, run_of }
 import ../share/standing { Tally, tally_of }
 import ./access
 import ./rows { Visit }
+import ./sign_off_card { SignOffCard, has_moved_on, sign_off_card }
 import ./specs
-import ./state { State }
+import ./state { State, database }
 import ./summary { Summary, summarize_all, verdicts_shown }
 
 // `styles` has each one that she has logged a job in, with the best first.
 pub data Progress {
+  id: Text,
   name: Text,
+  may_decide: Bool,
   styles: List<StyleProgress>,
   zones: List<ZoneRecord>,
   advice: List<Advice>,
@@ -33,7 +36,7 @@ pub data StyleProgress {
   tally: Tally,
   uncounted: Int,
   latest: List<Summary>,
-  gaps: Gaps,
+  sign_off: SignOffCard,
 }
 
 // How often she has braided a section lately, and how often it did worse than the senior's worst.
@@ -44,21 +47,32 @@ pub data Advice { key job_id: Text, number: Int, style: Text, text: Text }
 const jobs_per_style = 8
 const advice_shown = 3
 
-export query of_apprentice(user: User, db: State, now: Now, id: Text) -> Progress {
-  claim succeeds == (specs.may_see(user, id) and db.names.row(id) is not none)
-  claim if succeeds and db.is_valid() { result.has_standings_of(db, id) }
+export query of_apprentice(user: User, now: Now, id: Text) -> Progress {
+  claim any saved_state.Database<State>.state(_) returned db {
+    succeeds == (specs.may_see(user, id) and db.names.row(id) is not none)
+      and if succeeds and db.is_valid() { result.has_standings_of(db, id) }
+  }
 
-  progress_of(db, user, now, id)
+  member = database.members().get(id)
+  progress_of(database.state(), user, now, id, is_former: has_moved_on(member))
 }
 
-pub fn progress_of(db: State, user: User, now: Moment, apprentice_id: Str) -> Progress {
+pub fn progress_of(
+  db: State,
+  user: User,
+  now: Moment,
+  apprentice_id: Str,
+  is_former: Bool,
+) -> Progress {
   claim succeeds == (specs.may_see(user, apprentice_id) and db.names.row(apprentice_id) is not none)
   claim if succeeds and db.is_valid() { result.has_standings_of(db, apprentice_id) }
 
-  (her_jobs, styles) = jobs_and_styles(db, user, now, apprentice_id)
+  (her_jobs, styles) = jobs_and_styles(db, user, now, apprentice_id, is_former)
   returns = her_jobs.filter_map(job => Return { job, visit: try access.visit(db, user, job.id) })
   Progress {
+    id: apprentice_id,
     name: db.names.get(apprentice_id) else fail calls.not_found("There's no such apprentice."),
+    may_decide: access.may_decide(user, apprentice_id),
     styles,
     zones: by_zone(returns),
     advice: latest_advice(returns),
@@ -71,6 +85,7 @@ pub fn jobs_and_styles(
   user: User,
   now: Moment,
   apprentice_id: Str,
+  is_former: Bool,
 ) -> (List<Summary>, List<StyleProgress>) {
   claim succeeds == specs.may_see(user, apprentice_id)
   claim if succeeds and db.is_valid() {
@@ -79,13 +94,19 @@ pub fn jobs_and_styles(
 
   work = access.jobs_of(db, user, apprentice_id)
   her_jobs = summarize_all(db, user, now, work)
-  styles = by_style(her_jobs)
+  styles = by_style(db, user, apprentice_id, is_former, her_jobs)
   prove if db.is_valid() { specs.are_standings_in(tallies_in(styles), work, db) }
   (her_jobs, styles)
 }
 
 // `her_jobs` has the oldest first.
-fn by_style(her_jobs: [Summary]) -> List<StyleProgress> {
+fn by_style(
+  db: State,
+  user: User,
+  apprentice_id: Str,
+  is_former: Bool,
+  her_jobs: [Summary],
+) -> List<StyleProgress> {
   claim result.all_distinct(style => style.id)
   claim every job in her_jobs {
     any style in result { style.id == job.style_id }
@@ -98,12 +119,16 @@ fn by_style(her_jobs: [Summary]) -> List<StyleProgress> {
   claim every style in result { style.tally == tally_of(verdicts_shown(style.id, her_jobs)) }
 
   groups = her_jobs.group_by(job => job.style_id)
-  var styles = groups.keys().map(id => style_progress(id, groups[id]))
+  var styles = groups.keys().map(id => {
+    jobs = groups[id].map(job => job.evidence())
+    style_progress(id, groups[id], sign_off_card(db, user, apprentice_id, is_former, id, jobs))
+  })
+
   styles.sort_by(style => (Int(style.tally.standing()), -style.tally.run, style.name[..]))
   styles
 }
 
-fn style_progress(id: Str, jobs: [Summary]) -> StyleProgress {
+fn style_progress(id: Str, jobs: [Summary], sign_off: SignOffCard) -> StyleProgress {
   counted = jobs.filter(job => job.verdict is not none)
   StyleProgress {
     id,
@@ -111,7 +136,7 @@ fn style_progress(id: Str, jobs: [Summary]) -> StyleProgress {
     tally: tally_of(jobs.map(job => job.verdict)),
     uncounted: jobs.size - counted.size,
     latest: last_few(counted, jobs_per_style),
-    gaps: gaps_in(run_of(jobs.map(job => job.evidence()))),
+    sign_off,
   }
 }
 

@@ -18,6 +18,9 @@ test "three left napes last as well, but leave six sections to show" {
     expect tab.texts(css(".style-card header, .to-show"))
       == ["Box braids Lasts as well", "Still to show: {other_six}."]
 
+    expect salon.grace.send(salon.signing_off(salon.ama_id)) fails e
+      and e.message == "She isn't ready in this style."
+
     tab.click("Log a job")
     expect tab.count(css(".to-show")) == 0
     tab.type("Style", "Box braids")
@@ -36,6 +39,7 @@ test "a section that's rated 2 isn't shown, even if the senior's was no better" 
 
     salon.rate(third, "3443444")
     expect becomes_true(5s, () => tab.count(css(".to-show")) == 0)
+    expect tab.texts(css(".style-card .badge")) == ["Lasts as well", "Ready to sign off"]
   })
 }
 

@@ -13,6 +13,7 @@ import ./people
 import ./progress
 import ./ratings
 import ./reset
+import ./sign_offs
 import ./state { database }
 import ./styles
 
@@ -39,6 +40,7 @@ pub fn add(edit router: backend.Router) {
   progress.add_routes(edit router)
   ratings.add_routes(edit router)
   reset.add_routes(edit router)
+  sign_offs.add_routes(edit router)
   styles.add_routes(edit router)
   backend.add_sign_out(edit router, database)
   router.background(() => account_mail.send_codes(database))

@@ -8,6 +8,9 @@ import ./account { signed_in }
 import ./jobs { Details }
 import ./people { invited }
 import ./ratings { RatingForm, Sheet }
+import ./progress
+import ./sign_off_card { SignOffCard }
+import ./sign_offs
 import ./styles
 
 // Ama is an apprentice, and Grace is a senior braider.
@@ -87,7 +90,13 @@ pub fn Salon.rate(self, id: Str, holds: Str, on: Str = "2027-03-01", advice: job
 }
 
 // Has an apprentice log a job, which is then rated 4 all over, and returns its id.
-pub fn Salon.good_job(self, apprentice: TestClient, on: Str, head: Str, style: Str = "Box braids") -> Text {
+pub fn Salon.good_job(
+  self,
+  apprentice: TestClient,
+  on: Str,
+  head: Str,
+  style: Str = "Box braids",
+) -> Text {
   id = apprentice.send(Server.jobs.log(@details(style, on, head)))
   @rate(id, "4444444")
   id
@@ -100,6 +109,33 @@ pub fn Salon.three_jobs(self, apprentice: TestClient, style: Str = "Box braids")
     @good_job(apprentice, "2027-02-03", "ssasass", style),
     @good_job(apprentice, "2027-02-05", "sssasaa", style),
   ]
+}
+
+// The call that a confirmation which is opened now would send.
+pub fn Salon.signing_off(
+  self,
+  apprentice_id: Str,
+  style: Str = "Box braids",
+  note: jobs.Note = "",
+) -> ExportCall<()> {
+  shown = @owner.send(Server.sign_offs.confirmation(apprentice_id, @style_id(style)))
+  Server.sign_offs.sign_off(Seen.of(shown.case), note)
+}
+
+// Has Grace sign Ama off on `three_jobs`, and returns their ids.
+pub fn Salon.sign_ama_off(self) -> List<Text> {
+  ids = @three_jobs(@ama)
+  @grace.send(@signing_off(@ama_id))
+  ids
+}
+
+// What her first card says about signing off.
+pub fn Salon.card(self, apprentice_id: Str) -> SignOffCard {
+  @owner.send(Server.progress.of_apprentice(apprentice_id)).styles[0].sign_off
+}
+
+pub fn Salon.withdraw(self, id: Str) {
+  @grace.send(Server.ratings.withdraw(id, Seen.of(@rating_form(id).sheet)))
 }
 
 // Picks these holds on an open sheet, and leaves the other sections alone.

@@ -7,7 +7,7 @@ import ../share/head { hold_at }
 import ../share/roles { Role }
 import ../share/standing { Tally, tally_of }
 import ../share/verdict { Verdict }
-import ./rows { Job, Rating, Visit }
+import ./rows { Decision, Job, Rating, Visit }
 import ./state { State }
 
 pub spec fn is_senior(user: User) -> Bool { user.role >= Role.senior.rank }
@@ -127,6 +127,13 @@ pub spec fn are_standings_in(shown: [(Text, Text, Tally)], work: [(Text, Job)], 
         and name == db.styles.row(id)?.name
         and tally == tally_of(verdicts_in(id, work, db))
     }
+}
+
+// ## Sign-offs
+
+pub spec fn decisions_on(db: State, apprentice_id: Str, style_id: Str) -> List<Decision> {
+  stored = db.decisions.row((apprentice_id, style_id)) else return []
+  stored.read(private_rows.read_as(stored.owner)) else []
 }
 
 // ## What must never mislead the owner about an apprentice

@@ -14,6 +14,7 @@ import ./progress_screen
 import ./rating_screen
 import ./reset_screens
 import ./sign_in { Welcome }
+import ./sign_off_screen
 import ./styles_screen
 
 // A salon's tablet is shared, so an unsaved rating mustn't stay on it after a sign-out.

@@ -92,7 +92,12 @@ view CorrectionScreen(id: Text) at "/jobs/{id}/correct" in Shell {
   </form>
 }
 
-view JobFields(edit job: Draft<Details>, choices: Choices, number_hint: Str, to_show: List<ToShow> = []) {
+view JobFields(
+  edit job: Draft<Details>,
+  choices: Choices,
+  number_hint: Str,
+  to_show: List<ToShow> = [],
+) {
   <div class="fields">
     <Select label="Style" choices={choices.styles} chosen={edit @job.style_id}/>
     <Select label="Senior braider" choices={choices.seniors} chosen={edit @job.senior_id}/>

@@ -44,7 +44,9 @@ pub view ProgressReport(shown: Progress, is_own: Bool) {
       </p>
     </header>
     <div class="cards">
-      for style in shown.styles { <StyleCard shown={style}/> }
+      for style in shown.styles {
+        <StyleCard shown={style} apprentice_id={shown.id} may_decide={shown.may_decide}/>
+      }
     </div>
   </section>
   <div class="columns">

@@ -5,20 +5,21 @@ import ../../share/head { Braider, Hold }
 import ../../share/standing { Standing, Tally, run_needed }
 import ../../src/progress { StyleProgress }
 import ../../src/summary { Summary }
-import ./wording { zone_names }
+import ./sign_off_parts { SignOffBadge, SignOffSection }
 
-pub view StyleCard(shown: StyleProgress) {
+pub view StyleCard(shown: StyleProgress, apprentice_id: Str, may_decide: Bool) {
   live standing = shown.tally.standing()
 
   <article class="card style-card is-{@standing.name}">
     <header>
       <h3>{shown.name}</h3>
-      <StandingBadge standing={@standing}/>
+      <div class="badges">
+        <StandingBadge standing={@standing}/>
+        <SignOffBadge label={shown.sign_off.label}/>
+      </div>
     </header>
     <p class="next-step">{next_step(shown.tally)}</p>
-    if not shown.gaps.to_show.is_empty() {
-      <p class="to-show">"Still to show: {zone_names(shown.gaps.to_show)}."</p>
-    }
+    <SignOffSection style={shown} apprentice_id={apprentice_id} may_decide={may_decide}/>
     if not shown.latest.is_empty() {
       <div class="bars">
         for job in shown.latest { <JobBars job={job}/> }

@@ -1,0 +1,3 @@
+p, .decisions { margin-block: 0 }
+.decisions { font-size: .9rem; overflow-wrap: anywhere }
+q { display: block; font-style: italic; white-space: pre-line }

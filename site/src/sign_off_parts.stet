@@ -1,0 +1,76 @@
+// The part of a style's card that's about her braiding it alone.
+import locale
+import ../../src/progress { StyleProgress }
+import ../../src/sign_off_card { Entry, JobLink }
+import ../../src/sign_off_status { Label }
+import ./wording { zone_names }
+
+pub view SignOffBadge(label: Label?) {
+  if label is some(known) {
+    <span class="badge {tone_of(known)}">{words_for(known)}</span>
+  }
+}
+
+table words_for(label: Label) -> Str {
+  :ready      => "Ready to sign off"
+  :signed_off => "Signed off"
+  :on_hold    => "On hold"
+}
+
+table tone_of(label: Label) -> Literal {
+  :ready      => "primary"
+  :signed_off => "success"
+  :on_hold    => "danger"
+}
+
+pub view SignOffSection(style: StyleProgress, apprentice_id: Str, may_decide: Bool) {
+  live card = style.sign_off
+
+  if not @card.gaps.to_show.is_empty() {
+    <p class="to-show">"Still to show: {zone_names(@card.gaps.to_show)}."</p>
+  }
+  if not @card.history.is_empty() {
+    <ol class="list decisions" aria-label="Sign-offs in {style.name}">
+      for i, entry in @card.history key i { <EntryRow entry={entry}/> }
+    </ol>
+  }
+  if may_decide and @card.can_be_signed_off {
+    <div class="row">
+      <a
+        class="button primary"
+        href="/apprentices/{apprentice_id}/sign-off/{style.id}"
+        aria-label="Sign off in {style.name}"
+      >
+        "Sign off"
+      </a>
+    </div>
+  }
+}
+
+view EntryRow(entry: Entry) {
+  <li>
+    <div>
+      match entry.what {
+        :signed_off(jobs, note) => {
+          "Signed off by {entry.who}, on jobs "
+          <JobLinks jobs={jobs}/>
+          if not note.is_blank() { <q>{note}</q> }
+        }
+        :took_back(reason) => {
+          "Taken back by {entry.who}"
+          <q>{reason}</q>
+        }
+      }
+      <small>{locale.date_time(entry.at)}</small>
+    </div>
+  </li>
+}
+
+view JobLinks(jobs: List<JobLink>) {
+  for i, job in jobs {
+    if i > 0 {
+      if i == jobs.size - 1 { " and " } else { ", " }
+    }
+    <a href="/jobs/{job.id}" aria-label="Job {job.number}">"{job.number}"</a>
+  }
+}

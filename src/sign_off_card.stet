@@ -1,0 +1,76 @@
+// What a style's card says about her braiding it alone.
+import server/backend { User }
+import server/members { Member }
+import ../share/readiness { Evidence, Gaps }
+import ../share/roles
+import ./access
+import ./account { name_of }
+import ./rows { Decision, Style }
+import ./sign_off_status { Label, gaps_of, label_of }
+import ./state { State }
+
+pub data SignOffCard { label: Label?, gaps: Gaps, can_be_signed_off: Bool, history: List<Entry> }
+
+pub data Entry { who: Text, at: Moment, what: Decided }
+pub type Decided = signed_off(jobs: List<JobLink>, note: Text) | took_back(reason: Text)
+pub data JobLink { key id: Text, number: Int }
+
+// She has been promoted, or has left.
+pub fn has_moved_on(account: Member?) -> Bool {
+  member = account else return true
+  member.disabled or roles.is_senior(member.role)
+}
+
+// `jobs` has hers in this style, oldest first.
+pub fn sign_off_card(
+  db: State,
+  user: User,
+  apprentice_id: Str,
+  is_former: Bool,
+  style_id: Str,
+  jobs: [Evidence],
+) -> SignOffCard {
+  style = db.styles.get(style_id) else panic("a job's style is never deleted")
+  decisions = access.decisions(db, user, apprentice_id, style_id)
+  label = label_of(jobs, decisions)
+  can_be_signed_off = sign_off_refusal(is_former, style, jobs, decisions) is none
+  SignOffCard {
+    label: if label is some(:ready) and not can_be_signed_off { none } else { label },
+    gaps: gaps_of(jobs, decisions),
+    can_be_signed_off,
+    history: decisions.map(decision => entry_for(db, decision)),
+  }
+}
+
+// Returns why she can't be signed off in this style, or none if she can.
+pub fn sign_off_refusal(
+  is_former: Bool,
+  style: Style,
+  jobs: [Evidence],
+  decisions: [Decision],
+) -> Literal? {
+  if is_former {
+    return "She's no longer an apprentice here, so she can't be signed off."
+  }
+
+  if style.is_retired {
+    return "This style is retired, so nobody can be signed off in it."
+  }
+
+  if label_of(jobs, decisions) is some(:signed_off) {
+    return "She's already signed off in this style."
+  }
+
+  if not gaps_of(jobs, decisions).are_closed() { return "She isn't ready in this style." }
+  none
+}
+
+fn entry_for(db: State, decision: Decision) -> Entry {
+  what: Decided = match decision.ruling {
+    :signed_off(rests_on, note) =>
+      :signed_off(rests_on.map(it => JobLink { id: it.job_id, number: it.number }), note)
+    :took_back(reason) => :took_back(reason)
+  }
+
+  Entry { who: name_of(db, decision.saved.user_id), at: decision.saved.at, what }
+}
