@@ -6,10 +6,11 @@ import ../share/roles
 import ./access
 import ./account { name_of }
 import ./rows { Decision, Style }
-import ./sign_off_status { Label, gaps_of, label_of }
+import ./sign_off_status { Fault, Label, faults_of, gaps_of, label_of }
 import ./state { State }
 
-pub data SignOffCard { label: Label?, gaps: Gaps, can_be_signed_off: Bool, history: List<Entry> }
+// `gaps` are what she lacks to be ready, and `faults` are why her sign-off is on hold.
+pub data SignOffCard { label: Label?, gaps: Gaps, faults: List<Fault>, can_be_signed_off: Bool, history: List<Entry> }
 
 pub data Entry { who: Text, at: Moment, what: Decided }
 pub type Decided = signed_off(jobs: List<JobLink>, note: Text) | took_back(reason: Text)
@@ -37,6 +38,7 @@ pub fn sign_off_card(
   SignOffCard {
     label: if label is some(:ready) and not can_be_signed_off { none } else { label },
     gaps: gaps_of(jobs, decisions),
+    faults: faults_of(jobs, decisions),
     can_be_signed_off,
     history: decisions.map(decision => entry_for(db, decision)),
   }

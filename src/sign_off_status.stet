@@ -60,6 +60,37 @@ fn own_jobs_and_shortfalls(
   (jobs.filter(job => ids.has(job.id)), jobs[first..].filter(job => job.fell_short()))
 }
 
+pub data Fault { key job_id: Text, number: Int, why: Why }
+pub type Why = fell_short | stopped_counting | stopped_showing(zones: List<Zone>)
+
+// Returns the jobs that keep her sign-off on hold, with the shortfalls first.
+pub fn faults_of(jobs: [Evidence], decisions: [Decision]) -> List<Fault> {
+  rests_on = sign_off_in_force(decisions) else return []
+  (own, shortfalls) = own_jobs_and_shortfalls(rests_on, jobs)
+  var faults = shortfalls.map(job => Fault { job_id: job.id, number: job.number, why: :fell_short })
+
+  // A shortfall among its own jobs ends the run, but that's no fault of the ones before it.
+  gaps = gaps_of(own.filter(job => job.held_as_well()), decisions)
+  shown_then = Map.of(rests_on, it => (it.job_id, it.shown))
+  for job in own.filter(it => not it.fell_short()) {
+    why = what_is_missed(job, shown_then[job.id], gaps) else continue
+    faults.push(Fault { job_id: job.id, number: job.number, why })
+  }
+
+  faults
+}
+
+// Returns none unless this job used to give something that the sign-off now lacks.
+fn what_is_missed(job: Evidence, shown_then: [Zone], gaps: Gaps) -> Why? {
+  lost = shown_then.filter(zone => gaps.to_show.has(zone))
+  if job.held_as_well() {
+    return if lost.is_empty() { none } else { :stopped_showing(lost) }
+  }
+
+  is_late_enough = gaps.needs_job_after is some(day) and job.braided_on > day
+  if gaps.is_too_short or is_late_enough or not lost.is_empty() { :stopped_counting } else { none }
+}
+
 // What a sign-off would rest on, if it were given now.
 pub fn supports_of(jobs: [Evidence]) -> List<Support> {
   run_of(jobs).map(job => Support { job_id: job.id, number: job.number, shown: job.shown })

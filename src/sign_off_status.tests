@@ -51,3 +51,31 @@ test "after a taking back she needs a later job, and so does the next sign-off" 
   expect label_of(evidence_of(four), afresh) == :signed_off
   expect label_of(evidence_of([fronts, sides, back, unrated, back]), afresh) == :on_hold
 }
+
+fn faults_after(then: [Str], now: [Str]) -> List<(Int, Why)> {
+  faults_of(evidence_of(now), [signed_on(then)]).map(fault => (fault.number, fault.why))
+}
+
+test "a hold blames just the jobs that lost what the sign-off lacks" {
+  weak_crown = "sssasaa 2442444"
+  then = [fronts, fronts, sides, back, weak_crown]
+  expect faults_after(then, then).is_empty()
+  expect faults_after(then, [unrated, fronts, sides, back, weak_crown]).is_empty()
+  expect faults_after(then, [unrated, fronts, sides, weak_crown, weak_crown])
+    == [(4, :stopped_showing([:crown]))]
+  expect faults_after(then, [fronts, fronts, short, back, weak_crown, short])
+    == [(3, :fell_short), (6, :fell_short)]
+  expect faults_after(then, [fronts, short, unrated, back, weak_crown])
+    == [(2, :fell_short), (3, :stopped_counting)]
+}
+
+test "a job is at fault if it's missed only as the third, or as the one after a taking back" {
+  most = "aaaaaas 4444444"
+  expect faults_after([most, back, back], [most, back, unrated]) == [(3, :stopped_counting)]
+
+  taken_back = decided(:took_back("Too slow"), at: day("2027-02-04").start_of_day())
+  decisions = [taken_back, signed_on([fronts, sides, back, back, back])]
+  expect faults_of(evidence_of([fronts, sides, back, unrated, unrated]), decisions)
+      .map(it => it.number)
+    == [5]
+}

@@ -16,6 +16,10 @@ pub fn open_confirmation(senior: TestClient, apprentice_id: Str) -> BrowserTab {
   tab
 }
 
+// The page says this of a change that it has heard of, and the server says the next of any other.
+pub const changed_meanwhile =
+  "That wasn't saved, because this has changed since you opened it. Please check it and try again."
+
 const stale = "Her run or her sign-off has changed since you saw them, so nothing was saved."
 
 test "of two seniors with the confirmation open, the first signs her off and the second is told" {
@@ -38,7 +42,9 @@ test "of two seniors with the confirmation open, the first signs her off and the
     expect badges(first) == ["Lasts as well", "Signed off"]
     expect not first.is_visible("Sign off in Box braids")
     expect becomes_true(5s, () => second.is_visible("She's already signed off in this style."))
-    for _ in 0..2 { second.click("Confirm sign-off") }
+    second.click("Confirm sign-off")
+    expect second.is_visible(changed_meanwhile)
+    second.click("Confirm sign-off")
 
     kill()
     start([])

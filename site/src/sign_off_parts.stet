@@ -2,7 +2,7 @@
 import locale
 import ../../src/progress { StyleProgress }
 import ../../src/sign_off_card { Entry, JobLink }
-import ../../src/sign_off_status { Label }
+import ../../src/sign_off_status { Fault, Label }
 import ./wording { zone_names }
 
 pub view SignOffBadge(label: Label?) {
@@ -26,6 +26,7 @@ table tone_of(label: Label) -> Literal {
 pub view SignOffSection(style: StyleProgress, apprentice_id: Str, may_decide: Bool) {
   live card = style.sign_off
 
+  if @card.label is some(:on_hold) { <HoldReasons faults={@card.faults}/> }
   if not @card.gaps.to_show.is_empty() {
     <p class="to-show">"Still to show: {zone_names(@card.gaps.to_show)}."</p>
   }
@@ -45,6 +46,26 @@ pub view SignOffSection(style: StyleProgress, apprentice_id: Str, may_decide: Bo
       </a>
     </div>
   }
+}
+
+view HoldReasons(faults: List<Fault>) {
+  <div class="alert danger">
+    <div>
+      "The sign-off is on hold:"
+      <ul class="faults">
+        for fault in faults {
+          <li>
+            <a href="/jobs/{fault.job_id}">"Job {fault.number}"</a>
+            match fault.why {
+              :fell_short => " fell short."
+              :stopped_counting => " no longer counts, and the sign-off's other jobs aren't enough."
+              :stopped_showing(zones) => " no longer shows: {zone_names(zones)}."
+            }
+          </li>
+        }
+      </ul>
+    </div>
+  </div>
 }
 
 view EntryRow(entry: Entry) {
