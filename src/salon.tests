@@ -122,6 +122,13 @@ pub fn Salon.signing_off(
   Server.sign_offs.sign_off(Seen.of(shown.case), note)
 }
 
+// The call that a card which is opened now would send.
+pub fn Salon.taking_back(self, apprentice_id: Str, style: Str = "Box braids", reason: sign_offs.Reason = "Too slow") -> ExportCall<()> {
+  style_id = @style_id(style)
+  decided = @owner.send(Server.sign_offs.confirmation(apprentice_id, style_id)).case.decided
+  Server.sign_offs.take_back(Seen.of(sign_offs.SignOffSeen { apprentice_id, style_id, decided }), reason)
+}
+
 // Has Grace sign Ama off on `three_jobs`, and returns their ids.
 pub fn Salon.sign_ama_off(self) -> List<Text> {
   ids = @three_jobs(@ama)

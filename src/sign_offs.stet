@@ -1,4 +1,4 @@
-// Signing an apprentice off to braid a style alone.
+// Signing an apprentice off to braid a style alone, and taking that back.
 import calls { Seen }
 import codec
 import sha256
@@ -10,9 +10,11 @@ import ./account { name_of }
 import ./jobs { Note }
 import ./rows { Decision, Ruling, Stamp }
 import ./sign_off_card { has_moved_on, sign_off_refusal }
-import ./sign_off_status { Label, label_of, supports_of }
+import ./sign_off_status { Label, label_of, sign_off_in_force, supports_of }
 import ./state { State, database }
 import ./summary { Summary, summarize_all }
+
+pub type Reason = rows.Reason
 
 // What a sign-off depends on, as the senior saw it. A long run wouldn't fit in a call, so `run` is
 // a hash of its jobs and of how often each has been rated.
@@ -63,6 +65,22 @@ export mutation sign_off(user: User, edit db: State, edit tx: Tx, seen: Seen<Cas
   }
 
   add_decision(edit db, user, tx, apprentice_id, style_id, :signed_off(supports_of(jobs), note))
+}
+
+// Decisions are only ever added, so their number says which sign-off the senior saw.
+pub data SignOffSeen { apprentice_id: Text, style_id: Text, decided: Int }
+
+export mutation take_back(user: User, edit db: State, edit tx: Tx, seen: Seen<SignOffSeen>, reason: Reason) {
+  SignOffSeen { apprentice_id, style_id, .. } = seen.value
+  access.check_may_decide(user, apprentice_id)
+  decisions = access.decisions(db, user, apprentice_id, style_id)
+  seen.check_unchanged(
+    SignOffSeen { apprentice_id, style_id, decided: decisions.size },
+    message: "Her sign-off has changed since you saw it, so nothing was saved.",
+  )
+
+  if sign_off_in_force(decisions) is none { fail calls.invalid("She has no sign-off to take back.") }
+  add_decision(edit db, user, tx, apprentice_id, style_id, :took_back(reason))
 }
 
 fn jobs_in_style(

@@ -3,6 +3,7 @@ import locale
 import ../../src/progress { StyleProgress }
 import ../../src/sign_off_card { Entry, JobLink }
 import ../../src/sign_off_status { Fault, Label }
+import ./sign_off_actions { SignOffActions }
 import ./wording { zone_names }
 
 pub view SignOffBadge(label: Label?) {
@@ -30,22 +31,15 @@ pub view SignOffSection(style: StyleProgress, apprentice_id: Str, may_decide: Bo
   if not @card.gaps.to_show.is_empty() {
     <p class="to-show">"Still to show: {zone_names(@card.gaps.to_show)}."</p>
   }
+  if @card.gaps.needs_job_after is some(day) {
+    <p class="needs-job">"Needs a job braided after {locale.date(day)}, when a sign-off was taken back."</p>
+  }
   if not @card.history.is_empty() {
     <ol class="list decisions" aria-label="Sign-offs in {style.name}">
       for i, entry in @card.history key i { <EntryRow entry={entry}/> }
     </ol>
   }
-  if may_decide and @card.can_be_signed_off {
-    <div class="row">
-      <a
-        class="button primary"
-        href="/apprentices/{apprentice_id}/sign-off/{style.id}"
-        aria-label="Sign off in {style.name}"
-      >
-        "Sign off"
-      </a>
-    </div>
-  }
+  if may_decide { <SignOffActions style={style} apprentice_id={apprentice_id}/> }
 }
 
 view HoldReasons(faults: List<Fault>) {
