@@ -8,12 +8,13 @@ import ./access
 import ./account { name_of }
 import ./progress { jobs_and_styles, tallies_in }
 import ./sign_off_card { has_moved_on }
+import ./sign_off_status { Label }
 import ./specs
 import ./state { State, database }
 
 // A former apprentice has been promoted, or has left.
 pub data Apprentice { key id: Text, name: Text, is_former: Bool, styles: List<StyleTally> }
-pub data StyleTally { key id: Text, name: Text, tally: Tally }
+pub data StyleTally { key id: Text, name: Text, tally: Tally, label: Label?, is_current: Bool }
 
 export query list(staff: Staff, now: Now) -> List<Apprentice> {
   claim if staff.role >= Role.senior.rank { succeeds }
@@ -53,7 +54,14 @@ fn card_for(db: State, user: User, now: Moment, member: Member) -> Apprentice {
 
   is_former = has_moved_on(member)
   (_, styles) = jobs_and_styles(db, user, now, member.id, is_former)
-  tallies = styles.map(style => StyleTally { id: style.id, name: style.name, tally: style.tally })
+  tallies = styles.map(style => StyleTally {
+    id: style.id,
+    name: style.name,
+    tally: style.tally,
+    label: style.sign_off.label,
+    is_current: style.sign_off.is_current,
+  })
+
   prove tallies.map(it => (it.id, it.name, it.tally)) == tallies_in(styles)
   Apprentice { id: member.id, name: name_of(db, member.id), is_former, styles: tallies }
 }

@@ -123,10 +123,18 @@ pub fn Salon.signing_off(
 }
 
 // The call that a card which is opened now would send.
-pub fn Salon.taking_back(self, apprentice_id: Str, style: Str = "Box braids", reason: sign_offs.Reason = "Too slow") -> ExportCall<()> {
+pub fn Salon.taking_back(
+  self,
+  apprentice_id: Str,
+  style: Str = "Box braids",
+  reason: sign_offs.Reason = "Too slow",
+) -> ExportCall<()> {
   style_id = @style_id(style)
   decided = @owner.send(Server.sign_offs.confirmation(apprentice_id, style_id)).case.decided
-  Server.sign_offs.take_back(Seen.of(sign_offs.SignOffSeen { apprentice_id, style_id, decided }), reason)
+  Server.sign_offs.take_back(
+    Seen.of(sign_offs.SignOffSeen { apprentice_id, style_id, decided }),
+    reason,
+  )
 }
 
 // Has Grace sign Ama off on `three_jobs`, and returns their ids.

@@ -10,7 +10,15 @@ import ./sign_off_status { Fault, Label, faults_of, gaps_of, label_of }
 import ./state { State }
 
 // `gaps` are what she lacks to be ready, and `faults` are why her sign-off is on hold.
-pub data SignOffCard { label: Label?, gaps: Gaps, faults: List<Fault>, can_be_signed_off: Bool, history: List<Entry> }
+// `is_current` is false for a former apprentice or a retired style, which the seniors' lists omit.
+pub data SignOffCard {
+  label: Label?,
+  gaps: Gaps,
+  faults: List<Fault>,
+  is_current: Bool,
+  can_be_signed_off: Bool,
+  history: List<Entry>,
+}
 
 pub data Entry { who: Text, at: Moment, what: Decided }
 pub type Decided = signed_off(jobs: List<JobLink>, note: Text) | took_back(reason: Text)
@@ -39,6 +47,7 @@ pub fn sign_off_card(
     label: if label is some(:ready) and not can_be_signed_off { none } else { label },
     gaps: gaps_of(jobs, decisions),
     faults: faults_of(jobs, decisions),
+    is_current: not is_former and not style.is_retired,
     can_be_signed_off,
     history: decisions.map(decision => entry_for(db, decision)),
   }

@@ -70,7 +70,13 @@ export mutation sign_off(user: User, edit db: State, edit tx: Tx, seen: Seen<Cas
 // Decisions are only ever added, so their number says which sign-off the senior saw.
 pub data SignOffSeen { apprentice_id: Text, style_id: Text, decided: Int }
 
-export mutation take_back(user: User, edit db: State, edit tx: Tx, seen: Seen<SignOffSeen>, reason: Reason) {
+export mutation take_back(
+  user: User,
+  edit db: State,
+  edit tx: Tx,
+  seen: Seen<SignOffSeen>,
+  reason: Reason,
+) {
   SignOffSeen { apprentice_id, style_id, .. } = seen.value
   access.check_may_decide(user, apprentice_id)
   decisions = access.decisions(db, user, apprentice_id, style_id)
@@ -79,7 +85,10 @@ export mutation take_back(user: User, edit db: State, edit tx: Tx, seen: Seen<Si
     message: "Her sign-off has changed since you saw it, so nothing was saved.",
   )
 
-  if sign_off_in_force(decisions) is none { fail calls.invalid("She has no sign-off to take back.") }
+  if sign_off_in_force(decisions) is none {
+    fail calls.invalid("She has no sign-off to take back.")
+  }
+
   add_decision(edit db, user, tx, apprentice_id, style_id, :took_back(reason))
 }
 

@@ -7,7 +7,12 @@ import ../../src/sign_offs { SignOffSeen }
 pub view SignOffActions(style: StyleProgress, apprentice_id: Text) {
   live card = style.sign_off
   live has_sign_off = @card.label is some(:signed_off | :on_hold)
-  live decision = calls.deciding_on(SignOffSeen { apprentice_id, style_id: style.id, decided: @card.history.size })
+  live decision = calls.deciding_on(SignOffSeen {
+    apprentice_id,
+    style_id: style.id,
+    decided: @card.history.size,
+  })
+
   var is_taking_back = false
 
   if @card.can_be_signed_off or @has_sign_off {
@@ -22,7 +27,9 @@ pub view SignOffActions(style: StyleProgress, apprentice_id: Text) {
         </a>
       }
       if @has_sign_off {
-        <button aria-label="Take back {style.name}" on.click={@is_taking_back = true}>"Take back"</button>
+        <button aria-label="Take back {style.name}" on.click={@is_taking_back = true}>
+          "Take back"
+        </button>
       }
     </div>
   }
@@ -36,9 +43,13 @@ pub view SignOffActions(style: StyleProgress, apprentice_id: Text) {
       >
         <hgroup>
           <h2>"Take back her sign-off in {style.name}?"</h2>
-          <p>"She'll see your reason, and won't be ready until her run has a job braided after today."</p>
+          <p>
+            "She'll see your reason, and won't be ready until her run has a job braided after today."
+          </p>
         </hgroup>
-        <div><label>"Reason" <textarea name="reason" rows="3" required autofocus></textarea></label></div>
+        <div>
+          <label>"Reason" <textarea name="reason" rows="3" required autofocus></textarea></label>
+        </div>
         <footer>
           <button
             type="button"

@@ -32,14 +32,18 @@ pub view SignOffSection(style: StyleProgress, apprentice_id: Str, may_decide: Bo
     <p class="to-show">"Still to show: {zone_names(@card.gaps.to_show)}."</p>
   }
   if @card.gaps.needs_job_after is some(day) {
-    <p class="needs-job">"Needs a job braided after {locale.date(day)}, when a sign-off was taken back."</p>
+    <p class="needs-job">
+      "Needs a job braided after {locale.date(day)}, when a sign-off was taken back."
+    </p>
   }
   if not @card.history.is_empty() {
     <ol class="list decisions" aria-label="Sign-offs in {style.name}">
       for i, entry in @card.history key i { <EntryRow entry={entry}/> }
     </ol>
   }
-  if may_decide { <SignOffActions style={style} apprentice_id={apprentice_id}/> }
+  if may_decide {
+    <SignOffActions style={style} apprentice_id={apprentice_id}/>
+  }
 }
 
 view HoldReasons(faults: List<Fault>) {

@@ -1,6 +1,8 @@
 // The salon's list of styles, which seniors keep.
 import editing { Draft }
+import extra/text_order { sort_key }
 import ../../src/account
+import ../../src/apprentices { Apprentice }
 import ../../src/styles { ListedStyle }
 import ./layout { Field, Shell }
 
@@ -15,10 +17,41 @@ view StylesScreen() at "/styles" in Shell {
   </hgroup>
   <div class="columns">
     <ul class="list wide">
-      for style in @all_styles { <StyleRow listed={style} may_change={@me.is_senior}/> }
+      if @me.is_senior {
+        <SeniorsRows styles={@all_styles}/>
+      } else {
+        for style in @all_styles { <StyleRow listed={style} may_change={false}/> }
+      }
     </ul>
     if @me.is_senior { <div><NewStyleForm/></div> }
   </div>
+}
+
+view SeniorsRows(styles: List<ListedStyle>) {
+  // This reads every job, so the styles don't wait for it.
+  live everyone = Server.apprentices.list()
+
+  for style in styles {
+    <StyleRow
+      listed={style}
+      may_change={true}
+      signed_off={signed_off_in(style.id, @everyone else [])}
+    />
+  }
+  if @everyone.failure is some(error) {
+    <li class="danger">"Who's signed off can't be shown. {error.message}"</li>
+  }
+}
+
+fn signed_off_in(style_id: Str, everyone: [Apprentice]) -> List<Text> {
+  everyone
+    .filter(
+      her => her.styles.any(
+        it => it.id == style_id and it.is_current and it.label is some(:signed_off)
+      )
+    )
+    .map(her => her.name)
+    .sorted_by(name => sort_key(name))
 }
 
 view NewStyleForm() {
@@ -35,7 +68,7 @@ view NewStyleForm() {
   </form>
 }
 
-view StyleRow(listed: ListedStyle, may_change: Bool) {
+view StyleRow(listed: ListedStyle, may_change: Bool, signed_off: List<Text> = []) {
   live verb = if listed.is_retired { "Bring back" } else { "Retire" }
   var is_renaming = false
 
@@ -43,7 +76,12 @@ view StyleRow(listed: ListedStyle, may_change: Bool) {
     if @is_renaming {
       <RenameForm listed={listed} on.close={@is_renaming = false}/>
     } else {
-      <p>{listed.name}</p>
+      <div>
+        <p>{listed.name}</p>
+        if not signed_off.is_empty() {
+          <small class="signed-off">"Signed off: {signed_off.join(", ")}"</small>
+        }
+      </div>
       if listed.is_retired { <span class="badge">"Retired"</span> }
       if may_change {
         <button class="ghost" aria-label="Rename {listed.name}" on.click={@is_renaming = true}>
