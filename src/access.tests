@@ -12,6 +12,8 @@ import ./ratings { RatingForm, Sheet }
 import ./salon { Salon, open_salon }
 import ./styles
 import ./home
+import ./progress
+import ./sign_offs
 
 // This fails if a user can see or change what's another's, or use what's only for staff. It finds
 // each export by itself, so keep it when you replace the example. If the app is meant to share
@@ -40,7 +42,7 @@ test "only seniors can tell what an apprentice's email address is" with scenario
       () => salon.owner.post_call(Server.people.invite("Ann", "amy@example.com", :apprentice)),
     )
 
-    for outsider in [bisi, anonymous()] { pry(outsider, salon.rating_form(id)) }
+    for outsider in [bisi, anonymous()] { pry(outsider, salon.ama_id, salon.rating_form(id)) }
   })
 }
 
@@ -56,7 +58,7 @@ test "an apprentice can't tell how another's job was rated, or whether it was" w
       () => salon.grace.post_call(rating),
     )
 
-    for outsider in [bisi, anonymous()] { pry(outsider, unrated) }
+    for outsider in [bisi, anonymous()] { pry(outsider, salon.ama_id, unrated) }
   })
 }
 
@@ -97,12 +99,38 @@ test "an apprentice can't tell another's style, sections, notes, day or senior" 
       lapses: 0,
     }
 
-    for outsider in [bisi, anonymous()] { pry(outsider, guessed) }
+    for outsider in [bisi, anonymous()] { pry(outsider, salon.ama_id, guessed) }
+  })
+}
+
+test "an apprentice can't tell that another was signed off, or that it was taken back"
+    with scenarios {
+  set_time_limit(5m)
+  is_taken_back = each(false, true)
+  two_worlds.run(play, worlds => {
+    (salon, (bisi, _)) = (open_salon(), invited("Bisi"))
+    (hers, _) = (salon.three_jobs(salon.ama), salon.three_jobs(bisi))
+    signing_off = salon.signing_off(salon.ama_id, note: "Neat")
+    if is_taken_back { salon.grace.send(signing_off) }
+    taking_back = salon.taking_back(salon.ama_id)
+    style_id = salon.style_id("Box braids")
+    _ = worlds.secretly(
+      owner: salon.grace,
+      outsiders: [copy bisi, anonymous()],
+      () => salon.grace.post_call(if is_taken_back { copy taking_back } else { copy signing_off }),
+    )
+
+    for outsider in [bisi, anonymous()] {
+      pry(outsider, salon.ama_id, salon.rating_form(hers[0]))
+      _ = outsider.post_call(Server.progress.of_apprentice(salon.ama_id))
+      _ = outsider.post_call(Server.sign_offs.confirmation(salon.ama_id, style_id))
+      for call in [copy signing_off, copy taking_back] { _ = outsider.post_call(call) }
+    }
   })
 }
 
 // Sends the calls about someone else's job that two_worlds can't make up by itself.
-fn pry(outsider: TestClient, shown: RatingForm) {
+fn pry(outsider: TestClient, apprentice_id: Str, shown: RatingForm) {
   RatingForm { job, sheet, .. } = shown
   _ = outsider.post_call(Server.home.look_up(shown.number))
 
@@ -114,6 +142,8 @@ fn pry(outsider: TestClient, shown: RatingForm) {
     notes: "Mine",
   })))
 
+  sign_off = sign_offs.SignOffSeen { apprentice_id, style_id: job.details.style_id, decided: 0 }
+  _ = outsider.post_call(Server.sign_offs.take_back(Seen.of(sign_off), "Mine"))
   _ = outsider.post_call(Server.jobs.remove(Seen.of(job)))
   _ = outsider.post_call(
     Server.ratings.save(Seen.of(job), Edit.of(sheet, Sheet { ..sheet, marks: marks_of("5555555") }))

@@ -12,6 +12,7 @@ import ./progress
 import ./sign_off_card { SignOffCard }
 import ./sign_offs
 import ./styles
+import ./job_report
 
 // Ama is an apprentice, and Grace is a senior braider.
 pub data Salon {
@@ -150,7 +151,8 @@ pub fn Salon.card(self, apprentice_id: Str) -> SignOffCard {
 }
 
 pub fn Salon.withdraw(self, id: Str) {
-  @grace.send(Server.ratings.withdraw(id, Seen.of(@rating_form(id).sheet)))
+  shown = @grace.send(Server.job_report.get(id))
+  @grace.send(Server.ratings.withdraw(id, Seen.of(shown.sheet)))
 }
 
 // Picks these holds on an open sheet, and leaves the other sections alone.
