@@ -25,7 +25,7 @@ with scenarios
 
 // `holds` is none until the client has come back. `age` is the number of days since the braiding,
 // and `days_worn` is how many had passed when she came.
-data Entry {
+pub data Entry {
   id: Text,
   apprentice: Int,
   number: JobNumber,
@@ -44,7 +44,7 @@ fn Entry.worst(self, braider: u8) -> u8? {
   if hers.has('?') { none } else { hers.min() }
 }
 
-fn Entry.status(self) -> Status {
+pub fn Entry.status(self) -> Status {
   if @holds is none {
     return if @age > 84 { :no_return } else { :waiting }
   }
@@ -56,7 +56,7 @@ fn Entry.status(self) -> Status {
 }
 
 // Returns the entries that count, oldest first.
-fn counted(entries: [Entry]) -> List<Entry> {
+pub fn counted(entries: [Entry]) -> List<Entry> {
   entries
     .filter(entry => entry.status() is :held_as_well | :fell_short)
     .sorted_by(entry => (-entry.age, entry.number))
@@ -112,7 +112,7 @@ fn Season.new_entry(edit self, id: Str, apprentice: Int, number: JobNumber) -> E
   Entry { id, apprentice, number, style: @pick(style_names), age: @pick(ages), head: @pick(heads) }
 }
 
-fn days_ago(days: Int) -> time.Date {
+pub fn days_ago(days: Int) -> time.Date {
   day("2027-03-01").plus_days(-days) else panic("that's a real day")
 }
 
