@@ -57,7 +57,7 @@ fieldset[name=code] { display: contents }
   background: var(--braider);
   color: var(--on-braider);
 }
-.badges { display: flex; flex-wrap: wrap; gap: .3rem; justify-content: end }
+.badges { display: flex; flex: 1 1 0; min-width: min-content; flex-wrap: wrap; gap: .3rem; justify-content: end }
 .scores { display: inline-flex; gap: .3rem; align-items: center; font-size: .85rem }
 
 .cards { display: grid; gap: 1rem; grid-template-columns: repeat(auto-fill, minmax(min(100%, 20rem), 1fr)) }

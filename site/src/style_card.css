@@ -2,7 +2,7 @@
 .style-card > * { margin-block: 0 }
 .is-lasts_as_well { border-color: var(--success-mark) }
 header { display: flex; gap: .5rem; align-items: start; justify-content: space-between }
-h3 { font-size: 1.1rem; overflow-wrap: anywhere }
+h3 { flex: 0 1 auto; font-size: 1.1rem; overflow-wrap: anywhere }
 .badge { flex: none }
 
 .style-card > .bars {
