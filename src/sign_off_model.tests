@@ -3,6 +3,7 @@
 import random
 import server/scenarios { kill, start, wait }
 import ../share/head { Zone }
+import ./account { signed_in }
 import ./apprentices
 import ./job_form
 import ./jobs { JobNumber }
@@ -77,7 +78,7 @@ type Season {
 
 fn Season.pick<T: Copy + Owned>(edit self, choices: [T]) -> T { choices[@rng.below(choices.size)] }
 
-// After a wait of 8 days, these fall on both sides of the day before it.
+// Eight days pass after a taking back, so these ages fall before, on and after its day.
 fn Season.log(edit self) {
   (age, head) = (@pick([7, 7, 8, 8, 9, 20]) - @days_passed, @pick(heads))
   id = @salon.log(on: "{days_ago(age)}", head: head)
@@ -128,6 +129,16 @@ fn Season.take_back(edit self) {
   @notebook.rests_on = none
   @notebook.taken_back_age = -@days_passed
   @notebook.history.push(none)
+  wait(24h * 8)
+  @days_passed += 8
+
+  // A session would otherwise end partway through the season.
+  @salon = Salon {
+    ..@salon,
+    owner: signed_in("owner"),
+    ama: signed_in("ama"),
+    grace: signed_in("grace"),
+  }
 }
 
 fn Season.take_a_step(edit self) {
@@ -138,10 +149,6 @@ fn Season.take_a_step(edit self) {
     2..=4 => @rate(at)
     5 => @take_back()
     6..=9 => @sign_off()
-    10 if @days_passed < 24 => {
-      wait(24h * 8)
-      @days_passed += 8
-    }
     else => @log()
   }
 }
