@@ -1,12 +1,14 @@
 #!/usr/bin/env node
 // Gives the built server several years' worth of jobs, kills it, and checks that it comes back with
-// the right figures. It also checks that the server starts with no account and no data.
+// the right figures. It then signs an apprentice off on a very long run.
+// It also checks that the server starts with no account and no data.
 import assert from "node:assert/strict"
 import { spawn } from "node:child_process"
 import { once } from "node:events"
 import { setTimeout as sleep } from "node:timers/promises"
 
 const jobCount = 3000
+const longRun = 1000 // Its jobs' ids wouldn't fit in one call.
 const password = "a-long-enough-password"
 const startedAt = Date.now()
 const daysAgo = days => new Date(startedAt - days * 86_400_000).toISOString().slice(0, 10)
@@ -51,6 +53,7 @@ async function signIn(name) {
 }
 
 async function invite(owner, name) {
+  serverLog = ""
   await owner("people/invite", { name, email: `${name}@example.com`, role: "apprentice" })
   const code = await waitFor("the invitation", () => serverLog.match(/\/reset#([\w.-]+)/)?.[1])
   await post("reset/set_password", { code, password })
@@ -102,6 +105,43 @@ async function checkTheFigures() {
   assert.equal((await owner("job_list/find", { query: { filter: "status:too_soon" } })).total, tooSoon)
 }
 
+// Bisi takes the front and the back of a head in turn, and every job holds as well.
+async function braidALongRun(owner) {
+  const bisi = await invite(owner, "bisi")
+  const { styles, seniors } = await bisi("job_form/for_new_job")
+  for (let i = 0; i < longRun; i++) {
+    const details = {
+      style_id: styles[0].id,
+      braided_on: daysAgo(10 + (i % 75)),
+      senior_id: seniors[0].id,
+      sections: zones.map((zone, at) => ({ zone, braider: at < 3 === (i % 2 === 0) ? "apprentice" : "senior" })),
+      notes: "",
+    }
+    const { job, sheet } = await owner("ratings/form_for", { id: await bisi("jobs/log", { details }) })
+    const rated = { returned_on: daysAgo(0), marks: zones.map(zone => ({ zone, hold: 4 })), advice: "" }
+    await owner("ratings/save", { seen: job, change: { was: sheet, now: rated } })
+  }
+  return { id: (await bisi("home/get")).for_apprentice.id, style_id: styles[0].id }
+}
+
+async function signOffALongRun() {
+  let owner = await signIn("owner")
+  const { id, style_id } = await braidALongRun(owner)
+  const card = async () => (await owner("progress/of_apprentice", { id })).styles[0].sign_off
+  const longestText = "\u0001".repeat(500)
+  const shown = await owner("sign_offs/confirmation", { id, style_id })
+  assert.equal(shown.run.length, longRun)
+  await owner("sign_offs/sign_off", { seen: shown.case, note: longestText })
+
+  await kill()
+  await start({})
+  owner = await signIn("owner")
+  assert.equal((await card()).label, "signed_off")
+  assert.equal((await card()).history[0].what.signed_off[0].length, longRun)
+  await owner("sign_offs/take_back", { seen: { apprentice_id: id, style_id, decided: 1 }, reason: longestText })
+  assert.equal((await card()).label, undefined)
+}
+
 // It may be answered or refused, as long as it doesn't keep a core from everyone else.
 async function askForAnAbsurdOrder() {
   const ama = await signIn("ama")
@@ -117,7 +157,8 @@ await kill()
 await start({ ADMIN_EMAIL: "owner@example.com", ADMIN_PASSWORD: password, SMTP: "log" })
 await fillTheSalon()
 await kill()
-await start({})
+await start({ SMTP: "log" })
 await askForAnAbsurdOrder()
 await checkTheFigures()
+await signOffALongRun()
 await kill()
