@@ -68,6 +68,16 @@ pub fn gaps_in(run: [Evidence], taken_back_on: Date? = none) -> Gaps {
     result.to_show.has(zone) == every job in run { not job.shown.has(zone) }
   }
 
+  claim result.to_show.is_empty() == every zone: Zone {
+    any job in run { job.shown.has(zone) }
+  }
+
+  claim if taken_back_on is some(day) and every job in run { job.braided_on <= day } {
+    result.needs_job_after == day
+  } else {
+    result.needs_job_after is none
+  }
+
   is_overtaken = taken_back_on is some(day) and run.any(job => job.braided_on > day)
   Gaps {
     is_too_short: run.size < run_needed,

@@ -6,7 +6,7 @@ import ../share/roles { Role }
 import ../share/standing { Tally }
 import ./access
 import ./account { name_of }
-import ./progress { jobs_and_styles, tallies_in }
+import ./progress { jobs_and_styles, labels_in, tallies_in }
 import ./sign_off_card { has_moved_on }
 import ./sign_off_status { Label }
 import ./specs
@@ -63,9 +63,11 @@ fn card_for(db: State, user: User, now: Moment, member: Member) -> Apprentice {
   })
 
   prove tallies.map(it => (it.id, it.name, it.tally)) == tallies_in(styles)
+  prove tallies.map(it => (it.id, it.label, it.is_current)) == labels_in(styles)
   Apprentice { id: member.id, name: name_of(db, member.id), is_former, styles: tallies }
 }
 
 spec fn Apprentice.has_her_standings(self, db: State) -> Bool {
   specs.are_standings_of(@styles.map(it => (it.id, it.name, it.tally)), db, @id)
+    and specs.are_labels_of(@styles.map(it => (it.id, it.label, it.is_current)), db, @id)
 }

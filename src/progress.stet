@@ -7,9 +7,10 @@ import ../share/standing { Tally, tally_of }
 import ./access
 import ./rows { Visit }
 import ./sign_off_card { SignOffCard, has_moved_on, sign_off_card }
+import ./sign_off_status { Label }
 import ./specs
 import ./state { State, database }
-import ./summary { Summary, summarize_all, verdicts_shown }
+import ./summary { Summary, evidence_shown, summarize_all, verdicts_shown }
 
 // `styles` has each one that she has logged a job in, with the best first.
 pub data Progress {
@@ -21,12 +22,18 @@ pub data Progress {
   advice: List<Advice>,
 }
 
+// This covers the label beside each standing too.
 pub spec fn Progress.has_standings_of(self, db: State, apprentice_id: Str) -> Bool {
   specs.are_standings_of(tallies_in(@styles), db, apprentice_id)
+    and specs.are_labels_of(labels_in(@styles), db, apprentice_id)
 }
 
 pub spec fn tallies_in(styles: [StyleProgress]) -> [(Text, Text, Tally)] {
   styles.map(style => (style.id, style.name, style.tally))
+}
+
+pub spec fn labels_in(styles: [StyleProgress]) -> [(Text, Label?, Bool)] {
+  styles.map(style => (style.id, style.sign_off.label, style.sign_off.is_current))
 }
 
 // `latest` has the last few jobs that count, oldest first.
@@ -90,12 +97,17 @@ pub fn jobs_and_styles(
   claim succeeds == specs.may_see(user, apprentice_id)
   claim if succeeds and db.is_valid() {
     specs.are_standings_of(tallies_in(result.1), db, apprentice_id)
+      and specs.are_labels_of(labels_in(result.1), db, apprentice_id)
   }
 
   work = access.jobs_of(db, user, apprentice_id)
   her_jobs = summarize_all(db, user, now, work)
   styles = by_style(db, user, apprentice_id, is_former, her_jobs)
   prove if db.is_valid() { specs.are_standings_in(tallies_in(styles), work, db) }
+  prove if db.is_valid() {
+    specs.are_labels_in(labels_in(styles), work, db, apprentice_id)
+  }
+
   (her_jobs, styles)
 }
 
@@ -117,6 +129,17 @@ fn by_style(
   }
 
   claim every style in result { style.tally == tally_of(verdicts_shown(style.id, her_jobs)) }
+  claim every style in result {
+    if specs.may_see(user, apprentice_id) {
+      spec decisions = specs.decisions_on(db, apprentice_id, style.id)
+      specs.is_her_label(
+        style.sign_off.label,
+        style.sign_off.is_current,
+        evidence_shown(style.id, her_jobs),
+        decisions,
+      )
+    }
+  }
 
   groups = her_jobs.group_by(job => job.style_id)
   var styles = groups.keys().map(id => {

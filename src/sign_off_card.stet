@@ -7,6 +7,7 @@ import ./access
 import ./account { name_of }
 import ./rows { Decision, Style }
 import ./sign_off_status { Fault, Label, faults_of, gaps_of, label_of }
+import ./specs
 import ./state { State }
 
 // `gaps` are what she lacks to be ready, and `faults` are why her sign-off is on hold.
@@ -39,6 +40,15 @@ pub fn sign_off_card(
   style_id: Str,
   jobs: [Evidence],
 ) -> SignOffCard {
+  claim if specs.may_see(user, apprentice_id) {
+    specs.is_her_label(
+      result.label,
+      result.is_current,
+      jobs,
+      specs.decisions_on(db, apprentice_id, style_id),
+    )
+  }
+
   style = db.styles.get(style_id) else panic("a job's style is never deleted")
   decisions = access.decisions(db, user, apprentice_id, style_id)
   label = label_of(jobs, decisions)
@@ -60,6 +70,12 @@ pub fn sign_off_refusal(
   jobs: [Evidence],
   decisions: [Decision],
 ) -> Literal? {
+  claim (result is none)
+    == (not is_former
+      and not style.is_retired
+      and sign_off_status.is_ready(jobs, decisions)
+      and label_of(jobs, decisions) != :signed_off)
+
   if is_former {
     return "She's no longer an apprentice here, so she can't be signed off."
   }

@@ -8,7 +8,7 @@ type Row = Private<List<Decision>>
 
 pub fn keeps_decisions(old_row: Row?, new_row: Row?) -> Bool {
   (earlier, later) = (decisions_in(old_row), decisions_in(new_row))
-  earlier.size <= later.size and later[..earlier.size] == earlier
+  later.starts_with(earlier)
 }
 
 pub fn signs_new_decisions(old_row: Row?, new_row: Row?, tx: Tx) -> Bool {

@@ -33,9 +33,24 @@ pub fn label_of(jobs: [Evidence], decisions: [Decision]) -> Label? {
 // What she lacks to be ready.
 pub fn gaps_of(jobs: [Evidence], decisions: [Decision]) -> Gaps {
   claim result.are_closed() == is_ready(jobs, decisions)
+  claim every zone: Zone {
+    result.to_show.has(zone) == every job in run_of(jobs) { not job.shown.has(zone) }
+  }
 
-  days = decisions.filter(it => it.ruling is :took_back(_)).map(it => time.date(it.saved.at))
-  gaps_in(run_of(jobs), taken_back_on: days.max())
+  gaps_in(run_of(jobs), taken_back_on: last_taken_back(decisions))
+}
+
+fn last_taken_back(decisions: [Decision]) -> Date? {
+  claim every it in decisions {
+    if it.ruling is :took_back(_) { result is some(day) and time.date(it.saved.at) <= day }
+  }
+
+  claim if result is some(day) {
+    any it in decisions { it.ruling is :took_back(_) and time.date(it.saved.at) == day }
+  }
+
+  takings_back = decisions.filter(it => it.ruling is :took_back(_))
+  takings_back.map(it => time.date(it.saved.at)).max()
 }
 
 // Returns the jobs that her latest sign-off rests on, or none if it was taken back or she has none.
@@ -55,6 +70,9 @@ fn own_jobs_and_shortfalls(
   rests_on: [Support],
   jobs: [Evidence],
 ) -> (List<Evidence>, List<Evidence>) {
+  claim result.0 == jobs.filter(job => is_among(rests_on, job))
+  claim result.1.is_empty() == not has_fallen_short_since(rests_on, jobs)
+
   ids = Set.of(rests_on.map(it => it.job_id))
   first = jobs.find_where(job => ids.has(job.id)) else jobs.size
   (jobs.filter(job => ids.has(job.id)), jobs[first..].filter(job => job.fell_short()))
@@ -93,6 +111,8 @@ fn what_is_missed(job: Evidence, shown_then: [Zone], gaps: Gaps) -> Why? {
 
 // What a sign-off would rest on, if it were given now.
 pub fn supports_of(jobs: [Evidence]) -> List<Support> {
+  claim result.map(it => (it.job_id, it.number)) == run_of(jobs).map(job => (job.id, job.number))
+
   run_of(jobs).map(job => Support { job_id: job.id, number: job.number, shown: job.shown })
 }
 
@@ -130,4 +150,43 @@ pub proof fn signed_off_only_by_a_decision_and_while_ready(
   require label_of(jobs, decisions) is some(:signed_off)
   claim decisions.last()?.ruling is some(:signed_off(_, _))
   claim is_ready(jobs, decisions)
+
+  if sign_off_in_force(decisions) is some(rests_on) { own_run_is_within_hers(rests_on, jobs) }
+}
+
+// Only a senior can lift a hold, by mending a rating or by signing her off afresh.
+pub proof fn a_further_job_lifts_no_hold(
+  jobs: [Evidence],
+  further: Evidence,
+  with_it: [Evidence],
+  decisions: [Decision],
+) {
+  require label_of(jobs, decisions) is some(:on_hold) and with_it == jobs + [further]
+  require sign_off_in_force(decisions) is some(rests_on) and not is_among(rests_on, further)
+  claim label_of(with_it, decisions) is some(:on_hold)
+}
+
+proof fn own_run_is_within_hers(rests_on: [Support], jobs: [Evidence]) {
+  require not has_fallen_short_since(rests_on, jobs)
+
+  spec own = jobs.filter(job => is_among(rests_on, job))
+  claim run_of(own).size <= run_of(jobs).size
+  claim every job in run_of(own) { run_of(jobs).has(job) }
+
+  start = (jobs.find_last_where(job => job.fell_short()) else -1) + 1
+  prove every i in 0..start { not is_among(rests_on, jobs[i]) }
+  prove every job in own { not job.fell_short() }
+  prove run_of(own) == own.filter(job => job.held_as_well())
+  prove run_of(jobs) == jobs[start..].filter(job => job.held_as_well())
+  own_passes_are_no_more(rests_on, jobs, start)
+}
+
+proof fn own_passes_are_no_more(rests_on: [Support], jobs: [Evidence], start: Int) {
+  require 0 <= start <= jobs.size and every i in 0..start { not is_among(rests_on, jobs[i]) }
+  claim jobs.filter(job => is_among(rests_on, job)).filter(job => job.held_as_well()).size
+    <= jobs[start..].filter(job => job.held_as_well()).size
+
+  if start < jobs.size {
+    own_passes_are_no_more(rests_on, jobs[..jobs.size - 1], start)
+  }
 }

@@ -8,11 +8,13 @@ import ../share/readiness { Evidence, run_of }
 import ./access
 import ./account { name_of }
 import ./jobs { Note }
-import ./rows { Decision, Ruling, Stamp }
+import ./rows { Decision, Job, Ruling, Stamp, Support }
 import ./sign_off_card { has_moved_on, sign_off_refusal }
+import ./sign_off_rules
 import ./sign_off_status { Label, label_of, sign_off_in_force, supports_of }
+import ./specs
 import ./state { State, database }
-import ./summary { Summary, summarize_all }
+import ./summary { Summary, evidence_in, summarize_all }
 
 pub type Reason = rows.Reason
 
@@ -34,9 +36,9 @@ export query confirmation(user: User, now: Now, id: Text, style_id: Text) -> Con
   db = database.state()
   member = database.members().get(id) else fail calls.not_found("There's no such apprentice.")
   style = access.style(db, style_id)
-  summaries = jobs_in_style(db, user, now, id, style_id)
-  (jobs, decisions) =
-    (summaries.map(job => job.evidence()), access.decisions(db, user, id, style_id))
+  summaries = summarize_all(db, user, now, access.jobs_of(db, user, id))
+  jobs = evidence_in(style_id, summaries)
+  decisions = access.decisions(db, user, id, style_id)
   in_run = Set.of(run_of(jobs).map(job => job.id))
   Confirmation {
     case: case_of(db, id, style_id, jobs, decisions),
@@ -49,11 +51,44 @@ export query confirmation(user: User, now: Now, id: Text, style_id: Text) -> Con
 }
 
 export mutation sign_off(user: User, edit db: State, edit tx: Tx, seen: Seen<Case>, note: Note) {
+  spec her_id = seen.value.apprentice_id
+  spec in_style = seen.value.style_id
+  claim if succeeds and (old db).is_valid() {
+    specs.decisions_on(db, her_id, in_style).last()?.ruling is some(:signed_off(saved, saved_note))
+      and saved_note == note
+      and is_earned(seen.value, saved, old db)
+  }
+
   Case { apprentice_id, style_id, .. } = seen.value
   access.check_may_decide(user, apprentice_id)
+  rests_on = checked_supports(db, user, tx, seen)
+  add_decision(edit db, user, tx, apprentice_id, style_id, :signed_off(rests_on, note))
+}
+
+// She's ready and not signed off, in a style that's on offer, and `rests_on` is her whole run.
+spec fn is_earned(case: Case, rests_on: [Support], db: State) -> Bool {
+  decisions = specs.decisions_on(db, case.apprentice_id, case.style_id)
+  db.styles.row(case.style_id)?.is_retired == false
+    and decisions.size == case.decided
+    and any work: List<(Text, Job)> {
+      spec jobs = specs.evidence_in(case.style_id, work, db)
+      specs.is_work_of(work, db, case.apprentice_id)
+        and sign_off_status.is_ready(jobs, decisions)
+        and label_of(jobs, decisions) != :signed_off
+        and rests_on == supports_of(jobs)
+    }
+}
+
+// Returns what the sign-off rests on, or refuses it.
+fn checked_supports(db: State, user: User, tx: Tx, seen: Seen<Case>) -> List<Support> {
+  claim if succeeds and db.is_valid() { is_earned(seen.value, result, db) }
+
+  Case { apprentice_id, style_id, .. } = seen.value
   member = tx.members.get(apprentice_id) else fail calls.not_found("There's no such apprentice.")
   style = access.style(db, style_id)
-  jobs = jobs_in_style(db, user, tx.now, apprentice_id, style_id).map(job => job.evidence())
+  work = access.jobs_of(db, user, apprentice_id)
+  jobs = evidence_in(style_id, summarize_all(db, user, tx.now, work))
+  prove if db.is_valid() { jobs == specs.evidence_in(style_id, work, db) }
   decisions = access.decisions(db, user, apprentice_id, style_id)
   seen.check_unchanged(
     case_of(db, apprentice_id, style_id, jobs, decisions),
@@ -64,7 +99,7 @@ export mutation sign_off(user: User, edit db: State, edit tx: Tx, seen: Seen<Cas
     fail calls.invalid(reason)
   }
 
-  add_decision(edit db, user, tx, apprentice_id, style_id, :signed_off(supports_of(jobs), note))
+  supports_of(jobs)
 }
 
 // Decisions are only ever added, so their number says which sign-off the senior saw.
@@ -77,6 +112,15 @@ export mutation take_back(
   seen: Seen<SignOffSeen>,
   reason: Reason,
 ) {
+  spec her_id = seen.value.apprentice_id
+  spec in_style = seen.value.style_id
+  spec earlier = specs.decisions_on(old db, her_id, in_style)
+  claim if succeeds {
+    earlier.size == seen.value.decided
+      and sign_off_in_force(earlier) is not none
+      and specs.decisions_on(db, her_id, in_style).last()?.ruling == :took_back(reason)
+  }
+
   SignOffSeen { apprentice_id, style_id, .. } = seen.value
   access.check_may_decide(user, apprentice_id)
   decisions = access.decisions(db, user, apprentice_id, style_id)
@@ -90,17 +134,6 @@ export mutation take_back(
   }
 
   add_decision(edit db, user, tx, apprentice_id, style_id, :took_back(reason))
-}
-
-fn jobs_in_style(
-  db: State,
-  user: User,
-  now: Moment,
-  apprentice_id: Str,
-  style_id: Str,
-) -> List<Summary> {
-  work = access.jobs_of(db, user, apprentice_id).filter(((_, job)) => job.style_id == style_id)
-  summarize_all(db, user, now, work)
 }
 
 fn case_of(
@@ -128,6 +161,15 @@ fn add_decision(
   style_id: Str,
   ruling: Ruling,
 ) {
+  proved require specs.may_see(user, apprentice_id)
+  spec row_key = (apprentice_id, style_id)
+  spec old_row = (old db).decisions.row(row_key)
+
+  // The proofs of `State.rules` need these.
+  claim db.decisions.differs_only_at((old db).decisions, row_key)
+  claim sign_off_rules.keeps_decisions(old_row, db.decisions.row(row_key))
+  claim sign_off_rules.signs_new_decisions(old_row, db.decisions.row(row_key), tx)
+
   var decisions = access.decisions(db, user, apprentice_id, style_id)
   decisions.push(Decision { saved: Stamp { user_id: tx.user_id, at: tx.now }, ruling })
   db.decisions.put((apprentice_id, style_id), Private(apprentice_id, decisions))

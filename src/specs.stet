@@ -3,11 +3,13 @@
 import server/backend { User }
 import server/private_rows { Private }
 import ../share/finding { Finding, finding_of }
-import ../share/head { hold_at }
+import ../share/head { Zone, hold_at }
+import ../share/readiness { Evidence, zones_shown }
 import ../share/roles { Role }
 import ../share/standing { Tally, tally_of }
 import ../share/verdict { Verdict }
 import ./rows { Decision, Job, Rating, Visit }
+import ./sign_off_status { Label, label_of }
 import ./state { State }
 
 pub spec fn is_senior(user: User) -> Bool { user.role >= Role.senior.rank }
@@ -130,6 +132,53 @@ pub spec fn are_standings_in(shown: [(Text, Text, Tally)], work: [(Text, Job)], 
 }
 
 // ## Sign-offs
+
+pub spec fn shown_on(db: State, id: Str, job: Job) -> List<Zone> {
+  visit = latest_visit(db, id) else return []
+  zones_shown(job.sections, visit.marks)
+}
+
+// What each of these jobs that's in this style has to say, in the same order.
+pub spec fn evidence_in(style_id: Str, work: [(Text, Job)], db: State) -> [Evidence] {
+  work.filter(((_, job)) => job.style_id == style_id).map(((id, job)) => Evidence {
+    id,
+    number: job.number,
+    braided_on: job.braided_on,
+    verdict: verdict_on(db, id, job),
+    shown: shown_on(db, id, job),
+  })
+}
+
+// `label` is the one that these jobs and her saved decisions give. Only "ready" may be left off,
+// and only where the apprentice or the style is marked as no longer current.
+pub spec fn is_her_label(
+  label: Label?,
+  is_current: Bool,
+  jobs: [Evidence],
+  decisions: [Decision],
+) -> Bool {
+  earned = label_of(jobs, decisions)
+  label == if earned is some(:ready) and not is_current { none } else { earned }
+}
+
+// `shown` has a style's id, its label and whether it's current. Each label comes from all of her
+// jobs in that style, each going by its latest rating.
+pub spec fn are_labels_of(shown: [(Text, Label?, Bool)], db: State, apprentice_id: Str) -> Bool {
+  any work: List<(Text, Job)> {
+    is_work_of(work, db, apprentice_id) and are_labels_in(shown, work, db, apprentice_id)
+  }
+}
+
+pub spec fn are_labels_in(
+  shown: [(Text, Label?, Bool)],
+  work: [(Text, Job)],
+  db: State,
+  apprentice_id: Str,
+) -> Bool {
+  every (id, label, is_current) in shown {
+    is_her_label(label, is_current, evidence_in(id, work, db), decisions_on(db, apprentice_id, id))
+  }
+}
 
 pub spec fn decisions_on(db: State, apprentice_id: Str, style_id: Str) -> List<Decision> {
   stored = db.decisions.row((apprentice_id, style_id)) else return []

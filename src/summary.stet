@@ -47,6 +47,7 @@ pub spec fn Summary.is_true_to(self, db: State, now: Moment, id: Str, job: Job) 
     and @senior == (db.names.row(job.senior_id) else "Someone")
     and @sections == job.sections
     and @verdict == specs.verdict_on(db, id, job)
+    and @shown == specs.shown_on(db, id, job)
     and @status == status_of(specs.finding_on(db, id, job), days)
 }
 
@@ -94,11 +95,21 @@ pub fn summarize_all(db: State, user: User, now: Moment, jobs: [(Text, Job)]) ->
     summaries_keep_verdicts(result, db, now, jobs, style_id)
   }
 
+  claim every style_id: Text {
+    if are_open {
+      evidence_shown(style_id, result) == specs.evidence_in(style_id, jobs, db)
+    }
+  } by {
+    summaries_keep_verdicts(result, db, now, jobs, style_id)
+  }
+
   jobs.map(((id, job)) => summarize(db, user, now, id, job))
 }
 
 // Returns what the jobs in one style have to say, in the same order.
 pub fn evidence_in(style_id: Str, summaries: [Summary]) -> List<Evidence> {
+  claim result == evidence_shown(style_id, summaries)
+
   summaries.filter(job => job.style_id == style_id).map(job => job.evidence())
 }
 
@@ -111,6 +122,10 @@ pub spec fn verdicts_shown(style_id: Str, summaries: [Summary]) -> [Verdict?] {
   summaries.filter(job => job.style_id == style_id).map(job => job.verdict)
 }
 
+pub spec fn evidence_shown(style_id: Str, summaries: [Summary]) -> [Evidence] {
+  summaries.filter(job => job.style_id == style_id).map(job => job.evidence())
+}
+
 proof fn summaries_keep_verdicts(
   summaries: [Summary],
   db: State,
@@ -120,6 +135,7 @@ proof fn summaries_keep_verdicts(
 ) {
   require are_true_to(summaries, db, now, jobs)
   claim verdicts_shown(style_id, summaries) == specs.verdicts_in(style_id, jobs, db)
+  claim evidence_shown(style_id, summaries) == specs.evidence_in(style_id, jobs, db)
 
   last = jobs.size - 1
   if last >= 0 {
