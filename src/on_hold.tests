@@ -27,7 +27,7 @@ test "a shortfall among its jobs holds a sign-off, until that rating is withdraw
     salon.withdraw(fourth)
     expect becomes_true(5s, () => badges(tab) == ["Lasts as well", "Signed off"])
     expect faults(tab).is_empty()
-    expect entries(tab) == ["Signed off by Grace, on jobs 1, 2 and 3"]
+    expect entries(tab) == ["Sign-off by Grace, on jobs 1, 2 and 3"]
   })
 }
 
@@ -59,10 +59,8 @@ test "good jobs after a shortfall leave the hold, until she's signed off afresh 
     expect tab.texts(css(".run a")) == ["Job 5", "Job 6", "Job 7"]
     tab.click("Confirm sign-off")
     expect badges(tab) == ["Lasts as well", "Signed off"]
-    expect entries(tab) == [
-      "Signed off by Grace, on jobs 1, 2 and 3",
-      "Signed off by Salon owner, on jobs 5, 6 and 7",
-    ]
+    expect entries(tab)
+      == ["Sign-off by Grace, on jobs 1, 2 and 3", "Sign-off by Salon owner, on jobs 5, 6 and 7"]
   })
 }
 
@@ -87,7 +85,7 @@ test "a withdrawn job holds a sign-off, and a job that's rated meanwhile stops t
 
     // She has now seen the new run, and her note is still there.
     tab.click("Confirm sign-off")
-    expect entries(tab)[1] == "Signed off by Grace, on jobs 1, 2, 4 and 5 Back on form."
+    expect entries(tab)[1] == "Sign-off by Grace, on jobs 1, 2, 4 and 5 Back on form."
   })
 }
 

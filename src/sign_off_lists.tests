@@ -90,7 +90,7 @@ test "a renamed style keeps its sign-offs, and a retired one has them again when
     expect salon.grace.send(opened_before) fails e
       and e.message == "This style is retired, so nobody can be signed off in it."
     expect badges(bisi.open_tab("/")) == ["Lasts as well"]
-    expect entries(salon.ama.open_tab("/")) == ["Signed off by Grace, on jobs 1, 2 and 3"]
+    expect entries(salon.ama.open_tab("/")) == ["Sign-off by Grace, on jobs 1, 2 and 3"]
 
     salon.grace.send(Server.styles.set_retired(id, false))
     expect needs(salon) == ["Bisi · Singles Ready to sign off"]
@@ -124,7 +124,7 @@ test "a promoted or disabled apprentice keeps just her record, until she's back"
     tab = salon.grace.open_tab("/apprentices/{salon.ama_id}")
     expect badges(tab) == ["Lasts as well", "Signed off", "Lasts as well", "On the way", "On hold"]
     expect entries(tab)
-      == ["Signed off by Grace, on jobs 1, 2 and 3", "Signed off by Grace, on jobs 7, 8 and 9"]
+      == ["Sign-off by Grace, on jobs 1, 2 and 3", "Sign-off by Grace, on jobs 7, 8 and 9"]
     expect not tab.is_visible("Sign off in Cornrows")
 
     set_away(salon, how, false)

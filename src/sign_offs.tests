@@ -51,7 +51,7 @@ test "of two seniors with the confirmation open, the first signs her off and the
     hers.reload()
     expect badges(hers) == ["Lasts as well", "Signed off"]
     expect hers.texts(css(".decisions li"))
-      == ["Signed off by Grace, on jobs 1, 2 and 3 Neat and even. Mar 1, 2027, 9:00 AM"]
+      == ["Sign-off by Grace, on jobs 1, 2 and 3 Neat and even. Mar 1, 2027, 9:00 AM"]
     expect hers.attribute("Job 3", "href") == "/jobs/{ids[2]}"
   })
 }

@@ -77,7 +77,7 @@ test "a sign-off that's on hold can be taken back, once and for good" {
     tab = salon.ama.open_tab("/")
     expect badges(tab) == ["Lasts as well"]
     expect entries(tab)
-      == ["Signed off by Grace, on jobs 1, 2 and 3", "Taken back by Salon owner Too slow"]
+      == ["Sign-off by Grace, on jobs 1, 2 and 3", "Taken back by Salon owner Too slow"]
   })
 }
 
@@ -129,7 +129,7 @@ test "no apprentice takes back a sign-off, and nor does a promoted one take back
     salon.owner.send(Server.people.set_role(salon.ama_id, each(:senior, :owner)))
     expect salon.ama.send(call) fails e and e.kind is :forbidden
     hers = salon.ama.open_tab("/apprentices/{salon.ama_id}")
-    expect entries(hers) == ["Signed off by Grace, on jobs 1, 2 and 3"]
+    expect entries(hers) == ["Sign-off by Grace, on jobs 1, 2 and 3"]
     expect not hers.is_visible("Take back Box braids")
     salon.grace.send(call)
   })

@@ -71,7 +71,7 @@ view EntryRow(entry: Entry) {
     <div>
       match entry.what {
         :signed_off(jobs, note) => {
-          "Signed off by {entry.who}, on jobs "
+          "Sign-off by {entry.who}, on jobs "
           <JobLinks jobs={jobs}/>
           if not note.is_blank() { <q>{note}</q> }
         }
