@@ -3,6 +3,7 @@
 ## Open questions for the owner
 
 1. **Should a former apprentice or a retired style still carry a label?** "Signed off" and "On hold" stay on her card and on Apprentices, as part of the record, and a senior can still take the sign-off back. "Ready to sign off" is hidden, since nobody could act on it.
+2. **Should a head that she braids alone be able to put her on hold?** A job still needs a senior's sections to compare with, so such a head can't be logged. If one goes badly, a senior has to take the sign-off back by hand.
 
 ## Rules that always hold
 

@@ -2,6 +2,8 @@
 
 A web app for a braiding salon. An apprentice logs a head that she shared with a senior, under a job number, by marking who braided each section. When the client comes back, a senior rates how each section has held, on a sheet that leaves off who braided it. The app compares the apprentice's worst section with the senior's worst, and shows the styles in which her work now lasts as well, and the parts of the head to practice. A head that's too worn to judge, or that came back too soon to tell, is neither a pass nor a failure.
 
+Once her run of good jobs in a style has shown every section of the head, a senior can sign her off to braid it alone. A sign-off goes on hold if a later job falls short or the jobs behind it stop being enough, and a senior can take it back.
+
 The app can't know of a head that's never logged, so an apprentice's standing is only as complete as her log. It does warn the senior of one that was logged over 2 days after its braiding.
 
 NOTES.md has the salon's rules, and the questions that the brief left open.
@@ -15,7 +17,7 @@ Open http://127.0.0.1:8081, and sign in with those as the salon's owner. Set you
     stet prove --thorough             # proves the claims
     stet test --thorough --scripts    # runs the tests, and then tries the built server
 
-Start reading at share/verdict.stet, share/finding.stet and share/standing.stet, which judge a head, say whether it counts, and judge a style. src/state.stet has the rules that every change has to pass, and src/access.stet says who may see and do what. src/specs.stet says what the claims mean by "her jobs" and "its latest rating". The rest of src/ is what the screens in site/src/ call.
+Start reading at share/verdict.stet, share/finding.stet and share/standing.stet, which judge a head, say whether it counts, and judge a style. share/readiness.stet and src/sign_off_status.stet say whether she's ready, signed off or on hold. src/state.stet has the rules that every change has to pass, and src/access.stet says who may see and do what. src/specs.stet says what the claims mean by "her jobs" and "its latest rating". The rest of src/ is what the screens in site/src/ call.
 
 ## What's proved
 
@@ -32,6 +34,8 @@ For every change that the server can make:
 - A job, a correction and a rating each carry the time at which they were saved. No return visit is dated before the braiding.
 - No job is added or moved to a day on which its apprentice already has 40.
 - Only seniors change the styles, and none is deleted.
+- Only a senior signs off or takes back, under her own name and with the time, and never for herself.
+- No sign-off or taking back is ever changed or lost.
 
 For the functions that judge, whatever sections, ratings and verdicts they're given:
 
@@ -42,12 +46,17 @@ For the functions that judge, whatever sections, ratings and verdicts they're gi
 - A job that isn't judged is "partly rated" if its client has come back. Otherwise it's "waiting" for 84 days, and then "no return".
 - A style "lasts as well" exactly when its last three counted jobs held as well. Otherwise it's "on the way" if the latest one did, "needs practice" if that fell short, and has "no result" if no job counts.
 - A job that doesn't count makes no difference to a style's standing, and no style needs practice unless a job fell short.
+- She's ready exactly when her run has at least three jobs, each section was braided by her and rated 3 or better on one of them, and one was braided after the day of every taking back.
+- Her latest sign-off, unless it was taken back, is "On hold" exactly when a job falls short from the first that it rests on, or those jobs wouldn't make her ready by themselves. Otherwise it's "Signed off".
+- So nobody is "Signed off" unless the last decision about her in that style was a sign-off, and she's ready in it now. Adding a later job never lifts a hold.
 
 For a call that's accepted:
 
 - A new job or a correction is saved as it was sent.
 - A sheet is saved as it was sent, and is then the one that counts. It's only accepted if the job is still as the senior saw it. Once she has withdrawn it, none counts.
 - Over 24 hours after a partly rated or too-soon job's latest rating was saved, a sheet is only accepted as an edit of a blank one, and the server adds nothing to it. That the page starts an open sheet over is only tested.
+- A sign-off is saved with its note, and rests on her whole run. She was ready and not "Signed off", the style isn't retired, and no decision was added since the senior looked. That the run is still the one she saw, and that a former apprentice is refused, is only tested.
+- A taking back is saved with its reason. There was a sign-off to take back, and no decision was added since the senior looked.
 
 For what the server sends:
 
@@ -56,28 +65,30 @@ For what the server sends:
 - A sheet says how many days late its job was logged exactly if that's more than 2, and no rating has been saved.
 - A sheet is blank, and carries the reason, once a partly rated or too-soon job's latest rating is over 24 hours old. Otherwise it has the latest rating's marks.
 - An apprentice's standings have each style that she has logged a job in, once. Each is worked out from all of her jobs in that style and no others, by day and then by number, using each job's latest rating. That covers her home screen, her progress screen and the seniors' overview.
+- On those three, the label beside a standing comes from the same jobs and ratings, and from her saved decisions in that style. Only "Ready to sign off" is ever left off. That this happens just for a former apprentice or a retired style is only tested.
 - A senior can open or look up any job, and an apprentice exactly her own. The jobs table sends her no row of anyone else's, and she's refused another's progress.
-- No query can look inside a saved rating except through one function, which opens it only for a senior or the apprentice whom it judges.
+- No query can look inside a saved rating except through one function, which opens it only for a senior or the apprentice whom it judges. The same goes for a sign-off or a taking back.
 
 The proofs about calls and replies stop at those that are named above, so a new one needs a claim of its own. Most of them also rest on the ratings' being numbered and owned as the first list says. For ratings that an earlier release saved, that's checked and not proved.
 
 ## What's checked as it runs
 
-- On every change: the rules of the first list, again. Also that no two jobs share a number and no two styles a name, that each braider has a section, that a job's senior works here, that its dates are within the limits, that a rating has just the braided sections, and that only a senior sets someone else's name.
+- On every change: the rules of the first list, again. Also that no two jobs share a number and no two styles a name, that each braider has a section, that a job's senior works here, that its dates are within the limits, that a rating has just the braided sections, that a reason for taking back isn't blank, and that only a senior sets someone else's name.
 - When a release first starts on stored rows: that each job's style is on the list, and that its ratings have no gap and belong to its apprentice. If not, it doesn't start.
 
 ## What's only tested
 
-- That nothing else gives an apprentice away, such as a count or a refusal. src/access.tests tries every route in two salons that differ only in another's rating, her email address, or her job's style, sections, notes, day and senior. Which job numbers are in use isn't secret, and nothing tests how long a reply takes.
-- That a valid job, correction or rating is accepted, and that the page sends what was typed.
+- That nothing else gives an apprentice away, such as a count or a refusal. src/access.tests tries every route in two salons that differ only in another's rating, her sign-off or its taking back, her email address, or her job's style, sections, notes, day and senior. Which job numbers are in use isn't secret, and nothing tests how long a reply takes.
+- That a valid job, correction, rating, sign-off or taking back is accepted, and that the page sends what was typed.
 - The rest of what's sent: the weak spots, the bars, the advice, the number of jobs not counted, the order of the styles, the seniors' lists of returns, whether a job's number opens its sheet, a job's history, and that the jobs table and the seniors' overview leave nothing out. src/model.tests compares most of these with a plain notebook, over generated seasons.
+- The sections still to show on a card and on the form, the jobs that a hold blames, a card's list of decisions, the jobs on a confirmation, the list of what needs a senior, and the names on Styles. src/sign_off_model.tests compares the first three with a notebook too.
 - Everything that the page shows, including the totals, the labels and the drawings. Also that the forms work by keyboard, and keep what was entered through a reload, a link or a closed tab, and that a sheet keeps what still applies when its job is corrected.
 - Accounts and roles, stale screens, people acting at once, lost replies, crashes and restarts.
 - That a style is refused if only its spacing or invisible characters set it apart from another.
 - That a call of over 16 KiB is refused, and that the largest forms fit.
-- That the built server gives the right figures for 3,000 jobs (test/busy_salon.mjs).
+- That the built server gives the right figures for 3,000 jobs, and signs off a run of 1,000 (test/busy_salon.mjs).
 
-The seniors' Returns, Apprentices and Jobs screens read every job. With the longest notes, they answer in 0.2 s for 20,000 jobs, and run out of a request's memory before 60,000.
+The seniors' Returns, Apprentices and Jobs screens read every job. With the longest notes, they answer in 0.2 s for 20,000 jobs, and run out of a request's memory before 60,000. Styles reads them too for its names, but shows its list without waiting.
 
 ## Stet's parts
 
