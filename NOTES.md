@@ -2,8 +2,7 @@
 
 ## Open questions for the owner
 
-1. **Should a former apprentice or a retired style still carry a label?** "Signed off" and "On hold" stay on her card and on Apprentices, as part of the record, and a senior can still take the sign-off back. "Ready to sign off" is hidden, since nobody could act on it.
-2. **Should a head that she braids alone be able to put her on hold?** A job still needs a senior's sections to compare with, so such a head can't be logged. If one goes badly, a senior has to take the sign-off back by hand.
+1. **Should a rating that has been partly rated or too soon to tell for over 24 hours be swappable?** It isn't, since the swap would be a later rating made of its marks, which a rule below forbids. The senior is told to rate the head afresh. So a shortfall that a mirrored too-soon rating hides can't be brought out by a swap after that day.
 
 ## Rules that always hold
 
@@ -28,6 +27,8 @@ Jobs and ratings:
 - Nobody's correction hides another's.
 - Only sections that were braided are rated.
 - A rating left unfinished for over 24 hours lends no marks to a later one.
+- A swap only moves marks to the other side of the head. It never adds, drops or alters one.
+- Two seniors who confirm the same swap, or one who sends it twice, swap it once.
 - Nothing is dated in the future, and no client returns before her hair was braided.
 
 Judging:
@@ -61,6 +62,9 @@ Signing off:
 - If a job is corrected while a senior is rating it, she's told once, and can then save. Her sheet has just the sections that are now braided, and keeps her marks on those, her date and her advice. A section that becomes braided starts unrated.
 - If a job was logged more than 2 days after its day of braiding, going by the date in UTC, its sheet says how many days after, until a rating is saved. The job still counts.
 - A rating that was put on the wrong job can be withdrawn. That job then waits for its client again, and stays fixed.
+- Whoever may change a rating can swap its left and right, after seeing the marks as they are and as they would be. The fronts, the sides and the napes change places, and "not rated" moves like a mark. The crown, the return date and the advice stay. The result is saved as a new rating under her name, and like any save it starts an unfinished rating's 24 hours again.
+- A swap is refused, with the reason, if it would change no mark, if it would put a mark on an unbraided section, or if the job has been partly rated or too soon to tell for over 24 hours. An unbraided section is no obstacle while the one opposite has no mark.
+- A swap is also refused if any rating of the job was saved or withdrawn since it was opened, even if the marks are the same again. She has to open it afresh.
 - A style "lasts as well" when her three latest counted jobs in it all held as well. One that falls short starts the run again.
 - "Latest" goes by the day of braiding and then by the job number, and not by when the client came back.
 - A style that doesn't yet last as well is "on the way" if its latest counted job held as well, and "needs practice" if that fell short. With no counted job, it has "no result yet".
@@ -75,7 +79,7 @@ Signing off:
 - A senior can take back the latest sign-off, on hold or not, with a reason of up to 500 characters that isn't blank. That doesn't bring back an earlier one. If her sign-off has changed since the senior saw it, nothing is saved.
 - After a taking back she isn't ready until her run has a job braided after that day, going by the date in UTC. The jobs of any later sign-off have to go on including such a job.
 - Her card lists every sign-off and taking back, oldest first. Apprentices begins with the holds and then those ready to sign off, each by name and then style. Someone who is on hold and ready again is listed once, as a hold. Styles tells only seniors who's signed off, and the rating sheet shows none of this.
-- A promoted or disabled apprentice, or a retired style, gets no new sign-off, and is left out of that list and those names until she or the style returns. Renaming a style keeps its sign-offs.
+- A promoted or disabled apprentice, or a retired style, gets no new sign-off, and is left out of that list and those names until she or the style returns. "Signed off" or "On hold" stays on her card, and a senior can still take it back. Renaming a style keeps its sign-offs.
 - Two people may have the same name.
 - Only a senior who has accepted her invitation, and isn't disabled, can be put on a job. Jobs that already name her keep her.
 - A job shows everyone who has corrected it, and when each last did, but not what they changed. If its apprentice did so over 24 hours after logging it, the rating sheet warns of that until a rating is saved.

@@ -6,6 +6,8 @@ Once her run of good jobs in a style has shown every section of the head, a seni
 
 The app can't know of a head that's never logged, so an apprentice's standing is only as complete as her log. It does warn the senior of one that was logged over 2 days after its braiding.
 
+A head that she braids alone isn't logged, since a job needs a senior's sections to compare with. So it can't put a sign-off on hold, and if one goes badly, a senior has to take the sign-off back by hand.
+
 NOTES.md has the salon's rules, and the questions that the brief left open.
 
 ## Starting it
