@@ -52,3 +52,41 @@ pub fn hold_at(marks: [Mark], zone: Zone) -> Hold? {
 
   (try marks.first_where(mark => mark.zone == zone)).hold
 }
+
+// ## Swapping left and right
+
+table opposite(zone: Zone) -> Zone {
+  :front_left  => :front_right
+  :front_right => :front_left
+  :left_side   => :right_side
+  :crown       => :crown
+  :right_side  => :left_side
+  :left_nape   => :right_nape
+  :right_nape  => :left_nape
+}
+
+// Returns a mark for every zone, braided or not, so that none is lost on the way across.
+pub fn mirrored(marks: [Mark]) -> List<Mark> {
+  claim are_mirrored(result, marks)
+
+  Zone.all.map(zone => Mark { zone, hold: hold_at(marks, opposite(zone)) })
+}
+
+// This spells out the pairs, so that a slip in `opposite` can't change it too.
+pub spec fn are_mirrored(after: [Mark], before: [Mark]) -> Bool {
+  have_changed_places(:front_left, :front_right, after, before)
+    and have_changed_places(:left_side, :right_side, after, before)
+    and have_changed_places(:left_nape, :right_nape, after, before)
+    and hold_at(after, :crown) == hold_at(before, :crown)
+}
+
+spec fn have_changed_places(left: Zone, right: Zone, after: [Mark], before: [Mark]) -> Bool {
+  hold_at(after, left) == hold_at(before, right) and hold_at(after, right) == hold_at(before, left)
+}
+
+// The head has as many of each hold as it had, and as many sections with none.
+pub proof fn a_swap_adds_drops_and_alters_no_mark(after: [Mark], before: [Mark], hold: Hold?) {
+  require are_mirrored(after, before)
+  claim Zone.all.count(zone => hold_at(after, zone) == hold)
+    == Zone.all.count(zone => hold_at(before, zone) == hold)
+}

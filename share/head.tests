@@ -30,3 +30,14 @@ test "a shared head has each zone once, and a section by each braider" {
 test "a section that nobody braided isn't among the braided zones" {
   expect braided_zones(sections_of("a--s--a")) == [:front_left, :crown, :right_nape]
 }
+
+test "a mirror exchanges the fronts, the sides and the napes, and leaves the crown" {
+  expect mirrored(marks_of("1234512")) == marks_of("2154321")
+  expect mirrored(marks_of("3??4???")) == marks_of("?3?4???")
+  expect mirrored(marks_of("12-45--")) == marks_of("2154???")
+  expect mirrored([]) == marks_of("???????")
+}
+
+test "mirroring twice gives back every hold" (marks: List<Mark>, zone: Zone) {
+  expect hold_at(mirrored(mirrored(marks)), zone) == hold_at(marks, zone)
+}
