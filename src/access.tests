@@ -8,7 +8,7 @@ import ./account { joined, signed_in }
 import ./jobs { Details, LoggedJob }
 import ./main { play }
 import ./people { id_of, invited }
-import ./ratings { RatingForm, Sheet }
+import ./ratings { RatingForm, RatingSeen, Sheet }
 import ./salon { Salon, open_salon }
 import ./styles
 import ./home
@@ -145,6 +145,12 @@ fn pry(outsider: TestClient, apprentice_id: Str, shown: RatingForm) {
   sign_off = sign_offs.SignOffSeen { apprentice_id, style_id: job.details.style_id, decided: 0 }
   _ = outsider.post_call(Server.sign_offs.take_back(Seen.of(sign_off), "Mine"))
   _ = outsider.post_call(Server.jobs.remove(Seen.of(job)))
+  _ = outsider.post_call(Server.ratings.preview_swap(job.id))
+  _ = outsider.post_call(Server.ratings.swap(Seen.of(RatingSeen {
+    job_id: job.id,
+    times_rated: 1,
+  })))
+
   _ = outsider.post_call(
     Server.ratings.save(Seen.of(job), Edit.of(sheet, Sheet { ..sheet, marks: marks_of("5555555") }))
   )
@@ -189,7 +195,13 @@ fn set_up_users(name: Str) -> Customer {
   _ = user.send(Server.jobs.log(details))
   _ = leaver.send(Server.jobs.log(details))
   numbered = Details { ..details, number: jobs.JobNumber.of(name.size * 1_000_000) }
-  rate(senior, user.send(Server.jobs.log(numbered)), "Advice for {name}")
+  rate(senior, user.send(Server.jobs.log(numbered)), "345345-", "Advice for {name}")
+  mirrored = user.send(Server.jobs.log(Details { ..details, sections: sections_of("asassas") }))
+  rate(senior, mirrored, "3534445", "More advice for {name}")
+  shown = senior.send(Server.ratings.preview_swap(mirrored))
+  senior.send(Server.ratings.swap(Seen.of(shown.rating)))
+  mistake = senior.send(Server.ratings.form_for(user.send(Server.jobs.log(details))))
+  senior.send(Server.jobs.remove(Seen.of(mistake.job)))
 
   Customer {
     people: [user],
@@ -211,8 +223,8 @@ fn set_up_users(name: Str) -> Customer {
   }
 }
 
-fn rate(senior: TestClient, id: Str, advice: jobs.Note) {
+fn rate(senior: TestClient, id: Str, holds: Str, advice: jobs.Note) {
   shown = senior.send(Server.ratings.form_for(id))
-  sheet = Sheet { returned_on: day("2027-03-01"), marks: marks_of("345345-"), advice }
+  sheet = Sheet { returned_on: day("2027-03-01"), marks: marks_of(holds), advice }
   _ = senior.send(Server.ratings.save(Seen.of(shown.job), Edit.of(shown.sheet, sheet)))
 }

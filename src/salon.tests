@@ -7,7 +7,7 @@ import ../share/head { marks_of, sections_of }
 import ./account { signed_in }
 import ./jobs { Details }
 import ./people { invited }
-import ./ratings { RatingForm, Sheet }
+import ./ratings { RatingForm, RatingSeen, Sheet }
 import ./progress
 import ./sign_off_card { SignOffCard }
 import ./sign_offs
@@ -153,6 +153,13 @@ pub fn Salon.card(self, apprentice_id: Str) -> SignOffCard {
 pub fn Salon.withdraw(self, id: Str) {
   shown = @grace.send(Server.job_report.get(id))
   @grace.send(Server.ratings.withdraw(id, Seen.of(shown.sheet)))
+}
+
+// The call that would swap the job's latest rating, even if the page wouldn't offer it.
+pub fn Salon.swapping(self, id: Str) -> ExportCall<()> {
+  history = @owner.send(Server.job_report.get(id)).history
+  times_rated = history.count(event => event.what is :rated(_) | :withdrew_rating)
+  Server.ratings.swap(Seen.of(RatingSeen { job_id: id, times_rated }))
 }
 
 // Picks these holds on an open sheet, and leaves the other sections alone.
