@@ -5,7 +5,8 @@ import widgets/dialog
 import widgets/toasts
 import ../../src/job_report { JobReport }
 import ../../src/jobs
-import ../../src/ratings
+import ../../src/ratings { SwapPreview }
+import ./swap_dialog { SwapDialog }
 
 pub view JobActions(report: JobReport) {
   <div class="row">
@@ -19,8 +20,17 @@ pub view JobActions(report: JobReport) {
 
 view RatingButtons(report: JobReport) {
   live status = report.summary.status
+  var swap: SwapPreview? = none
 
-  if @status is not :waiting | :no_return { <WithdrawButton report={report}/> }
+  if @status is not :waiting | :no_return {
+    <WithdrawButton report={report}/>
+    <button class="ghost" on.click={@swap = await Server.ratings.preview_swap(report.job.id)}>
+      "Swap left and right"
+    </button>
+  }
+
+  // This stays open if the rating is withdrawn meanwhile, so that she's told when she confirms.
+  if @swap is some(shown) { <SwapDialog shown={shown} on.close={@swap = none}/> }
   <a
     class="button"
     class.primary={@status is :waiting | :no_return | :part_rated}

@@ -133,7 +133,7 @@ fn work_left(marks: [Mark]) -> Text {
   "{rated} of {marks.size} rated. The job can't count until they all are."
 }
 
-fn patch_for(zone: Zone, marks: [Mark]) -> Patch {
+pub fn patch_for(zone: Zone, marks: [Mark]) -> Patch {
   mark = marks.first_where(it => it.zone == zone)
     else return Patch { zone, tone: :bare, description: "not braided" }
   hold = mark.hold else return Patch { zone, tone: :plain, description: "not rated" }

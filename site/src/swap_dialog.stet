@@ -1,0 +1,46 @@
+// Shows a rating's marks as they are and with left and right exchanged, for a senior to confirm.
+import calls { Seen }
+import widgets/dialog
+import ../../share/head { Hold, Mark, Zone, hold_at }
+import ../../src/ratings { SwapPreview }
+import ./head_map { HeadMap }
+import ./rating_screen { patch_for }
+
+// This doesn't follow the rating. If it did, a second press after someone else's swap would undo it.
+pub view SwapDialog(shown: SwapPreview, on.close) {
+  <dialog.AlertDialog aria-label="Swap left and right?" on.close={on.close()}>
+    <form
+      on.submit={
+        await Server.ratings.swap(Seen.of(shown.rating))
+        await on.close()
+      }
+    >
+      <hgroup>
+        <h2>"Swap left and right?"</h2>
+        <p>"The crown, the return date and the advice stay as they are."</p>
+      </hgroup>
+      <div class="both-ways">
+        <RatedHead title="Now" marks={shown.before}/>
+        <RatedHead title="After the swap" marks={shown.after}/>
+      </div>
+      <ul>
+        for mark in shown.before {
+          <li>
+            <span>{mark.zone.label}</span>
+            <b>" {hold_text(mark.hold)} → {hold_text(hold_at(shown.after, mark.zone))}"</b>
+          </li>
+        }
+      </ul>
+      <footer>
+        <button type="button" autofocus on.click={on.close()}>"Cancel"</button>
+        <button class="primary">"Confirm swap"</button>
+      </footer>
+    </form>
+  </dialog.AlertDialog>
+}
+
+view RatedHead(title: Str, marks: List<Mark>) {
+  <div><h3>{title}</h3><HeadMap patches={Zone.all.map(zone => patch_for(zone, marks))}/></div>
+}
+
+fn hold_text(hold: Hold?) -> Text { hold.map(rated => "{rated}") else "not rated" }
