@@ -18,6 +18,7 @@ import ./people { invited }
 import ./progress { Progress, ZoneRecord }
 import ./ratings
 import ./salon { Salon, open_salon }
+import ./job_report
 
 with scenarios
 
@@ -53,6 +54,33 @@ pub fn Entry.status(self) -> Status {
   if hers < seniors { return :fell_short }
   if hers == '1' { return :too_worn }
   if @days_worn <= 6 { :too_soon } else { :held_as_well }
+}
+
+// Returns the holds with left and right exchanged, or none if that swap is to be refused.
+fn Entry.swapped(self, is_over_a_day_old: Bool) -> Text? {
+  holds = try @holds
+  if is_over_a_day_old and @status() is :part_rated | :too_soon { return none }
+  var swapped = ""
+  for to, from in [1, 0, 4, 3, 2, 6, 5] {
+    hold = holds[from..from + 1].replace("-", "?")
+    if @head[to] == '-' and hold != "?" { return none }
+    swapped.add(if @head[to] == '-' { "-" } else { hold })
+  }
+
+  if swapped == holds { none } else { swapped }
+}
+
+// Has Grace try a swap, which has to be accepted just if the notebook allows it.
+pub fn Entry.swap(edit self, salon: Salon, is_over_a_day_old: Bool) -> Bool {
+  call = salon.swapping(@id)
+  swapped = @swapped(is_over_a_day_old) else {
+    expect salon.grace.send(call) fails e and e.kind is :invalid
+    return false
+  }
+
+  salon.grace.send(call)
+  @holds = swapped
+  true
 }
 
 // Returns the entries that count, oldest first.
@@ -174,11 +202,12 @@ fn Season.withdraw(edit self, at: Int) {
 fn Season.take_a_step(edit self, number: JobNumber) {
   if @notebook.is_empty() { return @log(number) }
   at = @rng.below(@notebook.size)
-  match @rng.below(10) {
+  match @rng.below(12) {
     0 => @remove(at)
     1 => @withdraw(at)
     2 => @correct(at, number)
     3..=5 => @log(number)
+    6 | 7 => _ = @notebook[at].swap(@salon, is_over_a_day_old: false)
     else => @rate(at)
   }
 }
@@ -245,7 +274,7 @@ test "the server agrees with a notebook all season, and after a crash" (seed: u3
     salon = open_salon()
     apprentices = [(salon.ama, salon.ama_id), invited("Bisi")]
     var season = Season { salon, apprentices, rng: random.new(seed) }
-    var numbers = List.filled_by(120, i => i + 1)
+    var numbers = List.filled_by(144, i => i + 1)
     season.rng.shuffle(edit numbers)
     for step, number in numbers {
       if step % 10 == 0 { season.expect_agreement() }
@@ -258,5 +287,10 @@ test "the server agrees with a notebook all season, and after a crash" (seed: u3
     season.expect_sheets(is_next_day: false)
     wait(25h)
     season.expect_sheets(is_next_day: true)
+    for edit entry in season.notebook { _ = entry.swap(season.salon, is_over_a_day_old: true) }
+    for entry in season.notebook {
+      shown = season.salon.grace.send(Server.job_report.get(entry.id))
+      expect shown.sheet.marks == marks_of((entry.holds else "???????").replace("-", "?"))
+    }
   })
 }

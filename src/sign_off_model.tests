@@ -73,6 +73,7 @@ type Season {
   salon: Salon,
   rng: random.Rng,
   days_passed: Int = 0,
+  rated_today: Set<Text> = Set(),
   notebook: Notebook = Notebook {},
 }
 
@@ -99,6 +100,13 @@ fn Season.rate(edit self, at: Int) {
   entry.days_worn = if @rng.below(12) == 0 { 6 } else { 7 }
   @salon.rate(entry.id, holds, on: "{days_ago(entry.age - entry.days_worn)}")
   entry.holds = holds
+  @rated_today.add(entry.id)
+}
+
+fn Season.swap(edit self, at: Int) {
+  edit entry = @notebook.entries[at]
+  is_old = not @rated_today.has(entry.id)
+  if entry.swap(@salon, is_over_a_day_old: is_old) { @rated_today.add(entry.id) }
 }
 
 fn Season.withdraw(edit self, at: Int) {
@@ -131,6 +139,7 @@ fn Season.take_back(edit self) {
   @notebook.history.push(none)
   wait(24h * 8)
   @days_passed += 8
+  @rated_today = Set()
 
   // A session would otherwise end partway through the season.
   @salon = Salon {
@@ -144,11 +153,12 @@ fn Season.take_back(edit self) {
 fn Season.take_a_step(edit self) {
   // The latest jobs are the ones that a sign-off is likely to rest on.
   at = max(0, @notebook.entries.size - 1 - @rng.below(5))
-  match @rng.below(16) {
+  match @rng.below(18) {
     0 | 1 => @withdraw(at)
     2..=4 => @rate(at)
     5 => @take_back()
     6..=9 => @sign_off()
+    10 | 11 => @swap(at)
     else => @log()
   }
 }
@@ -179,7 +189,7 @@ test "the server's sign-offs agree with a notebook all season, and after a crash
   play(() => {
     var season = Season { salon: open_salon(), rng: random.new(seed) }
     season.log()
-    for _ in 0..80 {
+    for _ in 0..90 {
       season.take_a_step()
       season.expect_agreement()
     }
