@@ -68,6 +68,7 @@ table opposite(zone: Zone) -> Zone {
 // Returns a mark for every zone, braided or not, so that none is lost on the way across.
 pub fn mirrored(marks: [Mark]) -> List<Mark> {
   claim are_mirrored(result, marks)
+  claim every mark in result { mark.hold == hold_at(result, mark.zone) }
 
   Zone.all.map(zone => Mark { zone, hold: hold_at(marks, opposite(zone)) })
 }

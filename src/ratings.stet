@@ -6,6 +6,7 @@ import server/private_rows { Private }
 import ../share/dates
 import ../share/head { Mark, Zone, are_mirrored, hold_at, mirrored }
 import ./access
+import ./job_rules
 import ./jobs { LoggedJob, Note }
 import ./rows { Job, Rating, Stamp, Visit }
 import ./specs
@@ -204,10 +205,7 @@ export mutation swap(user: User, edit db: State, edit tx: Tx, seen: Seen<RatingS
   claim if succeeds and (old db).is_valid() {
     specs.latest_visit(old db, job_id) is some(was)
       and specs.latest_visit(db, job_id) is some(latest)
-      and are_mirrored(latest.marks, was.marks)
-      and (any zone: Zone { hold_at(latest.marks, zone) != hold_at(was.marks, zone) })
-      and latest.returned_on == was.returned_on
-      and latest.advice == was.advice
+      and is_swap_of(latest, was)
       and not specs.is_left_unfinished(old db, job_id, tx.now)
   }
 
@@ -228,12 +226,26 @@ export mutation swap(user: User, edit db: State, edit tx: Tx, seen: Seen<RatingS
   add_rating(edit db, tx, id, job, swapped)
 }
 
+spec fn is_swap_of(after: Visit, before: Visit) -> Bool {
+  are_mirrored(after.marks, before.marks)
+    and (any zone: Zone { hold_at(after.marks, zone) != hold_at(before.marks, zone) })
+    and after.returned_on == before.returned_on
+    and after.advice == before.advice
+}
+
 fn latest_seen(db: State, id: Str) -> RatingSeen {
   RatingSeen { job_id: id, times_rated: access.times_rated(db, id) }
 }
 
 // Returns the visit as it is and as it would be, or refuses the swap.
 fn checked_swap(latest: Rating?, job: Job, now: Moment) -> (Visit, Visit) {
+  claim if succeeds {
+    latest?.visit == result.0
+      and is_swap_of(result.1, result.0)
+      and not has_lapsed(latest, job, now)
+      and job_rules.visit_fits(result.1, job, now)
+  }
+
   saved = latest?.visit else fail calls.invalid("This job has no rating to swap.")
   marks = mirrored(saved.marks)
   if marks.all(mark => mark.hold == hold_at(saved.marks, mark.zone)) {
@@ -241,7 +253,8 @@ fn checked_swap(latest: Rating?, job: Job, now: Moment) -> (Visit, Visit) {
   }
 
   braided = head.braided_zones(job.sections)
-  if marks.first_where(mark => mark.hold is not none and not braided.has(mark.zone)) is some(stray) {
+  if marks.first_where(mark => mark.hold is not none and not braided.has(mark.zone))
+      is some(stray) {
     fail calls.invalid(
       "A swap would put a mark on the {stray.zone.label.lower_ascii()}, which wasn't braided. Change the rating by hand instead."
     )
@@ -255,7 +268,9 @@ fn checked_swap(latest: Rating?, job: Job, now: Moment) -> (Visit, Visit) {
   }
 
   sheet = Sheet { returned_on: saved.returned_on, marks, advice: saved.advice }
-  (saved, checked_visit(sheet, job, now))
+  swapped = checked_visit(sheet, job, now)
+  prove every zone: Zone { hold_at(swapped.marks, zone) == hold_at(sheet.marks, zone) }
+  (saved, swapped)
 }
 
 fn checked_visit(sheet: Sheet, job: Job, now: Moment) -> Visit {

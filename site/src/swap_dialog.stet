@@ -6,11 +6,13 @@ import ../../src/ratings { SwapPreview }
 import ./head_map { HeadMap }
 import ./rating_screen { patch_for }
 
-// This doesn't follow the rating. If it did, a second press after someone else's swap would undo it.
+// This doesn't follow the rating. If it did, a second press after someone else's swap would undo
+// it.
 pub view SwapDialog(shown: SwapPreview, on.close) {
   <dialog.AlertDialog aria-label="Swap left and right?" on.close={on.close()}>
     <form
       on.submit={
+        // allow(unchecked-edit): `shown` is fetched once, when this opens, and no refresh changes it.
         await Server.ratings.swap(Seen.of(shown.rating))
         await on.close()
       }
