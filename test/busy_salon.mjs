@@ -1,6 +1,7 @@
 #!/usr/bin/env node
 // Gives the built server several years' worth of jobs, kills it, and checks that it comes back with
-// the right figures. It then signs an apprentice off on a very long run.
+// the right figures. It then signs an apprentice off on a very long run, and swaps a rating
+// many times.
 // It also checks that the server starts with no account and no data.
 import assert from "node:assert/strict"
 import { spawn } from "node:child_process"
@@ -9,6 +10,7 @@ import { setTimeout as sleep } from "node:timers/promises"
 
 const jobCount = 3000
 const longRun = 1000 // Its jobs' ids wouldn't fit in one call.
+const swapCount = 201
 const password = "a-long-enough-password"
 const startedAt = Date.now()
 const daysAgo = days => new Date(startedAt - days * 86_400_000).toISOString().slice(0, 10)
@@ -142,6 +144,32 @@ async function signOffALongRun() {
   assert.equal((await card()).label, undefined)
 }
 
+// Each swap is sent from eight chairs at once, and the rating has the longest advice.
+async function swapOverAndOver() {
+  const owner = await signIn("owner")
+  const { id } = await owner("home/look_up", { number: 10 })
+  const { job, sheet } = await owner("ratings/form_for", { id })
+  const marks = [3, 5, 3, 4, 4, 4, 5].map((hold, i) => ({ zone: zones[i], hold }))
+  const rated = { ...sheet, marks, advice: "\u0001".repeat(500) }
+  await owner("ratings/save", { seen: job, change: { was: sheet, now: rated } })
+  const before = await owner("job_report/get", { id })
+
+  console.time(`${swapCount} swaps`)
+  for (let i = 0; i < swapCount; i++) {
+    const { rating } = await owner("ratings/preview_swap", { id })
+    const replies = await Promise.allSettled(Array.from({ length: 8 }, () => owner("ratings/swap", { seen: rating })))
+    const refusals = replies.filter(reply => reply.status === "rejected")
+    assert.equal(refusals.length, 7)
+    for (const { reason } of refusals) assert.match(reason.message, /has changed since you saw it/)
+  }
+  console.timeEnd(`${swapCount} swaps`)
+
+  const after = await owner("job_report/get", { id })
+  assert.deepEqual(after.sheet.marks.map(mark => mark.hold), [5, 3, 4, 4, 3, 5, 4])
+  assert.equal(after.sheet.advice, rated.advice)
+  assert.equal(after.history.length, before.history.length + swapCount)
+}
+
 // It may be answered or refused, as long as it doesn't keep a core from everyone else.
 async function askForAnAbsurdOrder() {
   const ama = await signIn("ama")
@@ -161,4 +189,5 @@ await start({ SMTP: "log" })
 await askForAnAbsurdOrder()
 await checkTheFigures()
 await signOffALongRun()
+await swapOverAndOver()
 await kill()
