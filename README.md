@@ -1,6 +1,6 @@
 # Braids That Last
 
-A web app for a braiding salon. An apprentice logs a head that she shared with a senior, under a job number, by marking who braided each section. When the client comes back, a senior rates how each section has held, on a sheet that leaves off who braided it. The app compares the apprentice's worst section with the senior's worst, and shows the styles in which her work now lasts as well, and the parts of the head to practice. A head that's too worn to judge, or that came back too soon to tell, is neither a pass nor a failure.
+A web app for a braiding salon. An apprentice logs a head that she shared with a senior, under a job number, by marking who braided each section. When the client comes back, a senior rates how each section has held, on a sheet that leaves off who braided it. The app compares the apprentice's worst section with the senior's worst, and shows the styles in which her work now lasts as well, and the parts of the head to practice. A head that's too worn to judge, or that came back too soon to tell, is neither a pass nor a failure. If a head was rated as in a mirror, a senior can swap the rating's left and right from the job's screen.
 
 Once her run of good jobs in a style has shown every section of the head, a senior can sign her off to braid it alone. A sign-off goes on hold if a later job falls short or the jobs behind it stop being enough, and a senior can take it back.
 
@@ -57,6 +57,8 @@ For a call that's accepted:
 - A new job or a correction is saved as it was sent.
 - A sheet is saved as it was sent, and is then the one that counts. It's only accepted if the job is still as the senior saw it. Once she has withdrawn it, none counts.
 - Over 24 hours after a partly rated or too-soon job's latest rating was saved, a sheet is only accepted as an edit of a blank one, and the server adds nothing to it. That the page starts an open sheet over is only tested.
+- A swap adds one rating to its job, which is then the one that counts. It has the marks of the one before, with the fronts, the sides and the napes exchanged, and the same crown, return date and advice. So no mark is added, dropped or altered. At least one section's mark is different, and the rating before it hadn't been partly rated or too soon to tell for over 24 hours.
+- A swap is only accepted if no rating of the job was saved or withdrawn since the senior looked. So the same swap is never accepted twice.
 - A sign-off is saved with its note, and rests on her whole run. She was ready and not "Signed off", the style isn't retired, and no decision was added since the senior looked. That the run is still the one she saw, and that a former apprentice is refused, is only tested.
 - A taking back is saved with its reason. There was a sign-off to take back, and no decision was added since the senior looked.
 
@@ -66,6 +68,7 @@ For what the server sends:
 - Until a job has a rating, its sheet carries a warning exactly if the job records a correction by its apprentice over 24 hours after she logged it.
 - A sheet says how many days late its job was logged exactly if that's more than 2, and no rating has been saved.
 - A sheet is blank, and carries the reason, once a partly rated or too-soon job's latest rating is over 24 hours old. Otherwise it has the latest rating's marks.
+- A swap's preview has the latest rating's marks, and the same marks with left and right exchanged. What it gives the page to confirm names that rating.
 - An apprentice's standings have each style that she has logged a job in, once. Each is worked out from all of her jobs in that style and no others, by day and then by number, using each job's latest rating. That covers her home screen, her progress screen and the seniors' overview.
 - On those three, the label beside a standing comes from the same jobs and ratings, and from her saved decisions in that style. Only "Ready to sign off" is ever left off. That this happens just for a former apprentice or a retired style is only tested.
 - A senior can open or look up any job, and an apprentice exactly her own. The jobs table sends her no row of anyone else's, and she's refused another's progress.
@@ -81,20 +84,20 @@ The proofs about calls and replies stop at those that are named above, so a new 
 ## What's only tested
 
 - That nothing else gives an apprentice away, such as a count or a refusal. src/access.tests tries every route in two salons that differ only in another's rating, her sign-off or its taking back, her email address, or her job's style, sections, notes, day and senior. Which job numbers are in use isn't secret, and nothing tests how long a reply takes.
-- That a valid job, correction, rating, sign-off or taking back is accepted, and that the page sends what was typed.
+- That a valid job, correction, rating, swap, sign-off or taking back is accepted, that a refused swap gives the right reason, and that the page sends what was typed.
 - The rest of what's sent: the weak spots, the bars, the advice, the number of jobs not counted, the order of the styles, the seniors' lists of returns, whether a job's number opens its sheet, a job's history, and that the jobs table and the seniors' overview leave nothing out. src/model.tests compares most of these with a plain notebook, over generated seasons.
 - The sections still to show on a card and on the form, the jobs that a hold blames, a card's list of decisions, the jobs on a confirmation, the list of what needs a senior, and the names on Styles. src/sign_off_model.tests compares the first three with a notebook too.
 - Everything that the page shows, including the totals, the labels and the drawings. Also that the forms work by keyboard, and keep what was entered through a reload, a link or a closed tab, and that a sheet keeps what still applies when its job is corrected.
 - Accounts and roles, stale screens, people acting at once, lost replies, crashes and restarts.
 - That a style is refused if only its spacing or invisible characters set it apart from another.
 - That a call of over 16 KiB is refused, and that the largest forms fit.
-- That the built server gives the right figures for 3,000 jobs, and signs off a run of 1,000 (test/busy_salon.mjs).
+- That the built server gives the right figures for 3,000 jobs, signs off a run of 1,000, and swaps once for eight calls at a time (test/busy_salon.mjs).
 
 The seniors' Returns, Apprentices and Jobs screens read every job. With the longest notes, they answer in 0.2 s for 20,000 jobs, and run out of a request's memory before 60,000. Styles reads them too for its names, but shows its list without waiting.
 
 ## Stet's parts
 
-The page uses the look, data_table, drafts, dialog, menus, toasts, tooltips, avatar and icons. The head and the bars are drawn by hand, since there's no part for charts. It leaves out combobox, since a salon's styles and seniors fit a plain select, which is easier on a phone. It leaves out tabs, since each screen has one subject and its own address, and shortcuts, since it's used at the chair. It leaves out uploads, since a photo would identify a client who is meant to be only a number.
+The page uses the look, data_table, drafts, dialog, menus, toasts, tooltips, avatar and icons. The head and the bars are drawn by hand, since there's no part for charts. It leaves out combobox, since a salon's styles and seniors fit a plain select, which is easier on a phone. It leaves out tabs, since each screen has one subject and its own address, and shortcuts, since it's used at the chair. It leaves out uploads, since a photo would identify a client who is meant to be only a number. The swap's preview is two heads and a plain list. It leaves out diff_view, which compares prose and code, and data_table, since its seven lines have nothing to sort or filter and would become cards on a phone.
 
 ## Putting it online
 Stet's pages are experimental, and `stet doc KNOWN.pages` lists their known bugs.
