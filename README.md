@@ -23,7 +23,7 @@ Start reading at share/verdict.stet, share/finding.stet and share/standing.stet,
 
 ## What's proved
 
-The proofs trust Stet's store and its sign-in. They're about calls that end with an answer or a refusal, so they don't rule out a panic.
+The proofs trust Stet's store and its sign-in. They're about calls that end with an answer or a refusal, so they don't rule out a panic. They stop at the server: that the page shows what it's sent, and reports truly what a senior saw, is only tested. Days go by the dates that were entered, and the server's own day is the one in UTC.
 
 For every change that the server can make:
 
@@ -44,20 +44,21 @@ For the functions that judge, whatever sections, ratings and verdicts they're gi
 - A job is judged exactly when both braiders have sections and all of those are rated. It falls short exactly when the apprentice's worst is below the senior's worst, however early the client came back.
 - So rough wear isn't blamed on her, and good sections don't hide a bad one.
 - A judged job is "too worn" exactly when both worst sections are 1. Otherwise it's "too soon" exactly when it didn't fall short and was worn for under 7 days. Those two don't count, and every other judged job does.
-- So no job that's taken for a pass was worn for under 7 days, or had a section of hers come out. The days go by the dates that were entered.
+- So no job that's taken for a pass was worn for under 7 days, or had a section of hers come out.
 - A job that isn't judged is "partly rated" if its client has come back. Otherwise it's "waiting" for 84 days, and then "no return".
 - A style "lasts as well" exactly when its last three counted jobs held as well. Otherwise it's "on the way" if the latest one did, "needs practice" if that fell short, and has "no result" if no job counts.
 - A job that doesn't count makes no difference to a style's standing, and no style needs practice unless a job fell short.
-- She's ready exactly when her run has at least three jobs, each section was braided by her and rated 3 or better on one of them, and one was braided after the day of every taking back.
-- Her latest sign-off, unless it was taken back, is "On hold" exactly when a job falls short from the first that it rests on, or those jobs wouldn't make her ready by themselves. Otherwise it's "Signed off".
+- Her run in a style is her counted jobs since the last that fell short. She's ready exactly when it has at least three jobs, and she braided each section on one of them and got 3 or better for it. After a taking back, one of them also has to be braided on a later day.
+- Her latest sign-off, unless it was taken back, is "On hold" in just two cases: the first job that it rests on, or any later one, falls short; or the jobs that it rests on would no longer make her ready by themselves. Otherwise it's "Signed off".
 - So nobody is "Signed off" unless the last decision about her in that style was a sign-off, and she's ready in it now. Adding a later job never lifts a hold.
 
 For a call that's accepted:
 
 - A new job or a correction is saved as it was sent.
-- A sheet is saved as it was sent, and is then the one that counts. It's only accepted if the job is still as the senior saw it. Once she has withdrawn it, none counts.
-- Over 24 hours after a partly rated or too-soon job's latest rating was saved, a sheet is only accepted as an edit of a blank one, and the server adds nothing to it. That the page starts an open sheet over is only tested.
-- A swap adds one rating to its job, which is then the one that counts. It has the marks of the one before, with the fronts, the sides and the napes exchanged, and the same crown, return date and advice. So no mark is added, dropped or altered. At least one section's mark is different, and the rating before it hadn't been partly rated or too soon to tell for over 24 hours.
+- A sheet is saved as it was sent: the rating that then counts has its marks, date and advice. That doesn't promise a new rating, and an unchanged sheet adds none. A sheet is only accepted if the job is still as the senior saw it.
+- Once a rating is withdrawn, none of that job's ratings counts.
+- A rating *lapses* if it's partly rated or too soon to tell, and was saved over 24 hours ago. The next sheet then has to start blank, and the server adds none of the old marks to it. That the page starts an open sheet over is only tested. Marks that were never saved aren't covered: a sheet that's left open can keep them for days (REVIEWS.md).
+- A swap adds one rating to its job, which is then the one that counts. It has the marks of the one before, with the fronts, the sides and the napes exchanged, and the same crown, return date and advice. So no mark is added, dropped or altered. A swap that would change no mark is never accepted, and nor is a swap of a lapsed rating.
 - A swap is only accepted if no rating of the job was saved or withdrawn since the senior looked. So the same swap is never accepted twice.
 - A sign-off is saved with its note, and rests on her whole run. She was ready and not "Signed off", the style isn't retired, and no decision was added since the senior looked. That the run is still the one she saw, and that a former apprentice is refused, is only tested.
 - A taking back is saved with its reason. There was a sign-off to take back, and no decision was added since the senior looked.
@@ -65,14 +66,13 @@ For a call that's accepted:
 For what the server sends:
 
 - A job's outcome, on its own screen and in the jobs table, comes from its latest rating, and goes with that job's own style, day, sections and braiders. The marks on its screen are that rating's too.
-- Until a job has a rating, its sheet carries a warning exactly if the job records a correction by its apprentice over 24 hours after she logged it.
-- A sheet says how many days late its job was logged exactly if that's more than 2, and no rating has been saved.
-- A sheet is blank, and carries the reason, once a partly rated or too-soon job's latest rating is over 24 hours old. Otherwise it has the latest rating's marks.
-- A swap's preview has the latest rating's marks, and the same marks with left and right exchanged. What it gives the page to confirm names that rating.
+- Until a job's first rating is saved, its sheet has two warnings, each exactly when it applies: that its apprentice corrected it over 24 hours after logging it, and that it was logged over 2 days after its braiding. Withdrawing that rating doesn't bring them back.
+- A sheet is blank, and says why, if the job's latest rating has lapsed. Otherwise it has that rating's marks.
+- A swap's preview has the latest rating's marks, and the same marks with left and right exchanged.
 - An apprentice's standings have each style that she has logged a job in, once. Each is worked out from all of her jobs in that style and no others, by day and then by number, using each job's latest rating. That covers her home screen, her progress screen and the seniors' overview.
 - On those three, the label beside a standing comes from the same jobs and ratings, and from her saved decisions in that style. Only "Ready to sign off" is ever left off. That this happens just for a former apprentice or a retired style is only tested.
 - A senior can open or look up any job, and an apprentice exactly her own. The jobs table sends her no row of anyone else's, and she's refused another's progress.
-- No query can look inside a saved rating except through one function, which opens it only for a senior or the apprentice whom it judges. The same goes for a sign-off or a taking back.
+- No query can read a saved rating, sign-off or taking back, except for a senior or the apprentice whom it's about.
 
 The proofs about calls and replies stop at those that are named above, so a new one needs a claim of its own. Most of them also rest on the ratings' being numbered and owned as the first list says. For ratings that an earlier release saved, that's checked and not proved.
 
