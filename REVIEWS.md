@@ -47,3 +47,62 @@ I saw each of these. They follow the notes, or aren't ruled out by them, but cou
 7. **She stays "Signed off" after some bad heads, and nothing prompts a senior to look.** That's so when all her sections came out (`111555?`) but one of the senior's was never rated, when one of the senior's came out too, and when the head fell short after the sign-off but was braided a day before its first job.
 8. **An apprentice can take a senior's name.** After Ama renamed herself Grace, her correction read "Grace last corrected the job".
 9. **"Cancel" doesn't stop a swap that's been confirmed.** Offline, Grace pressed "Confirm swap" and then "Cancel". The swap was saved when the network came back.
+
+## 8 January 2027, second review, of 0a07f64
+
+Three more bugs, all on the page. None was found in the server, or in what it stores. The code hasn't changed since the review above, so its two bugs are still open.
+
+Marks and scenes are as above. The lines also need `import ./account { sign_in_by_form }`.
+
+### What I tried
+
+- **Earlier releases' data:** salons made by c3acd2a, 00ed87c and 1a3a60b, with corrections, an unbraided section, 45 jobs on one day and two styles that read the same. Jobs, marks, histories, sessions and invitations all came through. Going back to either of the first two releases refuses to start, and loses nothing.
+- **Mail, through a small relay on the loopback address:** a refused and a hanging address held up no other. A deferred invitation outlasted a kill, and came five minutes later.
+- **Starting:** ADMIN_EMAIL as a disabled owner, an apprentice, an invited person and a new address; two servers on one folder; DATA_THERE with no data.
+- **Chromium on the built server:** Back and Forward after a sign-out and as another apprentice, which showed nothing private, and going back to another job with a dialog open.
+- **The page, in scenes:** unsaved forms through an ended session, a new day, a removed job and a retired style; two people correcting or rating at once; the table's filter with commas, percent signs and spaces in a style's name; odd pages and orders; four other languages at UTC-11.
+- **Not tried:** a backup and restore, since this toolchain doesn't write out/backup, or a relay with TLS or a login.
+
+### Bugs
+
+**1. An unsaved rating or job is erased when its author's session ends, though she never signed out.**
+
+Input: Grace signed in on 1 March. A session lasts 30 days from then, however much it's used. Ten minutes before it ends she marks all seven sections, and puts the phone down. Fifteen minutes later the tab is reloaded, and she signs in again as herself.
+
+    salon = open_salon(); id = salon.log(); wait(24h * 30 - 10m); tab = salon.grace.open_tab("/jobs/{id}/rate"); mark(tab, "3454543"); tab.hide(); wait(15m); tab.show(); tab.reload(); sign_in_by_form(tab, "grace", "a-password"); tab.screen()
+
+Right answer: her marks are back on the sheet, or listed to copy from. NOTES.md says that an unsaved job, correction or rating "stays on that device until it's saved or canceled, or its author signs out".
+
+What it did: the sheet was blank, and nothing was listed. It said only "Your last change may not have been saved before you left". The braids may be down by then, so the head can't be rated again. A new job in a closed tab was lost in the same way. So was a rating after she changed her password on another device, which I also saw in Chromium, and one after she followed "Forgot your password?" from the sign-in dialog. The marks do stay if she signs in from that dialog with no reload.
+
+**2. A senior isn't told that the job was corrected under her rating, if her tab reloads or she visits another screen.**
+
+Input: Ama braided the left of a head on 28 February, and logs it on 1 March. The client is back that day, and Grace marks `3535535`, which falls short. Before she saves, Ama exchanges their sections. Grace's tab is reloaded, and she presses "Save rating".
+
+    salon = open_salon(); id = salon.log(on: "2027-02-28", head: "asassas"); tab = salon.grace.open_tab("/jobs/{id}/rate"); mark(tab, "3535535"); _ = salon.ama.send(salon.correction(id, "sasaasa")); wait(10s); tab.reload(); tab.click("Save rating"); tab.screen()
+
+Right answer: the first press is stopped, as it is with no reload. NOTES.md says "If a job is corrected while a senior is rating it, she's told once, and can then save".
+
+What it did: her marks came back with no word of the correction, and the first press saved them. That fixed the job with Ama's three 3s as Grace's, and it was "Too soon to tell" in place of "Fell short". On a head braided on 10 February it gave "held as well". The sheet's own warning covers only an apprentice's correction over 24 hours after logging. src/rating_screen.tests expects no stop after a visit to another screen, so if that's meant, NOTES.md should say so.
+
+**3. When two seniors share a sheet, the rows that the second is told to check are squashed and overprinted.**
+
+Input: on a phone 390 pixels wide, Grace marks three sections. The owner saves the other four, and Grace presses "Save rating".
+
+    salon = open_salon(); id = salon.log(); tab = salon.grace.open_tab("/jobs/{id}/rate"); tab.resize(390, 800); mark(tab, "444????"); _ = salon.owner.send(salon.rating(id, "???3333")); wait(10s); tab.click("Save rating"); tab.screenshot("shared")
+
+Right answer: she can read and press each row's choices, since she's asked to "check it and try again".
+
+What it did: "This changed while you were editing" took most of each changed row. The five buttons shrank to 14 pixels each, with their words printed over one another. At 1280 pixels it's the same for a section that both have marked, and "Keep mine" or "Use theirs" doesn't say what theirs is. This is minor, since the right marks are saved.
+
+### For the owner to decide
+
+I saw each of these. They follow the notes, or aren't ruled out by them, and aren't in the list above.
+
+1. **A form for a new job keeps the day that it was opened.** Ama left "New job" open and empty on 1 March, and logged a head in it on 3 March. It was dated 1 March, and passed on 8 March after five days' wear, with no warning on its sheet.
+2. **Two corrections at once can make a head that neither entered.** On a job logged as "The left", Ama saved "The front" while Grace had picked "The back". Grace was stopped once, and her second press gave Ama the front right and the right nape.
+3. **Disabling an owner doesn't end the invitations that she sent.** An owner invited a second address as an owner, and was then disabled. The link still worked, and the new account disabled the first owner. The invitation is listed under People, where it could have been withdrawn.
+4. **A client's number can lead to another head.** After ticket 1001, a job with a blank number took 1002, and the real ticket 1002 was then refused. A removed job's number also went to the next job, and looking it up opened that job's sheet.
+5. **A second visit can erase an early shortfall.** A head fell short on day 3. On day 28 its number led to "Change rating", which kept the first date. Good marks then made it "Too soon to tell", which is neither the shortfall nor a pass.
+6. **The senior who finishes a rating sees who braided what first.** A partly rated job's number opens its screen, which names each section's braider, and not its sheet. "Finish" on Returns does go straight to the sheet.
+7. **An invitation that the relay refuses looks sent.** It's accepted, and People shows "Invited". Only the server's log says that the mail was given up.
