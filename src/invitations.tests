@@ -1,4 +1,5 @@
 // An invitation ends when whoever last sent it is disabled or demoted.
+import random
 import test_tabs { open_tab }
 import server/scenarios { TestClient, anonymous, checkpoint, kill, start, wait }
 import ../share/roles { Role }
@@ -102,5 +103,118 @@ test "an invitation that's sent again belongs to whoever sent it last" {
     (owners, seniors) = (invite(owner, "ann", :apprentice), invite(senior, "bo", :apprentice))
     owner.send(Server.people.set_disabled(id, true))
     expect gets_in("ann", owners) and not gets_in("bo", seniors)
+  })
+}
+
+// ## Any history of accounts, beside a notebook
+
+data Link { name: Text, code: Text, sender: Text, has_ended: Bool = false }
+
+type Office {
+  rng: random.Rng,
+
+  // By name, everyone who should be under People but the first owner, whom nobody changes.
+  roles: Map<Text, Role> = Map(),
+  disabled: Set<Text> = Set(),
+
+  // Every link that has been mailed and not tried.
+  links: List<Link> = [],
+}
+
+fn Office.is_invited(self, name: Str) -> Bool {
+  @links.any(link => link.name == name and not link.has_ended)
+}
+
+// Returns someone who may do what takes this rank.
+fn Office.pick_staff(edit self, rank: Int) -> Text {
+  names = @roles.keys().filter(name => {
+    @roles.get(name) is some(role)
+      and role.rank >= rank
+      and not @disabled.has(name)
+      and not @is_invited(name)
+  })
+
+  names.get(@rng.below(names.size + 1)) else "owner"
+}
+
+fn Office.invite(edit self, name: Str) {
+  role = Role.all[@rng.below(3)]
+  is_for_any_senior = role is :apprentice and @roles.get(name) is none | some(:apprentice)
+  sender = @pick_staff(if is_for_any_senior { Role.senior.rank } else { Role.owner.rank })
+  for edit link in @links {
+    if link.name == name { link.has_ended = true }
+  }
+
+  @links.push(Link { name, code: invite(signed_in(sender), name, role), sender })
+  @roles[name] = role
+}
+
+fn Office.try_link(edit self, at: Int) {
+  link = @links.remove(at)
+  expect gets_in(link.name, link.code) == not link.has_ended
+}
+
+fn Office.end_links(edit self, ends: fn(Link) -> Bool) {
+  for edit link in @links {
+    if link.has_ended or not ends(link) { continue }
+    link.has_ended = true
+    _ = @roles.swap_remove(link.name)
+  }
+}
+
+fn Office.change(edit self, name: Str, was: Role) {
+  changer = @pick_staff(Role.owner.rank)
+  owner = signed_in(if changer == name { "owner" } else { changer })
+  id = id_of(owner, name)
+  if @rng.below(2) == 0 {
+    role = Role.all[@rng.below(3)]
+    owner.send(Server.people.set_role(id, role))
+    @roles[name] = role
+    if role.rank < was.rank { @end_links(link => link.sender == name) }
+  } else if @is_invited(name) {
+    owner.send(Server.people.withdraw(id))
+    @end_links(link => link.name == name)
+  } else if @disabled.has(name) {
+    owner.send(Server.people.set_disabled(id, false))
+    _ = @disabled.swap_remove(name)
+  } else {
+    owner.send(Server.people.set_disabled(id, true))
+    @disabled.add(name)
+    @end_links(link => link.sender == name)
+  }
+}
+
+fn Office.take_a_step(edit self) {
+  name: Text = "person{@rng.below(10)}"
+  role = copy @roles.get(name)
+  match @rng.below(12) {
+    0 => {
+      kill()
+      start([])
+    }
+    1 | 2 if not @links.is_empty() => @try_link(@rng.below(@links.size))
+    3..=6 if @is_invited(name) => @invite(name)
+    else => if role is some(was) { @change(name, was) } else { @invite(name) }
+  }
+}
+
+test "a link works exactly until it's replaced or withdrawn, or its sender is disabled or demoted" (
+  seed: u32,
+) {
+  set_time_limit(2m)
+  play(() => {
+    var office = Office { rng: random.new(seed) }
+    for i, role in [Role.owner, Role.owner, Role.senior, Role.senior] {
+      _ = invited("person{i}", role)
+      office.roles["person{i}"] = role
+    }
+
+    first = signed_in("owner")
+    for _ in 0..40 {
+      office.take_a_step()
+      expect names_under_people(first)[1..].sorted() == office.roles.keys().sorted()
+    }
+
+    while not office.links.is_empty() { office.try_link(0) }
   })
 }
