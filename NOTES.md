@@ -9,6 +9,7 @@
 Who may do what:
 
 - Only people who were invited can sign in. A visitor sees nothing of the salon.
+- Nobody gets in on an invitation whose sender has since been disabled or demoted. README.md has the exception, for invitations from earlier releases.
 - An apprentice logs her own jobs, and can correct who braided what until they're rated. She sees her own jobs, ratings, progress and sign-offs, and never another apprentice's.
 - A senior braider sees every job and every apprentice's progress. She rates jobs, corrects or removes unrated ones, signs apprentices off, keeps the list of styles, and invites or disables apprentices.
 - An owner is a senior braider who also gives out roles.
@@ -81,6 +82,7 @@ Signing off:
 - Her card lists every sign-off and taking back, oldest first. Apprentices begins with the holds and then those ready to sign off, each by name and then style. Someone who is on hold and ready again is listed once, as a hold. Styles tells only seniors who's signed off, and the rating sheet shows none of this.
 - A promoted or disabled apprentice, or a retired style, gets no new sign-off, and is left out of that list and those names until she or the style returns. "Signed off" or "On hold" stays on her card, and a senior can still take it back. Renaming a style keeps its sign-offs.
 - Two people may have the same name.
+- Disabling or demoting someone ends every unaccepted invitation that she was the last to send, whatever its role. Its link fails, it leaves People, and the address can be invited afresh. Enabling or promoting her again doesn't bring it back. Changing an invited person's role doesn't count as sending her invitation.
 - Only a senior who has accepted her invitation, and isn't disabled, can be put on a job. Jobs that already name her keep her.
 - A job shows everyone who has corrected it, and when each last did, but not what they changed. If its apprentice did so over 24 hours after logging it, the rating sheet warns of that until a rating is saved.
 - A new salon starts with eight common styles. A style can be renamed or retired, but not deleted, and no two share a name, even with other capitals, extra spaces or invisible characters. A retired one isn't offered for new jobs, and its old jobs still count.

@@ -8,6 +8,8 @@ The app can't know of a head that's never logged, so an apprentice's standing is
 
 A head that she braids alone isn't logged, since a job needs a senior's sections to compare with. So it can't put a sign-off on hold, and if one goes badly, a senior has to take the sign-off back by hand.
 
+Disabling or demoting someone ends the unaccepted invitations that she was the last to send. An invitation from a release that didn't record its sender isn't ended in that way, and works until its week is up. So after upgrading, look under People, and withdraw or send again each one that's marked "Invited".
+
 NOTES.md has the salon's rules, and the questions that the brief left open.
 
 ## Starting it
@@ -78,7 +80,7 @@ The proofs about calls and replies stop at those that are named above, so a new 
 
 ## What's checked as it runs
 
-- On every change: the rules of the first list, again. Also that no two jobs share a number and no two styles a name, that each braider has a section, that a job's senior works here, that its dates are within the limits, that a rating has just the braided sections, that a reason for taking back isn't blank, and that only a senior sets someone else's name.
+- On every change: the rules of the first list, again. Also that no two jobs share a number and no two styles a name, that each braider has a section, that a job's senior works here, that its dates are within the limits, that a rating has just the braided sections, that a reason for taking back isn't blank, that only a senior sets someone else's name, and that no open invitation's sender is disabled or has a lower role than when she sent it.
 - When a release first starts on stored rows: that each job's style is on the list, and that its ratings have no gap and belong to its apprentice. If not, it doesn't start.
 
 ## What's only tested
@@ -88,6 +90,7 @@ The proofs about calls and replies stop at those that are named above, so a new 
 - The rest of what's sent: the weak spots, the bars, the advice, the number of jobs not counted, the order of the styles, the seniors' lists of returns, whether a job's number opens its sheet, a job's history, and that the jobs table and the seniors' overview leave nothing out. src/model.tests compares most of these with a plain notebook, over generated seasons.
 - The sections still to show on a card and on the form, the jobs that a hold blames, a card's list of decisions, the jobs on a confirmation, the list of what needs a senior, and the names on Styles. src/sign_off_model.tests compares the first three with a notebook too.
 - Everything that the page shows, including the totals, the labels and the drawings. Also that the forms work by keyboard, and keep what was entered through a reload, a link or a closed tab, and that a sheet keeps what still applies when its job is corrected.
+- That disabling or demoting someone ends just the invitations that she was the last to send, and for good. src/invitations.tests compares generated histories of accounts with a notebook.
 - Accounts and roles, stale screens, people acting at once, lost replies, crashes and restarts.
 - That a style is refused if only its spacing or invisible characters set it apart from another.
 - That a call of over 16 KiB is refused, and that the largest forms fit.

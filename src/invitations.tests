@@ -106,6 +106,45 @@ test "an invitation that's sent again belongs to whoever sent it last" {
   })
 }
 
+test "an invitation that's on its way when its sender is disabled or demoted lets nobody in" {
+  is_demoted = each(false, true)
+  play(() => {
+    (first, (second, id)) = (signed_in("owner"), invited("second", :owner))
+    tab = second.open_tab("/people")
+    tab.type("Their name", "ann")
+    tab.type("Their email", "ann@example.com")
+    tab.type("Their role", "owner")
+    tab.set_network(:late_request(1s))
+    tab.click("Invite")
+    first.send(
+      if is_demoted {
+        Server.people.set_role(id, :senior)
+      } else {
+        Server.people.set_disabled(id, true)
+      }
+    )
+
+    wait(1m)
+    expect names_under_people(first) == ["Salon owner", "second"]
+  })
+}
+
+test "an invitation ends with its sender even if it has expired, or its holder is disabled" {
+  is_expired = each(false, true)
+  play(() => {
+    (first, (second, id)) = (signed_in("owner"), invited("second", :owner))
+    _ = invite(second, "ann", :owner)
+    if is_expired {
+      wait(24h * 8)
+    } else {
+      first.send(Server.people.set_disabled(id_of(first, "ann"), true))
+    }
+
+    first.send(Server.people.set_disabled(id, true))
+    expect gets_in("ann", invite(first, "ann", :apprentice))
+  })
+}
+
 // ## Any history of accounts, beside a notebook
 
 data Link { name: Text, code: Text, sender: Text, has_ended: Bool = false }

@@ -19,6 +19,9 @@ pub type Reason = Text
   where not unicode.trim(it).is_empty() and it.char_count() <= 500,
     "Give a reason of up to 500 characters."
 
+// Whoever last sent someone's invitation, and the rank that she had then.
+pub data Sender { user_id: Text, rank: Int }
+
 // A retired style isn't offered for new jobs.
 pub data Style { name: StyleName, is_retired: Bool = false }
 

@@ -7,12 +7,16 @@ import server/store
 import ../share/roles { Role }
 import ./job_rules
 import ./sign_off_rules
-import ./rows { Decision, Job, JobIndexes, Rating, Style, StyleIndexes, UserName, Visit }
+import ./rows { Decision, Job, JobIndexes, Rating, Sender, Style, StyleIndexes, UserName, Visit }
 
 // access.stet says who may see these rows.
 pub type State {
   // By user id. Show these to others, and not email addresses.
   pub names: store.Table<Text, UserName> = store.Table(),
+
+  // By the invited person's id. The first releases didn't record this.
+  pub invited_by: store.Table<Text, Sender> = store.Table(),
+
   pub styles: store.Table<Text, Style, store.InMemory, StyleIndexes> = store.Table(),  // by id
   pub jobs: store.Table<Text, Job, store.InMemory, JobIndexes> = store.Table(),        // by id
 
@@ -49,11 +53,19 @@ pub State is saved_state.Stored {
   // nothing is saved. To add a rule, copy one of these, and test it in state.tests.
   fn rules(before: State, after: State, edit tx: saved_state.Tx) {
     // A new table won't compile until it's listed here. Give it a rule, or write `name: _`.
-    State { names, styles, jobs, ratings, decisions } = after
+    State { names, invited_by, styles, jobs, ratings, decisions } = after
     is_senior = roles.is_senior(tx.role)
 
     only_own_name = names.all_changes(before.names, (member_id, _, _) => member_id == tx.user_id)
     tx.guard_rule("only a senior can set someone else's name", only_own_name or is_senior)
+
+    // It's the accounts that change, so this looks at every row. There's at most one for each
+    // person.
+    senders_stand = invited_by.all().to_list().all(((invitee_id, sender)) => {
+      tx.members.get(invitee_id)?.invited != true or has_kept_her_place(sender, tx)
+    })
+
+    tx.guard_rule("no invitation is left open by someone who is disabled or demoted", senders_stand)
 
     only_seniors_styles = styles.all_changes(before.styles, (_, _, _) => is_senior)
     kept_style_list = tx.keeps_rule("only a senior changes the styles", only_seniors_styles)
@@ -180,6 +192,12 @@ pub State is saved_state.Stored {
     proved require if checks.have_passed() { starts_with_no_gap and has_owner }
     proved require if before.is_valid() and checks.have_passed() { after.is_valid() }
   }
+}
+
+fn has_kept_her_place(sender: Sender, tx: saved_state.Tx) -> Bool {
+  tx.members.get(sender.user_id) is some(member)
+    and not member.disabled
+    and member.role >= sender.rank
 }
 
 // What `invariants` keeps true of all the rows. The claims about queries rest on this.

@@ -66,6 +66,32 @@ test "only a senior can set someone else's name" {
     == "only a senior can set someone else's name"
 }
 
+test "no invitation is left open by someone who is disabled or demoted" {
+  (role, is_disabled, is_broken) = each(
+    (Role.owner, false, false),
+    (Role.senior, false, false),
+    (Role.apprentice, false, true),
+    (Role.senior, true, true),
+  )
+
+  var db = State {}, tx = saved_state.fake_tx("lola", today(), Role.owner.rank)
+  grace = members.add_account(edit tx, "grace@example.com", members.no_password(), database)
+  ama = members.add_account(edit tx, "ama@example.com", members.no_password(), database)
+  db.invited_by.put(ama.id, Sender { user_id: grace.id, rank: Role.senior.rank })
+  members.set_role(edit tx, grace.id, role.rank, members.allowed_by_app(), database)
+  if is_disabled {
+    members.disable(edit tx, grace.id, members.allowed_by_app(), database)
+  }
+
+  saved_state.run_rules(db, db, edit tx)
+  expect tx.broken_rule.map(rule => "{rule.text()}")
+    == if is_broken {
+      "no invitation is left open by someone who is disabled or demoted"
+    } else {
+      none
+    }
+}
+
 test "only a senior changes the styles, and nobody deletes one" {
   (id, locs) = (each("box", "new"), Style { name: "Faux locs" })
   expect broken_by("grace", :senior, db => db.styles.put(id, locs)) is none
