@@ -9,7 +9,7 @@ import ./salon { mark, open_salon }
 with scenarios, test_tabs
 
 // The marks that are listed to copy from, written as for `mark`.
-pub fn listed_marks(tab: BrowserTab) -> Text {
+fn listed_marks(tab: BrowserTab) -> Text {
   lines = tab.screen().lines().map(line => Text(line))
   head.Zone.all
     .map(zone => {
