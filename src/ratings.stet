@@ -15,7 +15,17 @@ import ./summary { finding_at }
 
 // What a senior fills in. It has a mark for every zone, so that a correction of the job doesn't
 // change the sheet under her. One that wasn't braided has no hold.
-pub data Sheet { returned_on: Date?, marks: List<Mark>, advice: Note }
+pub data Sheet { returned_on: Date?, marks: List<Mark>, advice: Note, begun: Begun? = none }
+
+// The page notes this at a sheet's first unsaved entry. It's in the sheet so that it goes wherever
+// her draft does, and it's never saved. `at` is by the device's clock, so only the page can judge it.
+pub data Begun { at: Moment }
+
+fn Sheet.as_saved(self) -> Sheet {
+  claim result.returned_on == @returned_on and result.marks == @marks and result.advice == @advice
+
+  Sheet { ..self, begun: none }
+}
 
 spec fn Sheet.is_blank(self) -> Bool {
   @returned_on is none and @advice == "" and every mark in @marks { mark.hold is none }
@@ -145,9 +155,9 @@ export mutation save(
   claim if succeeds and (old db).is_valid() {
     if specs.is_left_unfinished(old db, seen.value.id, tx.now) {
       // She began with a blank sheet, so the unfinished rating has lent it nothing.
-      sheet_of(none).is_blank() and result == change.over(sheet_of(none))
+      sheet_of(none).is_blank() and result == change.over(sheet_of(none)).as_saved()
     } else {
-      result == change.over(sheet_of(specs.latest_visit(old db, seen.value.id)))
+      result == change.over(sheet_of(specs.latest_visit(old db, seen.value.id))).as_saved()
     }
   }
 
@@ -163,7 +173,7 @@ export mutation save(
   )
 
   saved = visit_to_go_on_from(access.latest_rating(db, user, id), job, tx.now)
-  sheet = change.over(sheet_of(saved))
+  sheet = change.over(sheet_of(saved)).as_saved()
   visit = checked_visit(sheet, job, tx.now)
   if saved != visit { add_rating(edit db, tx, id, job, visit) }
   sheet

@@ -1,7 +1,7 @@
 // The people and the calls that the scenes share. A scene starts on Monday 2027-03-01.
 import calls { Edit, ExportCall, Seen }
 import test_tabs { BrowserTab }
-import server/scenarios { TestClient }
+import server/scenarios { TestClient, move_clock, wait }
 import ../share/dates { day }
 import ../share/head { marks_of, sections_of }
 import ./account { signed_in }
@@ -168,4 +168,10 @@ pub fn mark(tab: BrowserTab, holds: Str) {
   for given in marks_of(holds) {
     if given.hold is some(hold) { tab.click("{given.zone.label}: {hold} {names[hold - 1]}") }
   }
+}
+
+// Time passes and no timer runs, as on a device that's asleep.
+pub fn sleep_through(time: Duration) {
+  move_clock(time)
+  wait(1ms)  // A tab's clock only catches up once some time passes.
 }

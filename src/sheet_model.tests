@@ -3,11 +3,11 @@
 import random
 import test_tabs { BrowserTab, css }
 import time { Date }
-import server/scenarios { checkpoint, move_clock, wait }
+import server/scenarios { checkpoint, wait }
 import ../share/dates { day }
 import ../share/head { marks_of }
 import ./main { play }
-import ./salon { Salon, mark, open_salon }
+import ./salon { Salon, mark, open_salon, sleep_through }
 
 with scenarios, test_tabs
 
@@ -68,7 +68,7 @@ fn Chair.be_away(edit self) {
     :closed => @tab.close()
   }
 
-  move_clock([0s, 0s, 3h, 7h, 11h, 23h, 25h][@rng.below(7)])
+  sleep_through([0s, 0s, 3h, 7h, 11h, 23h, 25h][@rng.below(7)])
   match absence {
     :asleep | :offline => wait(1m)
     :hidden => @tab.show()

@@ -1,10 +1,10 @@
 // A sheet starts over once its first unsaved entry is over 24 hours old.
 import test_tabs { BrowserTab, css }
-import server/scenarios { move_clock, wait }
+import server/scenarios { wait }
 import ../share/dates { day }
 import ../share/head { marks_of }
 import ./main { play }
-import ./salon { mark, open_salon }
+import ./salon { mark, open_salon, sleep_through }
 
 with scenarios, test_tabs
 
@@ -27,7 +27,7 @@ test "marks that were left unsaved for six days don't put a sign-off on hold" {
     tab = salon.grace.open_tab("/jobs/{id}/rate")
     mark(tab, "?5?55?5")
     tab.hide()
-    move_clock(24h * 6)
+    sleep_through(24h * 6)
     tab.show()
     expect tab.count(css(".tag")) == 0 and tab.value("Client came back on") == "2027-03-07"
     expect listed_marks(tab) == "?5?55?5"
@@ -63,16 +63,65 @@ test "a sheet that stays in view can be finished after 23 hours, and starts over
   })
 }
 
-// `move_clock` runs no timers, and nor does a device that's asleep.
 test "a press just as the device wakes doesn't save marks that are over 24 hours old" {
   play(() => {
     salon = open_salon()
     id = salon.log()
     tab = salon.grace.open_tab("/jobs/{id}/rate")
     mark(tab, "?5?55?5")
-    move_clock(25h)
+    sleep_through(25h)
     tab.press("enter")
     expect salon.rating_form(id).sheet.marks == marks_of("???????")
     expect listed_marks(tab) == "?5?55?5"
+  })
+}
+
+test "any sheet starts over just after 24 hours, and what's entered next outlasts a reload" {
+  saved = each("???????", "5555555", "1111111")
+  play(() => {
+    salon = open_salon()
+    id = salon.log()
+    if saved != "???????" { salon.rate(id, saved) }
+    tab = salon.grace.open_tab("/jobs/{id}/rate")
+    as_opened = tab.texts(css(".tag"))
+
+    // The 24 hours run from the first entry, of any kind, and not from the opening.
+    sleep_through(2h + 30s)
+    tab.type("Advice for the apprentice", "Less gel.")
+    sleep_through(24h - 2m)
+    mark(tab, "3??????")
+    wait(119s)
+    expect tab.is_checked("Front left: 3 Loosening")
+    expect not tab.has_text(css("main"), "has started over")
+    wait(2s)
+    expect tab.texts(css(".tag")) == as_opened and tab.value("Advice for the apprentice") == ""
+    expect tab.has_text(css("main"), "has started over")
+    expect listed_marks(tab) == "3??????" and tab.is_visible("Less gel.")
+
+    mark(tab, "?4?????")
+    wait(2s)
+    tab.reload()
+    expect tab.is_checked("Front right: 4 Secure") and listed_marks(tab) == "3??????"
+    tab.click("Save rating")
+    sheet = salon.rating_form(id).sheet
+    expect sheet.marks == marks_of("{saved[..1]}4{saved[2..]}") and sheet.advice == ""
+  })
+}
+
+test "a forgotten tab that starts over leaves a newer one's marks alone" {
+  play(() => {
+    salon = open_salon()
+    id = salon.log()
+    forgotten = salon.grace.open_tab("/jobs/{id}/rate")
+    mark(forgotten, "?5?55?5")
+    sleep_through(23h)
+    newer = salon.grace.open_tab("/jobs/{id}/rate")
+    mark(newer, "4?4??4?")
+    sleep_through(2h)
+    wait(1m)
+    expect forgotten.count(css(".tag")) == 0
+    newer.reload()
+    newer.click("Save rating")
+    expect salon.rating_form(id).sheet.marks == marks_of("4?4??4?")
   })
 }

@@ -6,7 +6,8 @@ import editing { Draft }
 import locale
 import router
 import ../../share/head { Mark, Zone, braided_zones }
-import ../../src/ratings { RatingForm, Sheet }
+import ../../src/ratings { Begun, RatingForm, Sheet }
+import ./device_clock { device_clock }
 import ./head_map { HeadMap, Patch }
 import ./layout { Field, Shell }
 import ./wording { all_holds, hold_name, today }
@@ -41,10 +42,36 @@ view RatingScreen(id: Text) at "/jobs/{id}/rate" in Shell {
   }
 
   // Nothing that was entered before a rating lapsed may go into the next, even if it wasn't saved.
-  <SheetForm id={id} shown={@shown} key={@shown.lapses}/>
+  <RestartingSheet id={id} shown={@shown} key={@shown.lapses}/>
 }
 
-view SheetForm(id: Text, shown: RatingForm) {
+// A sheet starts over by taking a new name for its draft. The old draft then has no form, so the
+// layout lists it to copy from.
+view RestartingSheet(id: Text, shown: RatingForm) {
+  var restarts = restarts_so_far(shown)
+
+  if @restarts > 0 and drafts.exists(draft_name(shown, @restarts - 1)) {
+    <p class="alert">
+      "This sheet has started over, because what was entered on it went unsaved for over 24 hours. That's listed below."
+    </p>
+  }
+  <SheetForm id={id} shown={shown} name={draft_name(shown, @restarts)} key={@restarts} on.overdue={@restarts += 1}/>
+}
+
+fn draft_name(shown: RatingForm, restarts: Int) -> Text { "sheet {shown.lapses} {restarts}" }
+
+// Finds the newest draft after a reload. Each restart takes a day, so this looks far enough.
+fn restarts_so_far(shown: RatingForm) -> Int {
+  for restarts in reverse 1..100 {
+    if drafts.exists(draft_name(shown, restarts)) { return restarts }
+  }
+
+  0
+}
+
+// `on.overdue` is called once the first unsaved entry is over 24 hours old.
+view SheetForm(id: Text, shown: RatingForm, name: Text, on.overdue) {
+  live clock = device_clock()
   live decision = calls.deciding_on(shown.job)
   var opened_on = today()
   var draft = Draft.of(shown.sheet).preset((edit new) => {
@@ -64,10 +91,31 @@ view SheetForm(id: Text, shown: RatingForm) {
     }
   }
 
+  fn note_first_entry() {
+    if not @draft.begun.is_on() { @draft.begun.set(Begun { at: Clock.now() }) }
+  }
+
+  fn is_overdue() -> Bool { @draft.begun.value() is some(begun) and Clock.now() - begun.at > 24h }
+
+  task start_over_when_overdue {
+    restart on @draft.begun.value(), @clock.now
+
+    begun = @draft.begun.value() else return
+    while not is_overdue() { await sleep(begun.at + 24h + 1ms - Clock.now()) }
+    on.overdue()
+  }
+
   <form
     edits={edit @draft}
     key={id}
+    on.input={note_first_entry()}
     on.submit={
+      // The device may only just have woken.
+      if is_overdue() {
+        on.overdue()
+        return
+      }
+
       await Server.ratings.save(@decision.seen, form)
       router.return_to("/jobs/{id}")
     }
@@ -81,7 +129,7 @@ view SheetForm(id: Text, shown: RatingForm) {
         </label>
       </div>
     </div>
-    <drafts.Autosave name={if shown.lapses == 0 { "rating" } else { "rating {shown.lapses}" }}/>
+    <drafts.Autosave name={name}/>
     <div class="row">
       <button class="primary">"Save rating"</button>
       <button
