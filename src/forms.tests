@@ -74,10 +74,10 @@ fn Form.entries(self, tab: BrowserTab) -> List<Text> {
   fields.map(field => tab.value(field)) + [tones(tab)] + tab.texts(css(".tag"))
 }
 
-type Interruption = reload | link_and_back | link_and_link | closed_tab
+pub type Interruption = reload | link_and_back | link_and_link | closed_tab
 
 // Returns the tab in which the form is open again.
-fn Interruption.happen_to(self, tab: BrowserTab, person: TestClient) -> BrowserTab {
+pub fn Interruption.happen_to(self, tab: BrowserTab, person: TestClient) -> BrowserTab {
   address = tab.address()
   if self is :link_and_back | :link_and_link { tab.click("Jobs") }
   match self {
