@@ -1,11 +1,13 @@
-// A senior marks a sheet while time passes and her tab is disturbed, all at random. The sheet, and
-// what it saves, are compared with a notebook that's kept by the rules in NOTES.md.
+// A senior marks a sheet while time passes, her tab is disturbed and the job is corrected, all at
+// random. The sheet, and what it saves, are compared with a notebook that's kept by the rules in
+// NOTES.md.
 import random
 import test_tabs { BrowserTab, css }
 import time { Date }
 import server/scenarios { checkpoint, wait }
 import ../share/dates { day }
 import ../share/head { marks_of }
+import ./corrected_sheet { is_told_on_saving }
 import ./main { play }
 import ./salon { Salon, mark, open_salon, sleep_through }
 
@@ -39,6 +41,9 @@ type Chair {
 
   // The date that the sheet showed then.
   dated: Date? = none,
+
+  head: Text = "aaassss",
+  must_be_told: Bool = false,
 }
 
 fn Chair.address(self) -> Text { "/jobs/{@id}/rate" }
@@ -56,6 +61,23 @@ fn Chair.enter_a_mark(edit self) {
   wait(2s)
 }
 
+// Every second correction undoes the one before.
+fn Chair.have_job_corrected(edit self) {
+  if @saved != no_marks { return }
+  @head = if @head == "aaassss" { "sssaaaa" } else { "aaassss" }
+  _ = @salon.ama.send(@salon.correction(@id, @head))
+  @must_be_told = true
+  wait(3s)
+}
+
+fn Chair.press_if_it_should_stop(edit self) {
+  if not @must_be_told { return }
+  expect is_told_on_saving(@tab)
+  @must_be_told = false
+  expect @salon.rating_form(@id).sheet.marks == marks_of(@saved)
+  @expect_agreement()
+}
+
 type Absence = asleep | hidden | offline | reloaded | on_another_screen | closed
 
 fn Chair.be_away(edit self) {
@@ -68,6 +90,7 @@ fn Chair.be_away(edit self) {
     :closed => @tab.close()
   }
 
+  if absence is :on_another_screen | :closed and @rng.below(2) == 0 { @have_job_corrected() }
   sleep_through([0s, 0s, 3h, 7h, 11h, 23h, 25h][@rng.below(7)])
   match absence {
     :asleep | :offline => wait(1m)
@@ -77,8 +100,9 @@ fn Chair.be_away(edit self) {
     :closed => @tab = @salon.grace.open_tab(@address())
   }
 
+  is_reopened = absence is :reloaded | :on_another_screen | :closed
+  if is_reopened and @begun is none { @must_be_told = false }
   if @begun is some(begun) {
-    is_reopened = absence is :reloaded | :on_another_screen | :closed
     is_blank_on_a_later_day = @saved == no_marks and time.date(now()) != @dated
     if now() - begun > 24h or (is_reopened and is_blank_on_a_later_day) { @expect_fresh_start() }
   }
@@ -96,6 +120,7 @@ fn Chair.expect_fresh_start(edit self) {
 
   @entered = no_marks
   @begun = none
+  @must_be_told = false
 }
 
 fn Chair.holds(self) -> Text { laid_over(@entered, @saved) }
@@ -104,13 +129,14 @@ fn Chair.expect_agreement(self) {
   expect @tab.texts(css(".tag")) == marks_of(@holds()).filter_map(it => "{try it.hold}")
 }
 
-fn Chair.save(self) {
-  @tab.click("Save rating")
+fn Chair.save(edit self) {
+  @press_if_it_should_stop()
+  expect not is_told_on_saving(@tab)
   expect @tab.address() == "/jobs/{@id}"
   expect @salon.rating_form(@id).sheet.marks == marks_of(@holds())
 }
 
-test "a sheet keeps what was entered for 24 hours and no longer, whatever happens to its tab" (
+test "a sheet keeps its entries for just 24 hours, and tells of any correction under them" (
   seed: u32,
 ) {
   set_time_limit(5m)
@@ -121,8 +147,13 @@ test "a sheet keeps what was entered for 24 hours and no longer, whatever happen
     if saved != no_marks { salon.rate(id, saved) }
     tab = salon.grace.open_tab("/jobs/{id}/rate")
     var chair = Chair { salon, rng: random.new(seed), id, tab, saved }
-    for _ in 0..20 {
-      if chair.rng.below(5) < 2 { chair.enter_a_mark() } else { chair.be_away() }
+    for _ in 0..24 {
+      match chair.rng.below(7) {
+        0 | 1 => chair.enter_a_mark()
+        2 => chair.have_job_corrected()
+        3 => chair.press_if_it_should_stop()
+        else => chair.be_away()
+      }
     }
 
     chair.enter_a_mark()
