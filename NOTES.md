@@ -29,6 +29,7 @@ Jobs and ratings:
 - Only sections that were braided are rated.
 - A rating left unfinished for over 24 hours lends no marks to a later one.
 - No mark that has gone unsaved for over 24 hours goes into a rating unless it's entered again.
+- A senior never saves marks on a job that was corrected after she began them without being told.
 - A swap only moves marks to the other side of the head. It never adds, drops or alters one.
 - Two seniors who confirm the same swap, or one who sends it twice, swap it once.
 - Nothing is dated in the future, and no client returns before her hair was braided.
@@ -62,7 +63,7 @@ Signing off:
 - A rating can be saved part way and finished within 24 hours, by any senior. The latest one saved is the one that counts.
 - Over 24 hours after a partly rated or too-soon job's latest rating was saved, its sheet is blank, has today's date and says why. Each save starts the 24 hours again. A sheet that's open at that time starts over too, and anything unsaved on it is listed to copy from. The earlier rating stays on the job's screen until another is saved, and in its history for good. Any other job's sheet opens with its saved marks.
 - Over 24 hours after its first unsaved entry, by the device's clock, any sheet starts over as if newly opened, and lists what was entered to copy from. An entry is a mark, a date or advice, even if it's undone. That goes for a tab that's in view, hidden, offline or reloaded. A sheet that was blank also starts over if it's reloaded or reopened on a later day.
-- If a job is corrected while a senior is rating it, she's told once, and can then save. Her sheet has just the sections that are now braided, and keeps her marks on those, her date and her advice. A section that becomes braided starts unrated.
+- If a job is corrected after a senior began marking it, or while its sheet is open, her first press saves nothing and tells her so, and the next saves. That holds through a reload, another screen or a closed tab, and for any correction, even her own or one that was undone. If another senior has saved meanwhile too, she's stopped once more for that. Her sheet has just the sections that are now braided, and keeps her marks on those, her date and her advice. A section that becomes braided starts unrated.
 - If a job was logged more than 2 days after its day of braiding, going by the date in UTC, its sheet says how many days after, until a rating is saved. The job still counts.
 - A rating that was put on the wrong job can be withdrawn. That job then waits for its client again, and stays fixed.
 - Whoever may change a rating can swap its left and right, after seeing the marks as they are and as they would be. The fronts, the sides and the napes change places, and "not rated" moves like a mark. The crown, the return date and the advice stay. The result is saved as a new rating under her name, and like any save it starts an unfinished rating's 24 hours again.

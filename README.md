@@ -57,7 +57,7 @@ For the functions that judge, whatever sections, ratings and verdicts they're gi
 For a call that's accepted:
 
 - A new job or a correction is saved as it was sent.
-- A sheet is saved as it was sent: the rating that then counts has its marks, date and advice. That doesn't promise a new rating, and an unchanged sheet adds none. A sheet is only accepted if the job is still as the senior saw it.
+- A sheet is saved as it was sent: the rating that then counts has its marks, date and advice. That doesn't promise a new rating, and an unchanged sheet adds none. A sheet is only accepted if the job, and the time of its latest correction, are still as the page had them.
 - Once a rating is withdrawn, none of that job's ratings counts.
 - A rating *lapses* if it's partly rated or too soon to tell, and was saved over 24 hours ago. The next sheet then has to start blank, and the server adds none of the old marks to it. That the page starts an open sheet over is only tested.
 - A swap adds one rating to its job, which is then the one that counts. It has the marks of the one before, with the fronts, the sides and the napes exchanged, and the same crown, return date and advice. So no mark is added, dropped or altered. A swap that would change no mark is never accepted, and nor is a swap of a lapsed rating.
@@ -91,6 +91,7 @@ The proofs about calls and replies stop at those that are named above, so a new 
 - The sections still to show on a card and on the form, the jobs that a hold blames, a card's list of decisions, the jobs on a confirmation, the list of what needs a senior, and the names on Styles. src/sign_off_model.tests compares the first three with a notebook too.
 - Everything that the page shows, including the totals, the labels and the drawings. Also that the forms work by keyboard, and keep what was entered through a reload, a link or a closed tab, and that a sheet keeps what still applies when its job is corrected.
 - That no mark is saved over 24 hours after it was entered. The page sees to that, by the device's clock, since the server never hears of an unsaved mark. src/sheet_model.tests compares a sheet with a notebook while its tab sleeps, hides, reloads and closes.
+- That a senior is told, once, of any correction since she began her marks. The same notebook has those.
 - That disabling or demoting someone ends just the invitations that she was the last to send, and for good. src/invitations.tests compares generated histories of accounts with a notebook.
 - Accounts and roles, stale screens, people acting at once, lost replies, crashes and restarts.
 - That a style is refused if only its spacing or invisible characters set it apart from another.

@@ -12,7 +12,8 @@ with scenarios, test_tabs
 pub fn is_told_on_saving(tab: BrowserTab) -> Bool {
   wait(1s)
   tab.click("Save rating")
-  tab.is_visible("This job was corrected while you were rating it. Check it, and then save again.")
+  tab.texts(css(".form-error"))
+    == ["This job was corrected while you were rating it. Check it, and then save again."]
 }
 
 test "a senior is told of a correction under her marks, however she comes back to them" {
@@ -46,6 +47,40 @@ test "with no correction, or one from before she opened the sheet, her first pre
     mark(first, "3535535")
     wait(2s)
     expect not is_told_on_saving(interruption.happen_to(first, salon.grace))
+    expect salon.rating_form(id).sheet.marks == marks_of("3535535")
+  })
+}
+
+test "she's told of a correction that was undone, even if her save was already on its way" {
+  play(() => {
+    salon = open_salon()
+    id = salon.log(head: "asassas")
+    tab = salon.grace.open_tab("/jobs/{id}/rate")
+    mark(tab, "3535535")
+    tab.set_network(:late_request(1500ms))
+    tab.click("Save rating")
+    for head in ["sasaasa", "asassas"] { _ = salon.ama.send(salon.correction(id, head)) }
+    wait(3s)
+    expect tab.has_text(css("form"), "This job was corrected while you were rating it.")
+    expect salon.rating_form(id).sheet.marks == marks_of("???????")
+    expect not is_told_on_saving(tab)
+    expect salon.rating_form(id).sheet.marks == marks_of("3535535")
+  })
+}
+
+test "she's told of a correction first, even if another senior has saved since" {
+  play(() => {
+    salon = open_salon()
+    id = salon.log(head: "asassas")
+    tab = salon.grace.open_tab("/jobs/{id}/rate")
+    mark(tab, "353????")
+    _ = salon.ama.send(salon.correction(id, "sasaasa"))
+    _ = salon.owner.send(salon.rating(id, "???5535"))
+    wait(3s)
+    expect is_told_on_saving(tab)
+
+    // The second press only shows what the owner has saved.
+    expect not is_told_on_saving(tab) and not is_told_on_saving(tab)
     expect salon.rating_form(id).sheet.marks == marks_of("3535535")
   })
 }

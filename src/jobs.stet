@@ -32,12 +32,16 @@ pub spec fn Details.describe(self, job: Job) -> Bool {
 }
 
 // A job as someone saw it. A call that rests on who braided what passes this back, and is refused
-// if the job has changed since.
-pub data LoggedJob { id: Text, details: Details }
+// if the job has changed since. `corrected_at` gives away a change that has been changed back.
+pub data LoggedJob { id: Text, details: Details, corrected_at: Moment? }
 
 pub fn LoggedJob.new(id: Str, job: Job) -> LoggedJob {
   Job { number, style_id, braided_on, senior_id, sections, notes, .. } = job
-  LoggedJob { id, details: Details { number, style_id, braided_on, senior_id, sections, notes } }
+  LoggedJob {
+    id,
+    details: Details { number, style_id, braided_on, senior_id, sections, notes },
+    corrected_at: job.corrections.last()?.at,
+  }
 }
 
 // Returns the new job's id.

@@ -59,7 +59,7 @@ test "a senior is stopped once if sections are swapped while she rates" {
     _ = salon.ama.send(salon.correction(id, "sa-----"))
     wait(3s)
     tab.click("Save rating")
-    expect tab.has_text(css("body"), "has changed since")
+    expect tab.has_text(css("body"), "This job was corrected while you were rating it.")
     expect salon.rating_form(id).sheet.marks == marks_of("???????")
 
     tab.click("Save rating")
@@ -183,7 +183,7 @@ test "a senior whose marked section is corrected to unbraided is told once, and 
     _ = salon.ama.send(salon.correction(id, "aa-ssss"))
     wait(3s)
     tab.click("Save rating")
-    expect tab.has_text(css("body"), "has changed since")
+    expect tab.has_text(css("body"), "This job was corrected while you were rating it.")
 
     tab.click("Save rating")
     expect tab.is_visible("Ama's braids held as well as Grace's")
@@ -227,7 +227,7 @@ test "whatever is corrected under a sheet, she keeps all that still applies and 
       _ = salon.ama.send(salon.correction(id, head))
       wait(3s)
       tab.click("Save rating")
-      expect tab.has_text(css("body"), "has changed since")
+      expect tab.has_text(css("body"), "This job was corrected while you were rating it.")
       wait(1s)
     }
 
@@ -238,7 +238,7 @@ test "whatever is corrected under a sheet, she keeps all that still applies and 
         _ = salon.ama.send(correction)
         wait(3s)
         tab.click("Save rating")
-        expect tab.has_text(css("body"), "has changed since")
+        expect tab.has_text(css("body"), "This job was corrected while you were rating it.")
       }
       :already_saving => {
         tab.set_network(:late_request(1500ms))
@@ -251,6 +251,8 @@ test "whatever is corrected under a sheet, she keeps all that still applies and 
         tab.click("Jobs")
         _ = salon.ama.send(correction)
         tab.visit("/jobs/{id}/rate")
+        tab.click("Save rating")
+        expect tab.has_text(css("body"), "This job was corrected while you were rating it.")
       }
     }
 

@@ -3,6 +3,7 @@ import calls { Edit, Seen }
 import time { Date }
 import server/backend { Now, Tx, User }
 import server/private_rows { Private }
+import ../share/corrections { corrected_while_rating }
 import ../share/dates
 import ../share/head { Mark, Zone, are_mirrored, hold_at, mirrored }
 import ./access
@@ -18,8 +19,14 @@ import ./summary { finding_at }
 pub data Sheet { returned_on: Date?, marks: List<Mark>, advice: Note, begun: Begun? = none }
 
 // The page notes this at a sheet's first unsaved entry. It's in the sheet so that it goes wherever
-// her draft does, and it's never saved. `at` is by the device's clock, so only the page can judge it.
-pub data Begun { at: Moment }
+// her draft does, and it's never saved. `at` is by the device's clock, so only the page can judge
+// it.
+pub data Begun {
+  at: Moment,
+
+  // The job's latest correction that she knows of.
+  job_corrected_at: Moment?,
+}
 
 fn Sheet.as_saved(self) -> Sheet {
   claim result.returned_on == @returned_on and result.marks == @marks and result.advice == @advice
@@ -162,15 +169,14 @@ export mutation save(
   }
 
   claim if succeeds {
-    db.jobs.row(seen.value.id) is some(fixed) and seen.value.details.describe(fixed)
+    db.jobs.row(seen.value.id) is some(fixed)
+      and seen.value.details.describe(fixed)
+      and seen.value.corrected_at == fixed.corrections.last()?.at
   }
 
   id = seen.value.id
   job = access.job(db, user, id, :rate)
-  seen.check_unchanged(
-    LoggedJob(id, job),
-    message: "This job was corrected while you were rating it. Check it, and then save again.",
-  )
+  seen.check_unchanged(LoggedJob(id, job), message: corrected_while_rating)
 
   saved = visit_to_go_on_from(access.latest_rating(db, user, id), job, tx.now)
   sheet = change.over(sheet_of(saved)).as_saved()

@@ -1,11 +1,13 @@
 // The sheet that a senior fills in at a return visit. It doesn't show who braided each section, so
 // that the hair is judged and not the braider.
-import calls
+import calls { Seen }
 import drafts
 import editing { Draft }
 import locale
 import router
+import ../../share/corrections { corrected_while_rating }
 import ../../share/head { Mark, Zone, braided_zones }
+import ../../src/jobs { LoggedJob }
 import ../../src/ratings { Begun, RatingForm, Sheet }
 import ./device_clock { device_clock }
 import ./head_map { HeadMap, Patch }
@@ -72,11 +74,15 @@ fn restarts_so_far(shown: RatingForm) -> Int {
 // `on.overdue` is called once the first unsaved entry is over 24 hours old.
 view SheetForm(id: Text, shown: RatingForm, name: Text, on.overdue) {
   live clock = device_clock()
-  live decision = calls.deciding_on(shown.job)
   var opened_on = today()
   var draft = Draft.of(shown.sheet).preset((edit new) => {
     if shown.sheet.returned_on is none { new.returned_on.set(@opened_on) }
   })
+
+  // Until her first entry there's no draft to keep this in.
+  var corrected_at = shown.job.corrected_at
+  live begun = @draft.begun.value()
+  live known_correction = if @begun is some(begun) { begun.job_corrected_at } else { @corrected_at }
 
   live braided = braided_zones(shown.job.details.sections)
   live all_marks = @draft.marks.filter_map(mark => mark.value())
@@ -92,16 +98,21 @@ view SheetForm(id: Text, shown: RatingForm, name: Text, on.overdue) {
   }
 
   fn note_first_entry() {
-    if not @draft.begun.is_on() { @draft.begun.set(Begun { at: Clock.now() }) }
+    if @begun is none { @draft.begun.set(Begun { at: Clock.now(), job_corrected_at: @corrected_at }) }
   }
 
-  fn is_overdue() -> Bool { @draft.begun.value() is some(begun) and Clock.now() - begun.at > 24h }
+  fn note_that_she_was_told(job: LoggedJob) {
+    @corrected_at = job.corrected_at
+    if @begun is some(begun) { @draft.begun.set(Begun { ..begun, job_corrected_at: @corrected_at }) }
+  }
+
+  fn is_overdue() -> Bool { @begun is some(begun) and Clock.now() - begun.at > 24h }
 
   task start_over_when_overdue {
-    restart on @draft.begun.value(), @clock.now
+    restart on @begun, @clock.now
 
-    begun = @draft.begun.value() else return
-    while not is_overdue() { await sleep(begun.at + 24h + 1ms - Clock.now()) }
+    begun_at = @begun?.at else return
+    while not is_overdue() { await sleep(begun_at + 24h + 1ms - Clock.now()) }
     on.overdue()
   }
 
@@ -116,7 +127,17 @@ view SheetForm(id: Text, shown: RatingForm, name: Text, on.overdue) {
         return
       }
 
-      await Server.ratings.save(@decision.seen, form)
+      if @known_correction != shown.job.corrected_at {
+        note_that_she_was_told(shown.job)
+        fail calls.invalid(corrected_while_rating)
+      }
+
+      await Server.ratings.save(Seen.of(shown.job), form) catch e {
+        // `shown` doesn't have this correction yet.
+        if e.message == corrected_while_rating { note_that_she_was_told((await Server.ratings.form_for(id)).job) }
+        fail e
+      }
+
       router.return_to("/jobs/{id}")
     }
   >
