@@ -39,9 +39,6 @@ type Chair {
   entered: Text = no_marks,
   begun: Moment? = none,
 
-  // The date that the sheet showed then.
-  dated: Date? = none,
-
   head: Text = "aaassss",
   must_be_told: Bool = false,
 }
@@ -53,11 +50,7 @@ fn Chair.enter_a_mark(edit self) {
   holds: Text = "{"?".repeat(at)}{hold}{"?".repeat(6 - at)}"
   mark(@tab, holds)
   @entered = laid_over(holds, @entered)
-  if @begun is none {
-    @begun = now()
-    @dated = day(@tab.value("Client came back on"))
-  }
-
+  if @begun is none { @begun = now() }
   wait(2s)
 }
 
@@ -103,7 +96,7 @@ fn Chair.be_away(edit self) {
   is_reopened = absence is :reloaded | :on_another_screen | :closed
   if is_reopened and @begun is none { @must_be_told = false }
   if @begun is some(begun) {
-    is_blank_on_a_later_day = @saved == no_marks and time.date(now()) != @dated
+    is_blank_on_a_later_day = @saved == no_marks and time.date(now()) != time.date(begun)
     if now() - begun > 24h or (is_reopened and is_blank_on_a_later_day) { @expect_fresh_start() }
   }
 
@@ -125,7 +118,12 @@ fn Chair.expect_fresh_start(edit self) {
 
 fn Chair.holds(self) -> Text { laid_over(@entered, @saved) }
 
+fn Chair.date(self) -> Date {
+  if @saved == no_marks { time.date(@begun else now()) } else { day("2027-03-01") }
+}
+
 fn Chair.expect_agreement(self) {
+  expect @tab.value("Client came back on") == "{@date()}"
   expect @tab.texts(css(".tag")) == marks_of(@holds()).filter_map(it => "{try it.hold}")
 }
 
@@ -133,7 +131,8 @@ fn Chair.save(edit self) {
   @press_if_it_should_stop()
   expect not is_told_on_saving(@tab)
   expect @tab.address() == "/jobs/{@id}"
-  expect @salon.rating_form(@id).sheet.marks == marks_of(@holds())
+  sheet = @salon.rating_form(@id).sheet
+  expect sheet.marks == marks_of(@holds()) and sheet.returned_on == @date()
 }
 
 test "a sheet keeps its entries for just 24 hours, and tells of any correction under them" (
