@@ -89,6 +89,6 @@ Signing off:
 - Only a senior who has accepted her invitation, and isn't disabled, can be put on a job. Jobs that already name her keep her.
 - A job shows everyone who has corrected it, and when each last did, but not what they changed. If its apprentice did so over 24 hours after logging it, the rating sheet warns of that until a rating is saved.
 - A new salon starts with eight common styles. A style can be renamed or retired, but not deleted, and no two share a name, even with other capitals, extra spaces or invisible characters. A retired one isn't offered for new jobs, and its old jobs still count.
-- The server doesn't know the salon's time zone, so it refuses a day as "in the future" only if that day hasn't begun anywhere. A form starts with the device's own date.
+- The server doesn't know the salon's time zone, so it refuses a day as "in the future" only if that day hasn't begun anywhere. While nothing has been entered on a new job or a blank sheet, its date is the device's own. Once anything is, the date stays as shown.
 - A job, a correction or a rating that hasn't been saved stays on that device until it's saved or canceled, or its author signs out. If it can't go back into its form, as with a rating that was begun on an earlier day, it's listed to copy from.
 - The jobs table's search looks at a job's number, style, apprentice and senior, and not at its outcome or day.

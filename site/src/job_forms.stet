@@ -5,16 +5,17 @@ import router
 import ../../share/head { Section, Zone }
 import ../../src/job_form { Choice, Choices, ToShow }
 import ../../src/jobs { Details }
+import ./device_clock { device_clock }
 import ./layout { Field, Shell }
 import ./section_picker { SectionPicker }
-import ./wording { today, zone_names }
+import ./wording { zone_names }
 
 view NewJobScreen() at "/log" in Shell {
   live choices = await Server.job_form.for_new_job()
   live to_show = await Server.job_form.still_to_show()
-  var opened_on = today()
+  live clock = device_clock()
   var draft = Draft<Details>.blank().preset((edit new) => {
-    new.braided_on.set(@opened_on)
+    new.braided_on.set(@clock.today)
     for zone in Zone.all {
       new.sections.push(Draft.of(Section { zone, braider: :nobody }))
     }
@@ -30,6 +31,9 @@ view NewJobScreen() at "/log" in Shell {
   <form
     edits={edit @draft}
     key={1}
+    on.pointerdown={@clock.catch_up()}
+    on.focusin={@clock.catch_up()}
+    on.keydown={@clock.catch_up()}
     on.submit={
       id = await Server.jobs.log(form)
       router.replace("/jobs/{id}")

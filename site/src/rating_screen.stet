@@ -12,7 +12,7 @@ import ../../src/ratings { Begun, RatingForm, Sheet }
 import ./device_clock { device_clock }
 import ./head_map { HeadMap, Patch }
 import ./layout { Field, Shell }
-import ./wording { all_holds, hold_name, today }
+import ./wording { all_holds, hold_name }
 
 view RatingScreen(id: Text) at "/jobs/{id}/rate" in Shell {
   live shown = await Server.ratings.form_for(id)
@@ -74,9 +74,8 @@ fn restarts_so_far(shown: RatingForm) -> Int {
 // `on.overdue` is called once the first unsaved entry is over 24 hours old.
 view SheetForm(id: Text, shown: RatingForm, name: Text, on.overdue) {
   live clock = device_clock()
-  var opened_on = today()
   var draft = Draft.of(shown.sheet).preset((edit new) => {
-    if shown.sheet.returned_on is none { new.returned_on.set(@opened_on) }
+    if shown.sheet.returned_on is none { new.returned_on.set(@clock.today) }
   })
 
   // Until her first entry there's no draft to keep this in.
@@ -119,6 +118,9 @@ view SheetForm(id: Text, shown: RatingForm, name: Text, on.overdue) {
   <form
     edits={edit @draft}
     key={id}
+    on.pointerdown={@clock.catch_up()}
+    on.focusin={@clock.catch_up()}
+    on.keydown={@clock.catch_up()}
     on.input={note_first_entry()}
     on.submit={
       // The device may only just have woken.

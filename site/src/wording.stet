@@ -1,5 +1,4 @@
 // Words and dates that several screens use.
-import locale
 import time { Date }
 import ../../share/dates
 import ../../share/head { Hold, Zone }
@@ -15,12 +14,6 @@ pub table hold_name(hold: Hold) -> Str {
 }
 
 pub fn zone_names(zones: [Zone]) -> Text { zones.map(zone => zone.label.lower_ascii()).join(", ") }
-
-// The date on this device.
-pub fn today() -> Date {
-  now = Clock.now()
-  locale.local_date(now) else time.date(now)
-}
 
 pub fn time_between(earlier: Date, later: Date) -> Text {
   days = dates.days_between(earlier, later)
