@@ -1,0 +1,34 @@
+// The app can't tell a second visit from mending a mistake, so a sheet says when its job counts.
+import test_tabs { BrowserTab, css }
+import server/scenarios
+import ../share/head { marks_of }
+import ./main { play }
+import ./salon { mark, open_salon, sleep_through }
+
+with scenarios, test_tabs
+
+fn notices_that_it_counts(tab: BrowserTab) -> List<Text> {
+  tab.texts(css(".alert")).filter(text => text.contains("already counts"))
+}
+
+fn notice(day: Str) -> Text {
+  "This job already counts, from a visit on {day}. Saving replaces that result, so only use this sheet to mend a mistake. A later visit isn't to be rated."
+}
+
+test "weeks after a shortfall, its sheet says that saving replaces it, and can still be saved" {
+  play(() => {
+    salon = open_salon()
+    id = salon.log(on: "2027-02-26", head: "asassas")
+    salon.rate(id, "3535535")
+    sleep_through(24h * 25)
+    tab = salon.grace.open_tab("/jobs/{id}")
+    tab.click("Change rating")
+    expect tab.texts(css(".tag")) == ["3", "5", "3", "5", "5", "3", "5"]
+    expect tab.value("Client came back on") == "2027-03-01"
+    expect notices_that_it_counts(tab) == [notice("Mar 1, 2027")]
+
+    mark(tab, "4??????")
+    tab.click("Save rating")
+    expect salon.rating_form(id).sheet.marks == marks_of("4535535")
+  })
+}
