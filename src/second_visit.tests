@@ -1,6 +1,7 @@
 // The app can't tell a second visit from mending a mistake, so a sheet says when its job counts.
 import test_tabs { BrowserTab, css }
 import server/scenarios
+import server/scenarios { wait }
 import ../share/head { marks_of }
 import ./main { play }
 import ./salon { mark, open_salon, sleep_through }
@@ -30,5 +31,39 @@ test "weeks after a shortfall, its sheet says that saving replaces it, and can s
     mark(tab, "4??????")
     tab.click("Save rating")
     expect salon.rating_form(id).sheet.marks == marks_of("4535535")
+  })
+}
+
+test "a sheet has that notice exactly while its job counts, with the day of the visit" {
+  set_time_limit(2m)
+  (braided_on, holds, counts) = each(
+    ("2027-02-01", "4444444", true),
+    ("2027-02-01", "3334444", true),
+    ("2027-02-01", "2222222", true),
+    ("2027-02-25", "3334444", true),
+    ("2027-02-25", "4444444", false),
+    ("2027-02-01", "1111111", false),
+    ("2027-02-01", "333444?", false),
+  )
+
+  play(() => {
+    salon = open_salon()
+    id = salon.log(on: braided_on)
+    tab = salon.grace.open_tab("/jobs/{id}/rate")
+    expect notices_that_it_counts(tab).is_empty()
+
+    // Only the latest rating matters, and it was saved on a later day than its visit.
+    salon.rate(id, "2225555", on: "2027-02-26")
+    salon.rate(id, holds, on: "2027-02-27")
+    expected: List<Text> = if counts { [notice("Feb 27, 2027")] } else { [] }
+    wait(3s)
+    expect notices_that_it_counts(tab) == expected
+    sleep_through(25h)
+    tab.reload()
+    expect notices_that_it_counts(tab) == expected
+
+    salon.withdraw(id)
+    wait(3s)
+    expect notices_that_it_counts(tab).is_empty()
   })
 }
