@@ -65,6 +65,7 @@ Signing off:
 - Over 24 hours after its first unsaved entry, by the device's clock, any sheet starts over as if newly opened, and lists what was entered to copy from. An entry is a mark, a date or advice, even if it's undone. That goes for a tab that's in view, hidden, offline or reloaded. A sheet that was blank also starts over if it's reloaded or reopened on a later day.
 - If a job is corrected after a senior began marking it, or while its sheet is open, her first press saves nothing and tells her so, and the next saves. That holds through a reload, another screen or a closed tab, and for any correction, even her own or one that was undone. If another senior has saved meanwhile too, she's stopped once more for that. Her sheet has just the sections that are now braided, and keeps her marks on those, her date and her advice. A section that becomes braided starts unrated.
 - If a job was logged more than 2 days after its day of braiding, going by the date in UTC, its sheet says how many days after, until a rating is saved. The job still counts.
+- The sheet of a job that counts says so, with the day of that visit, that saving replaces that result, and that a later visit isn't to be rated. It can still be saved.
 - A rating that was put on the wrong job can be withdrawn. That job then waits for its client again, and stays fixed.
 - Whoever may change a rating can swap its left and right, after seeing the marks as they are and as they would be. The fronts, the sides and the napes change places, and "not rated" moves like a mark. The crown, the return date and the advice stay. The result is saved as a new rating under her name, and like any save it starts an unfinished rating's 24 hours again.
 - A swap is refused, with the reason, if it would change no mark, if it would put a mark on an unbraided section, or if the job has been partly rated or too soon to tell for over 24 hours. An unbraided section is no obstacle while the one opposite has no mark.

@@ -8,6 +8,8 @@ The app can't know of a head that's never logged, so an apprentice's standing is
 
 A head that she braids alone isn't logged, since a job needs a senior's sections to compare with. So it can't put a sign-off on hold, and if one goes badly, a senior has to take the sign-off back by hand.
 
+The app can't tell a second visit from the mending of a mistake. Saving the sheet of a job that counts replaces its result, even a shortfall. The sheet warns of that, and says that a later visit isn't to be rated, but it doesn't stop her.
+
 Disabling or demoting someone ends the unaccepted invitations that she was the last to send. An invitation from a release that didn't record its sender isn't ended in that way, and works until its week is up. So after upgrading, look under People, and withdraw or send again each one that's marked "Invited".
 
 NOTES.md has the salon's rules, and the questions that the brief left open.
@@ -69,6 +71,7 @@ For what the server sends:
 
 - A job's outcome, on its own screen and in the jobs table, comes from its latest rating, and goes with that job's own style, day, sections and braiders. The marks on its screen are that rating's too.
 - Until a job's first rating is saved, its sheet has two warnings, each exactly when it applies: that its apprentice corrected it over 24 hours after logging it, and that it was logged over 2 days after its braiding. Withdrawing that rating doesn't bring them back.
+- A sheet comes with the day of the visit that its job counts from, exactly when the job counts.
 - A sheet is blank, and says why, if the job's latest rating has lapsed. Otherwise it has that rating's marks.
 - A swap's preview has the latest rating's marks, and the same marks with left and right exchanged.
 - An apprentice's standings have each style that she has logged a job in, once. Each is worked out from all of her jobs in that style and no others, by day and then by number, using each job's latest rating. That covers her home screen, her progress screen and the seniors' overview.

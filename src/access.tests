@@ -95,6 +95,7 @@ test "an apprentice can't tell another's style, sections, notes, day or senior" 
       sheet: Sheet { returned_on: none, marks: marks_of("???????"), advice: "" },
       late_correction: none,
       days_logged_late: none,
+      counts_from: none,
       lapsed_rating: none,
       lapses: 0,
     }

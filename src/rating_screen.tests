@@ -295,6 +295,6 @@ test "a sheet says if its job was logged over 2 days after the braiding, until a
     tab.click("Save rating")
     expect tab.is_visible("Ama's braids held as well as Grace's")
     tab.click("Change rating")
-    expect tab.count(css(".alert")) == 0
+    expect tab.count(css(".alert")) == 1 and tab.has_text(css(".alert"), "This job already counts")
   })
 }

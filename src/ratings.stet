@@ -48,6 +48,9 @@ pub data RatingForm {
   // How many days after its braiding the job was logged, if that's worth a warning.
   days_logged_late: Int?,
 
+  // The day of the visit that the job counts from, if it counts.
+  counts_from: Date?,
+
   // When the job's latest rating was saved, if it has lapsed. That's why the sheet is blank.
   lapsed_rating: Moment?,
 
@@ -81,6 +84,15 @@ export query form_for(user: User, db: State, now: Now, id: Text) -> RatingForm {
     }
   }
 
+  // She's told exactly when saving would replace a result that counts, and from which visit.
+  claim if succeeds and db.is_valid() and db.jobs.row(id) is some(saved) {
+    if specs.verdict_on(db, id, saved) is none {
+      result.counts_from is none
+    } else {
+      specs.latest_visit(db, id) is some(visit) and result.counts_from == visit.returned_on
+    }
+  }
+
   job = access.job(db, user, id, :rate)
   latest = access.latest_rating(db, user, id)
   is_fixed = access.is_fixed(db, id)
@@ -91,9 +103,14 @@ export query form_for(user: User, db: State, now: Now, id: Text) -> RatingForm {
     sheet: sheet_of(visit_to_go_on_from(latest, job, now)),
     late_correction: if is_fixed { none } else { late_correction(job) },
     days_logged_late: if is_fixed { none } else { days_logged_late(job) },
+    counts_from: counts_from(latest?.visit, job),
     lapsed_rating: if has_lapsed(latest, job, now) { latest?.saved.at } else { none },
     lapses: count_lapses(access.ratings(db, user, id), job, now),
   }
+}
+
+fn counts_from(rated: Visit?, job: Job) -> Date? {
+  if finding_at(rated, job) is some(:counts(_)) { rated?.returned_on } else { none }
 }
 
 // A head is rated at one visit, or the wear between two would be blamed on whoever was rated last.

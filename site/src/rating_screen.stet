@@ -37,6 +37,11 @@ view RatingScreen(id: Text) at "/jobs/{id}/rate" in Shell {
       </span>
     </p>
   }
+  if @shown.counts_from is some(day) {
+    <p class="alert warning">
+      "This job already counts, from a visit on {locale.date(day)}. Saving replaces that result, so only use this sheet to mend a mistake. A later visit isn't to be rated."
+    </p>
+  }
   if @shown.lapsed_rating is some(at) {
     <p class="alert">
       "This sheet is blank because the last rating was saved over 24 hours ago, on {locale.date_time(at)}. A head is judged at one visit, so rate every section as it is today."
