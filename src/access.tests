@@ -89,7 +89,11 @@ test "an apprentice can't tell another's style, sections, notes, day or senior" 
 
     // They guess the same in both worlds, so a refusal mustn't tell them whether they were right.
     guessed = RatingForm {
-      job: LoggedJob { id: shown.job.id, details: Details { ..one, number: 2 }, corrected_at: none },
+      job: LoggedJob {
+        id: shown.job.id,
+        details: Details { ..one, number: 2 },
+        corrected_at: none,
+      },
       number: 2,
       style: "Box braids",
       sheet: Sheet { returned_on: none, marks: marks_of("???????"), advice: "" },

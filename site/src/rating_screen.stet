@@ -62,7 +62,13 @@ view RestartingSheet(id: Text, shown: RatingForm) {
       "This sheet has started over, because what was entered on it went unsaved for over 24 hours. That's listed below."
     </p>
   }
-  <SheetForm id={id} shown={shown} name={draft_name(shown, @restarts)} key={@restarts} on.overdue={@restarts += 1}/>
+  <SheetForm
+    id={id}
+    shown={shown}
+    name={draft_name(shown, @restarts)}
+    key={@restarts}
+    on.overdue={@restarts += 1}
+  />
 }
 
 fn draft_name(shown: RatingForm, restarts: Int) -> Text { "sheet {shown.lapses} {restarts}" }
@@ -102,12 +108,16 @@ view SheetForm(id: Text, shown: RatingForm, name: Text, on.overdue) {
   }
 
   fn note_first_entry() {
-    if @begun is none { @draft.begun.set(Begun { at: Clock.now(), job_corrected_at: @corrected_at }) }
+    if @begun is none {
+      @draft.begun.set(Begun { at: Clock.now(), job_corrected_at: @corrected_at })
+    }
   }
 
   fn note_that_she_was_told(job: LoggedJob) {
     @corrected_at = job.corrected_at
-    if @begun is some(begun) { @draft.begun.set(Begun { ..begun, job_corrected_at: @corrected_at }) }
+    if @begun is some(begun) {
+      @draft.begun.set(Begun { ..begun, job_corrected_at: @corrected_at })
+    }
   }
 
   fn is_overdue() -> Bool { @begun is some(begun) and Clock.now() - begun.at > 24h }
@@ -139,9 +149,13 @@ view SheetForm(id: Text, shown: RatingForm, name: Text, on.overdue) {
         fail calls.invalid(corrected_while_rating)
       }
 
+      // allow(unchecked-edit): the test above stops her if the job has changed since she began.
       await Server.ratings.save(Seen.of(shown.job), form) catch e {
-        // `shown` doesn't have this correction yet.
-        if e.message == corrected_while_rating { note_that_she_was_told((await Server.ratings.form_for(id)).job) }
+        if e.message == corrected_while_rating {
+          latest = await Server.ratings.form_for(id)  // `shown` doesn't have this correction yet.
+          note_that_she_was_told(latest.job)
+        }
+
         fail e
       }
 
