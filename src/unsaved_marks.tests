@@ -125,3 +125,48 @@ test "a forgotten tab that starts over leaves a newer one's marks alone" {
     expect salon.rating_form(id).sheet.marks == marks_of("4?4??4?")
   })
 }
+
+// Even that entry stops the date, which would otherwise stay behind for good.
+test "a sheet starts over even if its only entry was undone" {
+  play(() => {
+    salon = open_salon()
+    tab = salon.grace.open_tab("/jobs/{salon.log()}/rate")
+    for text in ["x", ""] { tab.type("Advice for the apprentice", text) }
+    sleep_through(48h)
+    wait(1m)
+    expect tab.value("Client came back on") == "2027-03-03"
+  })
+}
+
+test "marks that she takes over from another tab are as old as they were there" {
+  play(() => {
+    salon = open_salon()
+    id = salon.log()
+    salon.rate(id, "4444444")
+    mark(salon.grace.open_tab("/jobs/{id}/rate"), "?5?????")
+    wait(2s)
+    sleep_through(23h)
+    tab = salon.grace.open_tab("/jobs/{id}/rate")
+    tab.click("Continue here")
+    expect tab.is_checked("Front right: 5 Like new")
+    sleep_through(2h)
+    wait(1m)
+    expect tab.is_checked("Front right: 4 Secure") and listed_marks(tab) == "?5?????"
+  })
+}
+
+test "a save that found no network isn't sent when the device wakes a day later" {
+  play(() => {
+    salon = open_salon()
+    id = salon.log()
+    tab = salon.grace.open_tab("/jobs/{id}/rate")
+    mark(tab, "?5?55?5")
+    tab.set_network(:offline)
+    tab.click("Save rating")
+    sleep_through(25h)
+    tab.set_network(:ok)
+    wait(2m)
+    expect salon.rating_form(id).sheet.marks == marks_of("???????")
+    expect tab.count(css(".tag")) == 0 and listed_marks(tab) == "?5?55?5"
+  })
+}
