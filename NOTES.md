@@ -2,7 +2,7 @@
 
 ## Open questions for the owner
 
-1. **Should a rating that has been partly rated or too soon to tell for over 24 hours be swappable?** It isn't, since the swap would be a later rating made of its marks, which a rule below forbids. The senior is told to rate the head afresh. So a shortfall that a mirrored too-soon rating hides can't be brought out by a swap after that day.
+There are none.
 
 ## Rules that always hold
 
@@ -61,14 +61,14 @@ Signing off:
 - An apprentice can't have more than 40 jobs dated on one day.
 - A senior may rate a head that she braided herself. Each rating shows who gave it.
 - A rating can be saved part way and finished within 24 hours, by any senior. The latest one saved is the one that counts.
-- Over 24 hours after a partly rated or too-soon job's latest rating was saved, its sheet is blank, has today's date and says why. Each save starts the 24 hours again. A sheet that's open at that time starts over too, and anything unsaved on it is listed to copy from. The earlier rating stays on the job's screen until another is saved, and in its history for good. Any other job's sheet opens with its saved marks.
+- Over 24 hours after a partly rated or too-soon job's latest rating was saved, its sheet is blank, has today's date and says why. Each save that changes something starts the 24 hours again, and saving an unchanged sheet doesn't. A sheet that's open at that time starts over too, and anything unsaved on it is listed to copy from. The earlier rating stays on the job's screen until another is saved, and in its history for good. Any other job's sheet opens with its saved marks.
 - Over 24 hours after its first unsaved entry, by the device's clock, any sheet starts over as if newly opened, and lists what was entered to copy from. An entry is a mark, a date or advice, even if it's undone. That goes for a tab that's in view, hidden, offline or reloaded. A sheet that was blank also starts over if it's reloaded or reopened on a later day.
 - If a job is corrected after a senior began marking it, or while its sheet is open, her first press saves nothing and tells her so, and the next saves. That holds through a reload, another screen or a closed tab, and for any correction, even her own or one that was undone. If another senior has saved meanwhile too, she's stopped once more for that. Her sheet has just the sections that are now braided, and keeps her marks on those, her date and her advice. A section that becomes braided starts unrated.
 - If a job was logged more than 2 days after its day of braiding, going by the date in UTC, its sheet says how many days after, until a rating is saved. The job still counts.
 - The sheet of a job that counts says so, with the day of that visit, that saving replaces that result, and that a later visit isn't to be rated. It can still be saved.
 - A rating that was put on the wrong job can be withdrawn. That job then waits for its client again, and stays fixed.
 - Whoever may change a rating can swap its left and right, after seeing the marks as they are and as they would be. The fronts, the sides and the napes change places, and "not rated" moves like a mark. The crown, the return date and the advice stay. The result is saved as a new rating under her name, and like any save it starts an unfinished rating's 24 hours again.
-- A swap is refused, with the reason, if it would change no mark, if it would put a mark on an unbraided section, or if the job has been partly rated or too soon to tell for over 24 hours. An unbraided section is no obstacle while the one opposite has no mark.
+- A swap is refused, with the reason, if it would change no mark, if it would put a mark on an unbraided section, or if the job has been partly rated or too soon to tell for over 24 hours. She can then enter its marks by hand. An unbraided section is no obstacle while the one opposite has no mark.
 - A swap is also refused if any rating of the job was saved or withdrawn since it was opened, even if the marks are the same again. She has to open it afresh.
 - A style "lasts as well" when her three latest counted jobs in it all held as well. One that falls short starts the run again.
 - "Latest" goes by the day of braiding and then by the job number, and not by when the client came back.
@@ -91,5 +91,5 @@ Signing off:
 - A job shows everyone who has corrected it, and when each last did, but not what they changed. If its apprentice did so over 24 hours after logging it, the rating sheet warns of that until a rating is saved.
 - A new salon starts with eight common styles. A style can be renamed or retired, but not deleted, and no two share a name, even with other capitals, extra spaces or invisible characters. A retired one isn't offered for new jobs, and its old jobs still count.
 - The server doesn't know the salon's time zone, so it refuses a day as "in the future" only if that day hasn't begun anywhere. While nothing has been entered on a new job or a blank sheet, its date is the device's own. Once anything is, the date stays as shown.
-- A job, a correction or a rating that hasn't been saved stays on that device until it's saved or canceled, or its author signs out. If it can't go back into its form, as with a rating that was begun on an earlier day, it's listed to copy from.
+- A job, a correction or a rating that hasn't been saved stays on that device until it's saved or canceled, or its author signs out. A session that ends may erase it too, since the salon's tablet is shared. If it can't go back into its form, as when a sheet has started over, it's listed to copy from.
 - The jobs table's search looks at a job's number, style, apprentice and senior, and not at its outcome or day.

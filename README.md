@@ -4,15 +4,21 @@ A web app for a braiding salon. An apprentice logs a head that she shared with a
 
 Once her run of good jobs in a style has shown every section of the head, a senior can sign her off to braid it alone. A sign-off goes on hold if a later job falls short or the jobs behind it stop being enough, and a senior can take it back.
 
+NOTES.md has the salon's rules.
+
+## Its limits
+
 The app can't know of a head that's never logged, so an apprentice's standing is only as complete as her log. It does warn the senior of one that was logged over 2 days after its braiding.
 
 A head that she braids alone isn't logged, since a job needs a senior's sections to compare with. So it can't put a sign-off on hold, and if one goes badly, a senior has to take the sign-off back by hand.
 
 The app can't tell a second visit from the mending of a mistake. Saving the sheet of a job that counts replaces its result, even a shortfall. The sheet warns of that, and says that a later visit isn't to be rated, but it doesn't stop her.
 
-Disabling or demoting someone ends the unaccepted invitations that she was the last to send. An invitation from a release that didn't record its sender isn't ended in that way, and works until its week is up. So after upgrading, look under People, and withdraw or send again each one that's marked "Invited".
+A rating that has been partly rated or too soon to tell for over 24 hours can't be swapped. A senior can enter its marks by hand. Saving an unchanged sheet doesn't start those 24 hours again.
 
-NOTES.md has the salon's rules, and the questions that the brief left open.
+What's unsaved is kept on the device, but a session that ends may erase it, as a sign-out does, since the salon's tablet is shared. A sheet starts over 24 hours after its first unsaved entry, by that device's clock. One that was left unsaved under a release that didn't note that time is only listed, to copy from.
+
+Disabling or demoting someone ends the unaccepted invitations that she was the last to send. An invitation from a release that didn't record its sender isn't ended in that way, and works until its week is up. So after upgrading, look under People, and withdraw or send again each one that's marked "Invited".
 
 ## Starting it
 
@@ -95,6 +101,7 @@ The proofs about calls and replies stop at those that are named above, so a new 
 - Everything that the page shows, including the totals, the labels and the drawings. Also that the forms work by keyboard, and keep what was entered through a reload, a link or a closed tab, and that a sheet keeps what still applies when its job is corrected.
 - That no mark is saved over 24 hours after it was entered. The page sees to that, by the device's clock, since the server never hears of an unsaved mark. src/sheet_model.tests compares a sheet with a notebook while its tab sleeps, hides, reloads and closes.
 - That a senior is told, once, of any correction since she began her marks. The same notebook has those.
+- That an empty form's date follows the device's, and stays once anything is entered.
 - That disabling or demoting someone ends just the invitations that she was the last to send, and for good. src/invitations.tests compares generated histories of accounts with a notebook.
 - Accounts and roles, stale screens, people acting at once, lost replies, crashes and restarts.
 - That a style is refused if only its spacing or invisible characters set it apart from another.

@@ -108,6 +108,21 @@ test "a rating that's the same as the lapsed one is saved, and has 24 hours of i
   })
 }
 
+test "saving an unchanged sheet doesn't start its 24 hours again" {
+  play(() => {
+    salon = open_salon()
+    id = salon.log()
+    salon.rate(id, "?????55")
+    wait(23h)
+    tab = salon.grace.open_tab("/jobs/{id}/rate")
+    tab.click("Save rating")
+    expect tab.address() == "/jobs/{id}"
+    tab.close()
+    wait(2h)
+    expect salon.rating_form(id).sheet.marks == marks_of("???????")
+  })
+}
+
 type Absence = watching | offline | hidden | on_another_screen
 
 test "a sheet that's left open starts over, and what was entered on it can still be read" {
