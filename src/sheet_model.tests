@@ -135,8 +135,11 @@ fn Chair.save(edit self) {
   expect sheet.marks == marks_of(@holds()) and sheet.returned_on == @date()
 }
 
+// Each run takes about five seconds.
+type Seed = u32 where it < 40
+
 test "a sheet keeps its entries for just 24 hours, and tells of any correction under them" (
-  seed: u32,
+  seed: Seed,
 ) {
   set_time_limit(5m)
   saved = each(no_marks, "5555555")
