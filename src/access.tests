@@ -200,9 +200,10 @@ fn set_up_users(name: Str) -> Customer {
   _ = user.send(Server.jobs.log(details))
   _ = leaver.send(Server.jobs.log(details))
   numbered = Details { ..details, number: jobs.JobNumber.of(name.size * 1_000_000) }
-  rate(senior, user.send(Server.jobs.log(numbered)), "345345-", "Advice for {name}")
+  salon = Salon { owner, ama: user, ama_id: id_of(owner, name), grace: senior, grace_id: senior_id }
+  salon.rate(user.send(Server.jobs.log(numbered)), "345345-", advice: "Advice for {name}")
   mirrored = user.send(Server.jobs.log(Details { ..details, sections: sections_of("asassas") }))
-  rate(senior, mirrored, "3534445", "More advice for {name}")
+  salon.rate(mirrored, "3534445", advice: "More advice for {name}")
   shown = senior.send(Server.ratings.preview_swap(mirrored))
   senior.send(Server.ratings.swap(Seen.of(shown.rating)))
   mistake = senior.send(Server.ratings.form_for(user.send(Server.jobs.log(details))))
@@ -226,10 +227,4 @@ fn set_up_users(name: Str) -> Customer {
     ],
     leavers: [(leaver, owner.new_call(Server.people.set_disabled(leaver_id, true)))],
   }
-}
-
-fn rate(senior: TestClient, id: Str, holds: Str, advice: jobs.Note) {
-  shown = senior.send(Server.ratings.form_for(id))
-  sheet = Sheet { returned_on: day("2027-03-01"), marks: marks_of(holds), advice }
-  _ = senior.send(Server.ratings.save(Seen.of(shown.job), Edit.of(shown.sheet, sheet)))
 }

@@ -4,17 +4,10 @@ import server/scenarios { wait }
 import ../share/head { marks_of }
 import ./forms { Interruption }
 import ./main { play }
-import ./salon { mark, open_salon }
+import ./salon { open_salon }
+import ./screens { is_told_on_saving, mark }
 
 with scenarios, test_tabs
-
-// Presses Save, and returns whether she's told of a correction instead.
-pub fn is_told_on_saving(tab: BrowserTab) -> Bool {
-  wait(1s)
-  tab.click("Save rating")
-  tab.texts(css(".form-error"))
-    == ["This job was corrected while you were rating it. Check it, and then save again."]
-}
 
 test "a senior is told of a correction under her marks, however she comes back to them" {
   set_time_limit(2m)

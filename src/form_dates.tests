@@ -4,8 +4,9 @@ import server/scenarios { wait }
 import ../share/dates { day }
 import ./account { sign_in_by_form }
 import ./main { play }
-import ./salon { mark, open_salon, sleep_through }
+import ./salon { open_salon, sleep_through }
 import ./home
+import ./screens { mark }
 
 with scenarios, test_tabs
 

@@ -3,9 +3,9 @@ import test_tabs { BrowserTab, css }
 import server/scenarios { TestClient, wait }
 import ../share/head { Zone }
 import ./account { sign_in_by_form }
-import ./job_report { tones }
 import ./main { play }
 import ./salon { open_salon }
+import ./screens { tones }
 
 with scenarios, test_tabs
 

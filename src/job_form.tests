@@ -1,10 +1,11 @@
 // These log and correct jobs through the page.
 import test_tabs { BrowserTab, css }
 import server/scenarios { becomes_true, wait }
-import ./job_report { tones }
 import ./main { play }
 import ./people { invited }
 import ./salon { Salon, open_salon }
+import ./screens { tones }
+import ./job_report
 
 with scenarios, test_tabs
 

@@ -1,24 +1,12 @@
 // These read back what a job's screen shows.
 import test_tabs { BrowserTab, css }
 import server/scenarios { becomes_true, kill, start, wait }
-import ../share/head { Zone }
 import ./main { play }
 import ./people { invited }
-import ./salon { mark, open_salon }
+import ./salon { open_salon }
+import ./screens { mark, tones }
 
 with scenarios, test_tabs
-
-// The drawing's color for each section, in the order of the zones.
-pub fn tones(tab: BrowserTab) -> Text {
-  Zone.all
-    .map(
-      zone => (tab.attribute(css("[data-zone={zone.name}]"), "class") else "").replace(
-        "zone tone-",
-        "",
-      )
-    )
-    .join(" ")
-}
 
 test "a job shows each braider's sections, and compares their worst, even after a restart" {
   play(() => {

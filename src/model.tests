@@ -2,93 +2,25 @@
 // of the server's code. Heads and holds are written as in share/head.tests.
 import calls { Edit, Seen }
 import random
-import time
 import extra/data_table { Query }
 import server/scenarios { TestClient, kill, start, wait }
-import ../share/dates { day }
 import ../share/head { Zone, marks_of, sections_of }
 import ../share/standing { Tally }
-import ../share/status { Status }
 import ./apprentices
 import ./home
 import ./job_list
 import ./jobs { Details, JobNumber }
 import ./main { play }
+import ./notebook { Entry, counted, days_ago }
 import ./people { invited }
 import ./progress { Progress, ZoneRecord }
 import ./ratings
-import ./salon { Salon, open_salon }
 import ./job_report
+import ./salon { Salon, open_salon, pick }
 
 with scenarios
 
 // ## The notebook
-
-// `holds` is none until the client has come back. `age` is the number of days since the braiding,
-// and `days_worn` is how many had passed when she came.
-pub data Entry {
-  id: Text,
-  apprentice: Int,
-  number: JobNumber,
-  style: Text,
-  age: Int,
-  head: Text,
-  holds: Text? = none,
-  days_worn: Int = 0,
-  is_fixed: Bool = false,
-}
-
-// Returns none if any of this braider's sections is unrated.
-fn Entry.worst(self, braider: u8) -> u8? {
-  holds = try @holds
-  hers = Zone.all.filter(zone => @head[Int(zone)] == braider).map(zone => holds[Int(zone)])
-  if hers.has('?') { none } else { hers.min() }
-}
-
-pub fn Entry.status(self) -> Status {
-  if @holds is none {
-    return if @age > 84 { :no_return } else { :waiting }
-  }
-
-  (some(hers), some(seniors)) = (@worst('a'), @worst('s')) else return :part_rated
-  if hers < seniors { return :fell_short }
-  if hers == '1' { return :too_worn }
-  if @days_worn <= 6 { :too_soon } else { :held_as_well }
-}
-
-// Returns the holds with left and right exchanged, or none if that swap is to be refused.
-fn Entry.swapped(self, is_over_a_day_old: Bool) -> Text? {
-  holds = try @holds
-  if is_over_a_day_old and @status() is :part_rated | :too_soon { return none }
-  var swapped = ""
-  for to, from in [1, 0, 4, 3, 2, 6, 5] {
-    hold = holds[from..from + 1].replace("-", "?")
-    if @head[to] == '-' and hold != "?" { return none }
-    swapped.add(if @head[to] == '-' { "-" } else { hold })
-  }
-
-  if swapped == holds { none } else { swapped }
-}
-
-// Has Grace try a swap, which has to be accepted just if the notebook allows it.
-pub fn Entry.swap(edit self, salon: Salon, is_over_a_day_old: Bool) -> Bool {
-  call = salon.swapping(@id)
-  swapped = @swapped(is_over_a_day_old) else {
-    expect salon.grace.send(call) fails e and e.kind is :invalid
-    return false
-  }
-
-  salon.grace.send(call)
-  @holds = swapped
-  true
-}
-
-// Returns the entries that count, oldest first.
-pub fn counted(entries: [Entry]) -> List<Entry> {
-  entries
-    .filter(entry => entry.status() is :held_as_well | :fell_short)
-    .sorted_by(entry => (-entry.age, entry.number))
-}
 
 fn latest(entries: [Entry], count: Int) -> List<Entry> {
   all = counted(entries)
@@ -134,14 +66,15 @@ type Season {
   notebook: List<Entry> = [],
 }
 
-fn Season.pick<T: Copy + Owned>(edit self, choices: [T]) -> T { choices[@rng.below(choices.size)] }
-
 fn Season.new_entry(edit self, id: Str, apprentice: Int, number: JobNumber) -> Entry {
-  Entry { id, apprentice, number, style: @pick(style_names), age: @pick(ages), head: @pick(heads) }
-}
-
-pub fn days_ago(days: Int) -> time.Date {
-  day("2027-03-01").plus_days(-days) else panic("that's a real day")
+  Entry {
+    id,
+    apprentice,
+    number,
+    style: pick(edit @rng, style_names),
+    age: pick(edit @rng, ages),
+    head: pick(edit @rng, heads),
+  }
 }
 
 fn Season.details(self, entry: Entry) -> Details {
@@ -150,7 +83,7 @@ fn Season.details(self, entry: Entry) -> Details {
 }
 
 fn Season.log(edit self, number: JobNumber) {
-  entry = @new_entry("", @pick([0, 0, 0, 1]), number)
+  entry = @new_entry("", pick(edit @rng, [0, 0, 0, 1]), number)
   id = @apprentices[entry.apprentice].0.send(Server.jobs.log(@details(entry)))
   @notebook.push(Entry { ..entry, id })
 }
@@ -181,11 +114,11 @@ fn Season.remove(edit self, at: Int) {
 fn Season.rate(edit self, at: Int) {
   var holds = ""
   for letter in (copy @notebook[at].head).bytes {
-    holds.add(if letter == '-' { "-" } else { "{@pick([1, 2, 3, 3, 4, 4, 5, 5, 5, 5])}" })
+    holds.add(if letter == '-' { "-" } else { "{pick(edit @rng, [1, 2, 3, 3, 4, 4, 5, 5, 5, 5])}" })
   }
 
   if @rng.below(6) == 0 and not holds.ends_with("-") { holds = "{holds.first_bytes(6)}?" }
-  days_worn = min(@pick([6, 7, 7, 90, 90, 90, 90, 90]), @notebook[at].age)
+  days_worn = min(pick(edit @rng, [6, 7, 7, 90, 90, 90, 90, 90]), @notebook[at].age)
   @salon.rate(@notebook[at].id, holds, on: "{days_ago(@notebook[at].age - days_worn)}")
   @notebook[at].days_worn = days_worn
   @notebook[at].holds = holds

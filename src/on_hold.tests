@@ -3,15 +3,11 @@ import test_tabs { BrowserTab, css }
 import server/scenarios { becomes_true }
 import ./main { play }
 import ./salon { open_salon }
-import ./sign_offs { badges, changed_meanwhile, open_confirmation }
+import ./screens { badges, changed_meanwhile, decisions_listed, open_confirmation }
 
 with scenarios, test_tabs
 
 fn faults(tab: BrowserTab) -> List<Text> { tab.texts(css(".faults li")) }
-
-pub fn entries(tab: BrowserTab) -> List<Text> {
-  tab.texts(css(".decisions li")).map(entry => entry.cut_text(" Mar ").0)
-}
 
 test "a shortfall among its jobs holds a sign-off, until that rating is withdrawn" {
   play(() => {
@@ -27,7 +23,7 @@ test "a shortfall among its jobs holds a sign-off, until that rating is withdraw
     salon.withdraw(fourth)
     expect becomes_true(5s, () => badges(tab) == ["Lasts as well", "Signed off"])
     expect faults(tab).is_empty()
-    expect entries(tab) == ["Sign-off by Grace, on jobs 1, 2 and 3"]
+    expect decisions_listed(tab) == ["Sign-off by Grace, on jobs 1, 2 and 3"]
   })
 }
 
@@ -59,7 +55,7 @@ test "good jobs after a shortfall leave the hold, until she's signed off afresh 
     expect tab.texts(css(".run a")) == ["Job 5", "Job 6", "Job 7"]
     tab.click("Confirm sign-off")
     expect badges(tab) == ["Lasts as well", "Signed off"]
-    expect entries(tab)
+    expect decisions_listed(tab)
       == ["Sign-off by Grace, on jobs 1, 2 and 3", "Sign-off by Salon owner, on jobs 5, 6 and 7"]
   })
 }
@@ -85,7 +81,7 @@ test "a withdrawn job holds a sign-off, and a job that's rated meanwhile stops t
 
     // She has now seen the new run, and her note is still there.
     tab.click("Confirm sign-off")
-    expect entries(tab)[1] == "Sign-off by Grace, on jobs 1, 2, 4 and 5 Back on form."
+    expect decisions_listed(tab)[1] == "Sign-off by Grace, on jobs 1, 2, 4 and 5 Back on form."
   })
 }
 

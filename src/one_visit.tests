@@ -4,7 +4,8 @@ import server/scenarios { kill, start, wait }
 import ../share/head { marks_of }
 import ./account { signed_in }
 import ./main { play }
-import ./salon { mark, open_salon }
+import ./salon { open_salon }
+import ./screens { mark }
 
 with scenarios, test_tabs
 

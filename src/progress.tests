@@ -2,12 +2,12 @@
 import calls { Edit, Seen }
 import test_tabs { BrowserTab, css }
 import server/scenarios { becomes_true }
-import ./job_report { tones }
 import ./jobs
 import ./main { play }
 import ./people { invited }
 import ./ratings
 import ./salon { Salon, open_salon }
+import ./screens { all_seven, tones }
 import ./styles
 
 with scenarios, test_tabs
@@ -151,8 +151,6 @@ test "of two jobs on one day, the higher number is the later, whichever was logg
     expect comes_to_say(salon.ama.open_tab("/"), "The latest job fell short.")
   })
 }
-
-pub const all_seven = "front left, front right, left side, crown, right side, left nape, right nape"
 
 test "three heads that are too worn give no result, on her screen and for the seniors" {
   play(() => {

@@ -4,11 +4,12 @@ import test_tabs { css }
 import server/scenarios { wait }
 import ../share/dates { day }
 import ../share/head { braided_zones, marks_of, sections_of }
-import ./job_report { tones }
 import ./jobs { Details }
 import ./main { play }
 import ./ratings
-import ./salon { mark, open_salon }
+import ./salon { open_salon }
+import ./screens { mark, tones }
+import ./job_report
 
 with scenarios, test_tabs
 

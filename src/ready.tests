@@ -3,8 +3,8 @@ import test_tabs { css }
 import server/scenarios { becomes_true }
 import ./main { play }
 import ./people { invited }
-import ./progress { all_seven }
 import ./salon { open_salon }
+import ./screens { all_seven }
 
 with scenarios, test_tabs
 

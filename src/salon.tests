@@ -1,6 +1,7 @@
-// The people and the calls that the scenes share. A scene starts on Monday 2027-03-01.
+// The people and the calls that the scenes share, as screens.tests has what they do in a tab. A
+// scene starts on Monday 2027-03-01.
 import calls { Edit, ExportCall, Seen }
-import test_tabs { BrowserTab }
+import random
 import server/scenarios { TestClient, move_clock, wait }
 import ../share/dates { day }
 import ../share/head { marks_of, sections_of }
@@ -162,16 +163,13 @@ pub fn Salon.swapping(self, id: Str) -> ExportCall<()> {
   Server.ratings.swap(Seen.of(RatingSeen { job_id: id, times_rated }))
 }
 
-// Picks these holds on an open sheet, and leaves the other sections alone.
-pub fn mark(tab: BrowserTab, holds: Str) {
-  names = ["Came out", "Slipping", "Loosening", "Secure", "Like new"]
-  for given in marks_of(holds) {
-    if given.hold is some(hold) { tab.click("{given.zone.label}: {hold} {names[hold - 1]}") }
-  }
-}
-
 // Time passes and no timer runs, as on a device that's asleep.
 pub fn sleep_through(time: Duration) {
   move_clock(time)
   wait(1ms)  // A tab's clock only catches up once some time passes.
+}
+
+// For the scenes that take their steps at random.
+pub fn pick<T: Copy + Owned>(edit rng: random.Rng, choices: [T]) -> T {
+  choices[rng.below(choices.size)]
 }

@@ -7,9 +7,9 @@ import time { Date }
 import server/scenarios { checkpoint, wait }
 import ../share/dates { day }
 import ../share/head { marks_of }
-import ./corrected_sheet { is_told_on_saving }
 import ./main { play }
-import ./salon { Salon, mark, open_salon, sleep_through }
+import ./salon { Salon, open_salon, sleep_through }
+import ./screens { is_told_on_saving, mark }
 
 with scenarios, test_tabs
 

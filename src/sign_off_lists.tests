@@ -3,10 +3,9 @@ import calls { Edit }
 import test_tabs { css }
 import server/scenarios { becomes_true }
 import ./main { play }
-import ./on_hold { entries }
 import ./people { invited }
 import ./salon { Salon, open_salon }
-import ./sign_offs { badges }
+import ./screens { badges, decisions_listed }
 import ./styles
 import ./home
 
@@ -90,7 +89,7 @@ test "a renamed style keeps its sign-offs, and a retired one has them again when
     expect salon.grace.send(opened_before) fails e
       and e.message == "This style is retired, so nobody can be signed off in it."
     expect badges(bisi.open_tab("/")) == ["Lasts as well"]
-    expect entries(salon.ama.open_tab("/")) == ["Sign-off by Grace, on jobs 1, 2 and 3"]
+    expect decisions_listed(salon.ama.open_tab("/")) == ["Sign-off by Grace, on jobs 1, 2 and 3"]
 
     salon.grace.send(Server.styles.set_retired(id, false))
     expect needs(salon) == ["Bisi · Singles Ready to sign off"]
@@ -123,7 +122,7 @@ test "a promoted or disabled apprentice keeps just her record, until she's back"
       and e.message == "She's no longer an apprentice here, so she can't be signed off."
     tab = salon.grace.open_tab("/apprentices/{salon.ama_id}")
     expect badges(tab) == ["Lasts as well", "Signed off", "Lasts as well", "On the way", "On hold"]
-    expect entries(tab)
+    expect decisions_listed(tab)
       == ["Sign-off by Grace, on jobs 1, 2 and 3", "Sign-off by Grace, on jobs 7, 8 and 9"]
     expect not tab.is_visible("Sign off in Cornrows")
 

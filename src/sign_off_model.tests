@@ -8,8 +8,8 @@ import ./apprentices
 import ./job_form
 import ./jobs { JobNumber }
 import ./main { play }
-import ./model { Entry, counted, days_ago }
-import ./salon { Salon, open_salon }
+import ./notebook { Entry, counted, days_ago }
+import ./salon { Salon, open_salon, pick }
 import ./sign_off_status { Label }
 
 with scenarios
@@ -77,11 +77,9 @@ type Season {
   notebook: Notebook = Notebook {},
 }
 
-fn Season.pick<T: Copy + Owned>(edit self, choices: [T]) -> T { choices[@rng.below(choices.size)] }
-
 // Eight days pass after a taking back, so these ages fall before, on and after its day.
 fn Season.log(edit self) {
-  (age, head) = (@pick([7, 7, 8, 8, 9, 20]) - @days_passed, @pick(heads))
+  (age, head) = (pick(edit @rng, [7, 7, 8, 8, 9, 20]) - @days_passed, pick(edit @rng, heads))
   id = @salon.log(on: "{days_ago(age)}", head: head)
   number = JobNumber.of(@notebook.entries.size + 1) else panic("there are few")
   @notebook.entries.push(Entry { id, apprentice: 0, number, style: "Box braids", age, head })
@@ -90,8 +88,7 @@ fn Season.log(edit self) {
 
 fn Season.rate(edit self, at: Int) {
   edit entry = @notebook.entries[at]
-  choices = ["44", "44", "44", "44", "44", "53", "33", "33", "22", "34", "11"]
-  worsts = choices[@rng.below(choices.size)]
+  worsts = pick(edit @rng, ["44", "44", "44", "44", "44", "53", "33", "33", "22", "34", "11"])
   var holds = ""
   for letter in entry.head.bytes {
     holds.add(if letter == '-' { "-" } else if letter == 'a' { worsts[..1] } else { worsts[1..] })

@@ -5,21 +5,11 @@ import server/scenarios { TestClient, anonymous, becomes_true, kill, start, wait
 import ./main { play }
 import ./people { invited }
 import ./salon { Salon, open_salon }
+import ./screens { badges, changed_meanwhile, open_confirmation }
 
 with scenarios, test_tabs
 
-pub fn badges(tab: BrowserTab) -> List<Text> { tab.texts(css(".style-card .badge")) }
-
-pub fn open_confirmation(senior: TestClient, apprentice_id: Str) -> BrowserTab {
-  tab = senior.open_tab("/apprentices/{apprentice_id}")
-  tab.click("Sign off in Box braids")
-  tab
-}
-
-// The page says this of a change that it has heard of, and the server says the next of any other.
-pub const changed_meanwhile =
-  "That wasn't saved, because this has changed since you opened it. Please check it and try again."
-
+// The server says this of a change that the page hasn't heard of.
 const stale = "Her run or her sign-off has changed since you saw them, so nothing was saved."
 
 test "of two seniors with the confirmation open, the first signs her off and the second is told" {

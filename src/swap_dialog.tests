@@ -3,7 +3,7 @@ import test_tabs { BrowserTab, css }
 import server/scenarios { TestClient, becomes_true, kill, start, wait }
 import ./main { play }
 import ./salon { open_salon }
-import ./sign_offs { badges }
+import ./screens { badges }
 import ./swap { lapsed, left_sided_job, no_change, saved_holds, stale }
 import ./people
 

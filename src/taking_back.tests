@@ -3,11 +3,10 @@ import tasks
 import test_tabs { css }
 import server/scenarios { becomes_true, wait }
 import ./main { play }
-import ./on_hold { entries }
 import ./people { invited }
 import ./salon { open_salon }
-import ./sign_offs { badges, changed_meanwhile }
 import ./home
+import ./screens { badges, changed_meanwhile, decisions_listed }
 
 with scenarios, test_tabs
 
@@ -76,7 +75,7 @@ test "a sign-off that's on hold can be taken back, once and for good" {
     salon.withdraw(salon.ama.send(Server.home.look_up(4)).id)
     tab = salon.ama.open_tab("/")
     expect badges(tab) == ["Lasts as well"]
-    expect entries(tab)
+    expect decisions_listed(tab)
       == ["Sign-off by Grace, on jobs 1, 2 and 3", "Taken back by Salon owner Too slow"]
   })
 }
@@ -129,7 +128,7 @@ test "no apprentice takes back a sign-off, and nor does a promoted one take back
     salon.owner.send(Server.people.set_role(salon.ama_id, each(:senior, :owner)))
     expect salon.ama.send(call) fails e and e.kind is :forbidden
     hers = salon.ama.open_tab("/apprentices/{salon.ama_id}")
-    expect entries(hers) == ["Sign-off by Grace, on jobs 1, 2 and 3"]
+    expect decisions_listed(hers) == ["Sign-off by Grace, on jobs 1, 2 and 3"]
     expect not hers.is_visible("Take back Box braids")
     salon.grace.send(call)
   })

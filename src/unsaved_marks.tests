@@ -4,7 +4,8 @@ import server/scenarios { wait }
 import ../share/dates { day }
 import ../share/head { marks_of }
 import ./main { play }
-import ./salon { mark, open_salon, sleep_through }
+import ./salon { open_salon, sleep_through }
+import ./screens { mark }
 
 with scenarios, test_tabs
 
