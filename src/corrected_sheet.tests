@@ -2,7 +2,7 @@
 import test_tabs { BrowserTab, css }
 import server/scenarios { wait }
 import ../share/head { marks_of }
-import ./forms { Interruption }
+import ./absence { reopenings }
 import ./main { play }
 import ./salon { open_salon }
 import ./screens { is_told_on_saving, mark }
@@ -11,7 +11,7 @@ with scenarios, test_tabs
 
 test "a senior is told of a correction under her marks, however she comes back to them" {
   set_time_limit(2m)
-  interruption = each(Interruption.all)
+  absence = each(reopenings)
   play(() => {
     salon = open_salon()
     id = salon.log(on: "2027-02-10", head: "asassas")
@@ -20,7 +20,7 @@ test "a senior is told of a correction under her marks, however she comes back t
     _ = salon.ama.send(salon.correction(id, "sasaasa"))
     wait(3s)
 
-    tab = interruption.happen_to(first, salon.grace)
+    tab = absence.interrupt(first, salon.grace)
     expect is_told_on_saving(tab)
     expect salon.rating_form(id).sheet.marks == marks_of("???????")
     expect tab.texts(css(".tag")) == ["3", "5", "3", "5", "5", "3", "5"]
@@ -31,7 +31,7 @@ test "a senior is told of a correction under her marks, however she comes back t
 
 test "with no correction, or one from before she opened the sheet, her first press saves" {
   set_time_limit(2m)
-  (interruption, was_corrected) = (each(Interruption.all), each(false, true))
+  (absence, was_corrected) = (each(reopenings), each(false, true))
   play(() => {
     salon = open_salon()
     id = salon.log(on: "2027-02-10", head: "asassas")
@@ -39,7 +39,7 @@ test "with no correction, or one from before she opened the sheet, her first pre
     first = salon.grace.open_tab("/jobs/{id}/rate")
     mark(first, "3535535")
     wait(2s)
-    expect not is_told_on_saving(interruption.happen_to(first, salon.grace))
+    expect not is_told_on_saving(absence.interrupt(first, salon.grace))
     expect salon.rating_form(id).sheet.marks == marks_of("3535535")
   })
 }

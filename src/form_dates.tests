@@ -2,9 +2,10 @@
 import test_tabs { BrowserTab, css, open_blank_tab }
 import server/scenarios { wait }
 import ../share/dates { day }
+import ./absence { sleep_through }
 import ./account { sign_in_by_form }
 import ./main { play }
-import ./salon { open_salon, sleep_through }
+import ./salon { open_salon }
 import ./home
 import ./screens { mark }
 

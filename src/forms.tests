@@ -2,6 +2,7 @@
 import test_tabs { BrowserTab, css }
 import server/scenarios { TestClient, wait }
 import ../share/head { Zone }
+import ./absence { reopenings }
 import ./account { sign_in_by_form }
 import ./main { play }
 import ./salon { open_salon }
@@ -74,27 +75,8 @@ fn Form.entries(self, tab: BrowserTab) -> List<Text> {
   fields.map(field => tab.value(field)) + [tones(tab)] + tab.texts(css(".tag"))
 }
 
-pub type Interruption = reload | link_and_back | link_and_link | closed_tab
-
-// Returns the tab in which the form is open again.
-pub fn Interruption.happen_to(self, tab: BrowserTab, person: TestClient) -> BrowserTab {
-  address = tab.address()
-  if self is :link_and_back | :link_and_link { tab.click("Jobs") }
-  match self {
-    :reload => tab.reload()
-    :link_and_back => tab.back()
-    :link_and_link => tab.visit(address)
-    :closed_tab => {
-      tab.close()
-      return person.open_tab(address)
-    }
-  }
-
-  tab
-}
-
 test "all that was entered outlasts an interruption, and can then be saved" {
-  (form, interruption) = (each(Form.all), each(Interruption.all))
+  (form, absence) = (each(Form.all), each(reopenings))
   play(() => {
     (person, address) = form.set_up()
     first = person.open_tab(address)
@@ -102,7 +84,7 @@ test "all that was entered outlasts an interruption, and can then be saved" {
     entered = form.entries(first)
     wait(2s)
 
-    again = interruption.happen_to(first, person)
+    again = absence.interrupt(first, person)
     expect form.entries(again) == entered
     again.click(css("form button.primary"))
     expect again.is_visible("History") and again.is_visible("Fine hair")

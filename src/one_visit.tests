@@ -2,6 +2,7 @@
 import test_tabs { BrowserTab, css }
 import server/scenarios { kill, start, wait }
 import ../share/head { marks_of }
+import ./absence { Absence }
 import ./account { signed_in }
 import ./main { play }
 import ./salon { open_salon }
@@ -124,10 +125,8 @@ test "saving an unchanged sheet doesn't start its 24 hours again" {
   })
 }
 
-type Absence = watching | offline | hidden | on_another_screen
-
 test "a sheet that's left open starts over, and what was entered on it can still be read" {
-  absence = each(Absence.all)
+  absence = each(Absence.idle, Absence.offline, Absence.hidden, Absence.on_another_screen)
   play(() => {
     salon = open_salon()
     id = salon.log()
@@ -136,20 +135,9 @@ test "a sheet that's left open starts over, and what was entered on it can still
     tab = salon.grace.open_tab("/jobs/{id}/rate")
     mark(tab, "4444???")
     tab.type("Advice for the apprentice", "Less gel, and smaller partings.")
-    match absence {
-      :watching => {}
-      :offline => tab.set_network(:offline)
-      :hidden => tab.hide()
-      :on_another_screen => tab.click("Jobs")
-    }
-
+    absence.begin(tab)
     wait(2m)
-    match absence {
-      :watching => {}
-      :offline => tab.set_network(:ok)
-      :hidden => tab.show()
-      :on_another_screen => tab.visit("/jobs/{id}/rate")
-    }
+    _ = absence.end(tab, salon.grace, "/jobs/{id}/rate")
 
     expect is_blank_and_says_why(tab, today: "2027-03-02")
     expect tab.is_visible("Less gel, and smaller partings.")

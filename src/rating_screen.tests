@@ -4,6 +4,7 @@ import test_tabs { css }
 import server/scenarios { wait }
 import ../share/dates { day }
 import ../share/head { braided_zones, marks_of, sections_of }
+import ./absence { Absence }
 import ./jobs { Details }
 import ./main { play }
 import ./ratings
@@ -195,14 +196,12 @@ test "a senior whose marked section is corrected to unbraided is told once, and 
   })
 }
 
-// Where the senior is when the job is corrected.
-type Whereabouts = watching | already_saving | on_another_screen
-
 // She has marked every section of "aaasss-" but the crown. Each case has the corrections in turn,
 // and the marks that she should be left with.
 test "whatever is corrected under a sheet, she keeps all that still applies and can save it" {
   set_time_limit(2m)
-  whereabouts = each(Whereabouts.all)
+  (absence, is_already_saving) =
+    each((Absence.idle, false), (Absence.idle, true), (Absence.on_another_screen, false))
   (heads, kept) = each(
     ("aa-sss-", "12-?45-"),
     ("aaa-ss-", "123-45-"),
@@ -234,28 +233,17 @@ test "whatever is corrected under a sheet, she keeps all that still applies and 
 
     head = corrections[corrections.size - 1]
     correction = salon.correction(id, head)
-    match whereabouts {
-      :watching => {
-        _ = salon.ama.send(correction)
-        wait(3s)
-        tab.click("Save rating")
-        expect tab.has_text(css("body"), "This job was corrected while you were rating it.")
-      }
-      :already_saving => {
-        tab.set_network(:late_request(1500ms))
-        tab.click("Save rating")
-        _ = salon.ama.send(correction)
-        wait(3s)
-        expect tab.has_text(css("body"), "This job was corrected while you were rating it.")
-      }
-      :on_another_screen => {
-        tab.click("Jobs")
-        _ = salon.ama.send(correction)
-        tab.visit("/jobs/{id}/rate")
-        tab.click("Save rating")
-        expect tab.has_text(css("body"), "This job was corrected while you were rating it.")
-      }
+    if is_already_saving {
+      tab.set_network(:late_request(1500ms))
+      tab.click("Save rating")
     }
+
+    absence.begin(tab)
+    _ = salon.ama.send(correction)
+    if absence is :idle { wait(3s) }
+    _ = absence.end(tab, salon.grace, "/jobs/{id}/rate")
+    if not is_already_saving { tab.click("Save rating") }
+    expect tab.has_text(css("body"), "This job was corrected while you were rating it.")
 
     holds = marks_of(kept).filter_map(it => "{try it.hold}")
     expect tab.texts(css(".choice-row > span"))

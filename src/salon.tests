@@ -2,7 +2,7 @@
 // scene starts on Monday 2027-03-01.
 import calls { Edit, ExportCall, Seen }
 import random
-import server/scenarios { TestClient, move_clock, wait }
+import server/scenarios { TestClient }
 import ../share/dates { day }
 import ../share/head { marks_of, sections_of }
 import ./account { signed_in }
@@ -161,12 +161,6 @@ pub fn Salon.swapping(self, id: Str) -> ExportCall<()> {
   history = @owner.send(Server.job_report.get(id)).history
   times_rated = history.count(event => event.what is :rated(_) | :withdrew_rating)
   Server.ratings.swap(Seen.of(RatingSeen { job_id: id, times_rated }))
-}
-
-// Time passes and no timer runs, as on a device that's asleep.
-pub fn sleep_through(time: Duration) {
-  move_clock(time)
-  wait(1ms)  // A tab's clock only catches up once some time passes.
 }
 
 // For the scenes that take their steps at random.

@@ -3,8 +3,9 @@ import test_tabs { BrowserTab, css }
 import server/scenarios
 import server/scenarios { wait }
 import ../share/head { marks_of }
+import ./absence { sleep_through }
 import ./main { play }
-import ./salon { open_salon, sleep_through }
+import ./salon { open_salon }
 import ./screens { mark }
 
 with scenarios, test_tabs

@@ -7,8 +7,9 @@ import time { Date }
 import server/scenarios { checkpoint, wait }
 import ../share/dates { day }
 import ../share/head { marks_of }
+import ./absence { Absence, sleep_through }
 import ./main { play }
-import ./salon { Salon, open_salon, sleep_through }
+import ./salon { Salon, open_salon, pick }
 import ./screens { is_told_on_saving, mark }
 
 with scenarios, test_tabs
@@ -71,38 +72,31 @@ fn Chair.press_if_it_should_stop(edit self) {
   @expect_agreement()
 }
 
-type Absence = asleep | hidden | offline | reloaded | on_another_screen | closed
+const absences: List<Absence> = [:idle, :hidden, :offline, :reloaded, :on_another_screen, :closed]
 
 fn Chair.be_away(edit self) {
-  absence = Absence.all[@rng.below(Absence.all.size)]
-  match absence {
-    :asleep | :reloaded => {}
-    :hidden => @tab.hide()
-    :offline => @tab.set_network(:offline)
-    :on_another_screen => @tab.click("Jobs")
-    :closed => @tab.close()
-  }
-
+  absence = pick(edit @rng, absences)
+  absence.begin(@tab)
   if absence is :on_another_screen | :closed and @rng.below(2) == 0 { @have_job_corrected() }
-  sleep_through([0s, 0s, 3h, 7h, 11h, 23h, 25h][@rng.below(7)])
-  match absence {
-    :asleep | :offline => wait(1m)
-    :hidden => @tab.show()
-    :reloaded => @tab.reload()
-    :on_another_screen => @tab.visit(@address())
-    :closed => @tab = @salon.grace.open_tab(@address())
-  }
+  sleep_through(pick(edit @rng, [0s, 0s, 3h, 7h, 11h, 23h, 25h]))
 
-  is_reopened = absence is :reloaded | :on_another_screen | :closed
-  if is_reopened and @begun is none { @must_be_told = false }
+  // A tab that's in view gets a minute to notice. One that's offline has to do so with no network.
+  if absence is :idle | :offline { wait(1m) } else { @come_back(absence) }
+  if absence.reopens and @begun is none { @must_be_told = false }
   if @begun is some(begun) {
     is_blank_on_a_later_day = @saved == no_marks and time.date(now()) != time.date(begun)
-    if now() - begun > 24h or (is_reopened and is_blank_on_a_later_day) { @expect_fresh_start() }
+    if now() - begun > 24h or (absence.reopens and is_blank_on_a_later_day) {
+      @expect_fresh_start()
+    }
   }
 
   @expect_agreement()
-  if absence is :offline { @tab.set_network(:ok) }
+  if absence is :offline { @come_back(absence) }
   wait(2s)
+}
+
+fn Chair.come_back(edit self, absence: Absence) {
+  @tab = absence.end(@tab, @salon.grace, @address())
 }
 
 fn Chair.expect_fresh_start(edit self) {
