@@ -2,10 +2,10 @@
 import test_tabs { BrowserTab, css }
 import server/scenarios { becomes_true, wait }
 import ./main { play }
-import ./people { invited }
 import ./salon { Salon, open_salon }
 import ./screens { tones }
 import ./job_report
+import ./people
 
 with scenarios, test_tabs
 

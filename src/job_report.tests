@@ -1,6 +1,6 @@
 // These read back what a job's screen shows.
-import test_tabs { BrowserTab, css }
-import server/scenarios { becomes_true, kill, start, wait }
+import test_tabs { css }
+import server/scenarios { becomes_true, kill, start }
 import ./main { play }
 import ./people { invited }
 import ./salon { open_salon }

@@ -137,13 +137,13 @@ test "an apprentice can't hide a head from the seniors by giving it another numb
   })
 }
 
-test "if sections are swapped just as they're rated, only one of the two is saved" {
+test "if a job is corrected just as it's rated, only one of the two is saved" {
   play(() => {
     salon = open_salon()
     id = salon.log(head: "aaassss")
-    (swapping, rating) = (salon.correction(id, "sssaaaa"), salon.rating(id, "1115555"))
+    (correction, rating) = (salon.correction(id, "sssaaaa"), salon.rating(id, "1115555"))
     replies = simulate(only: [], () => tasks.map_index(2, i => {
-      if i == 0 { salon.ama.post_call(swapping) } else { salon.grace.post_call(rating) }
+      if i == 0 { salon.ama.post_call(correction) } else { salon.grace.post_call(rating) }
     }))
 
     expect replies.count(reply => reply.status() == 200) == 1

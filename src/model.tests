@@ -4,7 +4,7 @@ import calls { Edit, Seen }
 import random
 import extra/data_table { Query }
 import server/scenarios { TestClient, kill, start, wait }
-import ../share/head { Zone, marks_of, sections_of }
+import ../share/head { Zone, marks_of }
 import ../share/standing { Tally }
 import ./apprentices
 import ./home

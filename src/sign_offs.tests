@@ -1,7 +1,6 @@
-import calls { Seen }
 import tasks
-import test_tabs { BrowserTab, css }
-import server/scenarios { TestClient, anonymous, becomes_true, kill, start, wait }
+import test_tabs { css }
+import server/scenarios { anonymous, becomes_true, kill, start }
 import ./main { play }
 import ./people { invited }
 import ./salon { Salon, open_salon }
@@ -78,10 +77,10 @@ test "a confirmation is stale once its run has changed, though she's still ready
     ids = salon.three_jobs(salon.ama)
     spare = salon.good_job(salon.ama, "2027-02-10", "sssasaa")
     call = salon.signing_off(salon.ama_id)
-    match each("added", "withdrawn", "swapped", "rated again") {
+    match each("added", "withdrawn", "replaced", "rated again") {
       "added" => _ = salon.good_job(salon.ama, "2027-01-10", "sssasaa")
       "withdrawn" => salon.withdraw(spare)
-      "swapped" => {
+      "replaced" => {
         salon.withdraw(spare)
         _ = salon.good_job(salon.ama, "2027-02-10", "sssasaa")
       }

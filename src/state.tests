@@ -196,9 +196,9 @@ test "a job's style is on the salon's list" {
 
 test "a job is fixed once a rating is saved" {
   rule = "a job is fixed once a rating is saved"
-  swapped = Job { ..amas_job(9), sections: sections_of("sssaaa-") }
-  expect broken_by("ama", :apprentice, db => db.jobs.put("open", swapped)) is none
-  expect broken_by("ama", :apprentice, db => db.jobs.put("rated", swapped)) == rule
+  corrected = Job { ..amas_job(9), sections: sections_of("sssaaa-") }
+  expect broken_by("ama", :apprentice, db => db.jobs.put("open", corrected)) is none
+  expect broken_by("ama", :apprentice, db => db.jobs.put("rated", corrected)) == rule
   expect broken_by("grace", :owner, db => db.jobs.put("rated", amas_job(9, "grace"))) == rule
   expect broken_by("grace", :owner, db => db.jobs.remove("rated")) == rule
 }

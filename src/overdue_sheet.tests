@@ -1,4 +1,4 @@
-// A sheet starts over once its first unsaved entry is over 24 hours old.
+// A sheet is overdue once its first unsaved entry is over 24 hours old, and then starts over.
 import test_tabs { BrowserTab, css }
 import server/scenarios { wait }
 import ../share/dates { day }

@@ -1,4 +1,4 @@
-// A rating that's left unfinished for over 24 hours lends nothing to a later one.
+// A saved rating that's unfinished lapses after 24 hours, and lends nothing to the next.
 import test_tabs { BrowserTab, css }
 import server/scenarios { kill, start, wait }
 import ../share/head { marks_of }
