@@ -106,6 +106,24 @@ test "an invitation that's sent again belongs to whoever sent it last" {
   })
 }
 
+test "an invitation whose role was raised ends with its sender, and not with whoever raised it" {
+  is_sender_disabled = each(false, true)
+  play(() => {
+    first = signed_in("owner")
+    ((senior, senior_id), (second, second_id)) =
+      (invited("grace", :senior), invited("second", :owner))
+    code = invite(senior, "ann", :apprentice)
+    second.send(Server.people.set_role(id_of(second, "ann"), :senior))
+    first.send(Server.people.set_disabled(second_id, true))
+    if is_sender_disabled {
+      first.send(Server.people.set_disabled(senior_id, true))
+      expect not gets_in("ann", code) and not names_under_people(first).has("ann")
+    } else {
+      expect gets_in("ann", code) and signed_in("ann").send(Server.account.me()).role is :senior
+    }
+  })
+}
+
 test "an invitation that's on its way when its sender is disabled or demoted lets nobody in" {
   is_demoted = each(false, true)
   play(() => {

@@ -134,3 +134,21 @@ test "a senior removes a job that was logged by mistake" {
     expect salon.ama.send(Server.job_report.get(id)) fails e and e.kind is :not_found
   })
 }
+
+test "removing a job is stopped once by a correction, even one that was undone" {
+  play(() => {
+    salon = open_salon()
+    id = salon.log()
+    tab = salon.grace.open_tab("/jobs/{id}")
+    tab.click("Remove")
+    for head in ["sssaaaa", "aaassss"] { _ = salon.ama.send(salon.correction(id, head)) }
+    wait(3s)
+    tab.click("Remove job")
+    expect tab.has_text(css("body"), "this has changed since you")
+    expect salon.ama.send(Server.job_report.get(id)).job.id == id
+
+    tab.click("Remove")
+    tab.click("Remove job")
+    expect salon.ama.send(Server.job_report.get(id)) fails e and e.kind is :not_found
+  })
+}

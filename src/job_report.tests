@@ -33,6 +33,24 @@ test "a job shows each braider's sections, and compares their worst, even after 
   })
 }
 
+test "a job says how long it was worn in days, and in whole weeks from the second" {
+  (braided_on, worn) = each(
+    ("2027-03-01", "less than a day"),
+    ("2027-02-28", "1 day"),
+    ("2027-02-16", "13 days"),
+    ("2027-02-15", "2 weeks"),
+    ("2027-02-09", "2 weeks"),
+  )
+
+  play(() => {
+    salon = open_salon()
+    id = salon.log(on: braided_on)
+    salon.rate(id, "4444444")
+    subtitle = salon.ama.open_tab("/jobs/{id}").texts(css("main > header p"))
+    expect subtitle.map(text => text.ends_with(", and seen again after {worn}")) == [true]
+  })
+}
+
 test "an open screen follows a job from waiting to counted, and its history keeps each rating" {
   play(() => {
     salon = open_salon()

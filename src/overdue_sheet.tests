@@ -10,7 +10,7 @@ import ./screens { mark }
 
 with scenarios, test_tabs
 
-// The marks that are listed to copy from, written as for `mark`.
+// The marks that are listed to copy from, written as for `mark`. They may be from several drafts.
 fn listed_marks(tab: BrowserTab) -> Text {
   lines = tab.screen().lines().map(line => Text(line))
   head.Zone.all
@@ -107,6 +107,46 @@ test "any sheet starts over just after 24 hours, and what's entered next outlast
     tab.click("Save rating")
     sheet = salon.rating_form(id).sheet
     expect sheet.marks == marks_of("{saved[..1]}4{saved[2..]}") and sheet.advice == ""
+  })
+}
+
+test "a sheet that has started over twice lists both earlier marks, and saves just the last" {
+  play(() => {
+    salon = open_salon()
+    id = salon.log()
+    tab = salon.grace.open_tab("/jobs/{id}/rate")
+    for holds in ["5??????", "?4?????"] {
+      mark(tab, holds)
+      sleep_through(25h)
+      wait(1m)
+    }
+
+    mark(tab, "??3????")
+    tab.reload()
+    expect tab.texts(css(".tag")) == ["3"] and tab.value("Client came back on") == "2027-03-03"
+    expect listed_marks(tab) == "54?????"
+    tab.click("Save rating")
+    expect salon.rating_form(id).sheet.marks == marks_of("??3????")
+  })
+}
+
+test "an overdue mark doesn't come back once the sheet has been saved and is opened again" {
+  play(() => {
+    salon = open_salon()
+    id = salon.log()
+    salon.rate(id, "5555555")
+    tab = salon.grace.open_tab("/jobs/{id}/rate")
+    mark(tab, "2??????")
+    sleep_through(25h)
+    wait(1m)
+    mark(tab, "?4?????")
+    tab.click("Save rating")
+
+    tab.click("Change rating")
+    expect tab.texts(css(".tag")).join("") == "5455555"
+    tab.click("Save rating")
+    expect tab.address() == "/jobs/{id}"
+    expect salon.saved_holds(id) == ["5555555", "5455555"]
   })
 }
 

@@ -80,6 +80,45 @@ test "progress shows the styles that last, the weak spots and the latest advice"
   })
 }
 
+test "the latest advice is from the three latest visits, whether or not their jobs count" {
+  visits = [
+    ("4444444", "2027-02-28", "A"),
+    ("1111111", "2027-02-26", "B"),
+    ("444????", "2027-02-27", "C"),
+    ("4444444", "2027-02-25", "D"),
+    ("4444444", "2027-03-01", "E"),
+  ]
+
+  play(() => {
+    salon = open_salon()
+    ids = visits.map(_ => salon.log())
+    for i, (holds, day, advice) in visits { salon.rate(ids[i], holds, on: day, advice: advice) }
+    tab = salon.ama.open_tab("/")
+    expect tab.texts(css(".advice li"))
+      == ["E Job 5 · Box braids", "A Job 1 · Box braids", "C Job 3 · Box braids"]
+
+    salon.withdraw(ids[4])
+    tab.reload()
+    expect tab.texts(css(".advice li"))
+      == ["A Job 1 · Box braids", "C Job 3 · Box braids", "B Job 2 · Box braids"]
+  })
+}
+
+test "a section is red if it fell short once in four, and not once in five" {
+  play(() => {
+    salon = open_salon()
+    for holds in ["3444444", "4444444", "4444444", "4444444"] { salon.rate(salon.log(), holds) }
+    tab = salon.ama.open_tab("/")
+    expect tab.texts(css(".weak-spots li")) == ["Front left 1 of 4"]
+    expect tones(tab) == "weak apprentice apprentice bare bare bare bare"
+
+    salon.rate(salon.log(), "4444444")
+    tab.reload()
+    expect tab.texts(css(".weak-spots li")) == ["Front left 1 of 5"]
+    expect tones(tab) == "apprentice apprentice apprentice bare bare bare bare"
+  })
+}
+
 fn comes_to_say(tab: BrowserTab, text: Str) -> Bool {
   becomes_true(5s, () => tab.texts(css(".next-step")) == [text])
 }

@@ -156,6 +156,14 @@ pub fn Salon.withdraw(self, id: Str) {
   @grace.send(Server.ratings.withdraw(id, Seen.of(shown.sheet)))
 }
 
+// Each of the job's ratings, oldest first, written as in share/head.tests.
+pub fn Salon.saved_holds(self, id: Str) -> List<Text> {
+  @owner.send(Server.job_report.get(id)).history.filter_map(event => {
+    :rated(sheet) = event.what else return none
+    sheet.marks.map(mark => mark.hold.map(hold => "{hold}") else "?").join("")
+  })
+}
+
 // The call that would swap the job's latest rating, even if the page wouldn't offer it.
 pub fn Salon.swapping(self, id: Str) -> ExportCall<()> {
   history = @owner.send(Server.job_report.get(id)).history

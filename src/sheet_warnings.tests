@@ -96,6 +96,25 @@ test "a sheet says if its job was logged over 2 days after the braiding, until a
   })
 }
 
+test "withdrawing a rating brings back neither warning, and the job stays fixed" {
+  play(() => {
+    salon = open_salon()
+    id = salon.log(on: "2027-02-20")
+    wait(25h)
+    _ = salon.ama.send(salon.correction(id, "sssaaaa"))
+    tab = salon.grace.open_tab("/jobs/{id}/rate")
+    expect tab.has_text(css("main"), "This job was logged 9 days after it was braided")
+    expect tab.has_text(css("main"), "The apprentice changed this job on Mar 2, 2027")
+
+    salon.rate(id, "4444444")
+    salon.withdraw(id)
+    tab.reload()
+    expect tab.count(css(".tag, .alert")) == 0 and tab.value("Client came back on") == "2027-03-02"
+    tab.visit("/jobs/{id}")
+    expect tab.is_visible("Rate this head") and not tab.is_visible("Correct")
+  })
+}
+
 // ## The job already counts, and the app can't tell a second visit from mending a mistake
 
 fn notices_that_it_counts(tab: BrowserTab) -> List<Text> {

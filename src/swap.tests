@@ -23,14 +23,6 @@ pub fn left_sided_job(salon: Salon, holds: Str = "3534445", on: Str = "2027-02-0
   id
 }
 
-// Each of the job's ratings, oldest first, written as in share/head.tests.
-pub fn saved_holds(salon: Salon, id: Str) -> List<Text> {
-  salon.owner.send(Server.job_report.get(id)).history.filter_map(event => {
-    :rated(sheet) = event.what else return none
-    sheet.marks.map(mark => mark.hold.map(hold => "{hold}") else "?").join("")
-  })
-}
-
 fn expect_refusal(salon: Salon, id: Str, reason: Str) {
   before = salon.owner.send(Server.job_report.get(id))
   expect salon.grace.send(Server.ratings.preview_swap(id)) fails e and e.message == reason
@@ -47,7 +39,7 @@ test "a swap saves the marks that were shown, with the same day and advice" {
     salon.owner.send(Server.ratings.swap(Seen.of(shown.rating)))
     expect salon.rating_form(id).sheet
       == Sheet { returned_on: day("2027-02-22"), marks: shown.after, advice: "Smaller parts." }
-    expect saved_holds(salon, id) == ["3534445", "5344354"]
+    expect salon.saved_holds(id) == ["3534445", "5344354"]
   })
 }
 
@@ -60,7 +52,7 @@ test "a swap that's sent again is refused, even once the marks are back as they 
     expect salon.grace.send(first) fails e and e.message == stale
     salon.owner.send(salon.swapping(id))
     expect salon.grace.send(first) fails e and e.message == stale
-    expect saved_holds(salon, id) == ["3534445", "5344354", "3534445"]
+    expect salon.saved_holds(id) == ["3534445", "5344354", "3534445"]
   })
 }
 
@@ -71,7 +63,7 @@ test "of two seniors who send the same swap at once, one swaps it" {
     (seniors, call) = ([copy salon.grace, copy salon.owner], salon.swapping(id))
     replies = simulate(only: [], () => tasks.map_index(2, i => seniors[i].post_call(call)))
     expect replies.count(reply => reply.status() == 200) == 1
-    expect saved_holds(salon, id) == ["3534445", "5344354"]
+    expect salon.saved_holds(id) == ["3534445", "5344354"]
   })
 }
 
@@ -85,7 +77,7 @@ test "of a swap and a changed rating that are sent at once, one is saved" {
     }))
 
     expect replies.count(reply => reply.status() == 200) == 1
-    expect saved_holds(salon, id)
+    expect salon.saved_holds(id)
       == ["3534445", if replies[0].status() == 200 { "5344354" } else { "1234512" }]
   })
 }
@@ -120,7 +112,7 @@ test "no apprentice swaps a rating, and nor does a promoted one swap her own" {
     expect anonymous().send(call) fails e and e.kind is :signed_out
     salon.owner.send(Server.people.set_role(salon.ama_id, each(:senior, :owner)))
     expect salon.ama.send(call) fails e and e.kind is :forbidden
-    expect saved_holds(salon, id) == ["3534445"]
+    expect salon.saved_holds(id) == ["3534445"]
   })
 }
 
@@ -137,12 +129,12 @@ test "an unbraided section stops a swap only if a mark would land on it" {
 
     salon.rate(shaved, "35-4?45")
     salon.grace.send(salon.swapping(shaved))
-    expect saved_holds(salon, shaved).last() == "53?4?54"
+    expect salon.saved_holds(shaved).last() == "53?4?54"
 
     mohawk = salon.log(head: "as-s-as")
     salon.rate(mohawk, "35-4-45")
     salon.grace.send(salon.swapping(mohawk))
-    expect saved_holds(salon, mohawk).last() == "53?4?54"
+    expect salon.saved_holds(mohawk).last() == "53?4?54"
   })
 }
 

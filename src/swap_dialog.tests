@@ -4,7 +4,7 @@ import server/scenarios { TestClient, becomes_true, kill, start, wait }
 import ./main { play }
 import ./salon { open_salon }
 import ./screens { badges }
-import ./swap { lapsed, left_sided_job, no_change, saved_holds, stale }
+import ./swap { lapsed, left_sided_job, no_change, stale }
 import ./people
 
 with scenarios, test_tabs
@@ -55,7 +55,7 @@ test "a swap turns a mirrored shortfall into a pass, and a second one turns it b
 
     swap_on(tab)
     expect drawn(tab) == "3534445" and tab.is_visible("Ama's braids fell short of Grace's")
-    expect saved_holds(salon, id) == ["3534445", "5344354", "3534445"]
+    expect salon.saved_holds(id) == ["3534445", "5344354", "3534445"]
   })
 }
 
@@ -77,7 +77,7 @@ test "the swap shows both sets of marks, and canceling saves nothing" {
       "Right nape 5 → 4",
     ]
     if uses_escape { tab.press("escape") } else { tab.click("Cancel") }
-    expect tab.count(css("dialog")) == 0 and saved_holds(salon, id) == ["3534445"]
+    expect tab.count(css("dialog")) == 0 and salon.saved_holds(id) == ["3534445"]
   })
 }
 
@@ -94,7 +94,7 @@ test "of two seniors who confirm the same swap, the second is told, however ofte
       expect second.is_visible(stale)
     }
 
-    expect saved_holds(salon, id) == ["3534445", "5344354"]
+    expect salon.saved_holds(id) == ["3534445", "5344354"]
     second.click("Cancel")
     second.click("Swap left and right")
     expect drawn(second, "dialog") == "5344354" + "3534445"
@@ -109,7 +109,7 @@ test "a swap whose reply is lost is saved once" {
     tab.set_network(:lost_reply(1))
     tab.click("Confirm swap")
     expect becomes_true(1m, () => tab.count(css("dialog")) == 0)
-    expect drawn(tab) == "5344354" and saved_holds(salon, id) == ["3534445", "5344354"]
+    expect drawn(tab) == "5344354" and salon.saved_holds(id) == ["3534445", "5344354"]
   })
 }
 
@@ -121,7 +121,7 @@ test "a senior is told if the rating is withdrawn while her swap is open" {
     salon.withdraw(id)
     wait(5s)
     tab.click("Confirm swap")
-    expect tab.is_visible(stale) and saved_holds(salon, id) == ["3534445"]
+    expect tab.is_visible(stale) and salon.saved_holds(id) == ["3534445"]
   })
 }
 
@@ -133,7 +133,7 @@ test "a senior is told why a swap can't be made" {
     wait(delay)
     tab = open_swap(salon.grace, id)
     expect tab.is_visible(reason) and not tab.is_visible("Confirm swap")
-    expect saved_holds(salon, id) == [holds]
+    expect salon.saved_holds(id) == [holds]
   })
 }
 
@@ -146,7 +146,7 @@ test "a partly rated job is swapped with its gaps, and is still partly rated" {
     expect tab.texts(css("dialog li"))[..2]
       == ["Front left 3 → not rated", "Front right not rated → 3"]
     tab.click("Confirm swap")
-    expect tab.is_visible("Partly rated") and saved_holds(salon, id) == ["3??4???", "?3?4???"]
+    expect tab.is_visible("Partly rated") and salon.saved_holds(id) == ["3??4???", "?3?4???"]
   })
 }
 
