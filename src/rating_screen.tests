@@ -7,7 +7,7 @@ import ../share/head { marks_of }
 import ./main { play }
 import ./ratings
 import ./salon { open_salon }
-import ./screens { tones }
+import ./screens { mark, tones }
 
 with scenarios, test_tabs
 
@@ -84,6 +84,41 @@ test "two seniors with the sheet open rate different sections, and neither's is 
     expect owner.is_checked("Front left: 2 Slipping")
     owner.click("Save rating")
     expect salon.rating_form(id).sheet.marks == marks_of("25?????")
+  })
+}
+
+test "a senior whose save is overtaken by another's is stopped just once" {
+  play(() => {
+    salon = open_salon()
+    id = salon.log()
+    tab = salon.grace.open_tab("/jobs/{id}/rate")
+    mark(tab, "4?4????")
+    overtaking = salon.rating(id, "???3333")
+    tab.set_network(:late_request(1500ms))
+    tab.click("Save rating")
+    _ = salon.owner.send(overtaking)
+    wait(5s)
+    expect tab.has_text(css(".form-error"), "this has changed since you saw it")
+
+    tab.click("Save rating")
+    wait(5s)
+    expect salon.saved_holds(id) == ["???3333", "4?43333"]
+  })
+}
+
+test "a sheet that's reloaded while its reply is lost says that it was saved" {
+  play(() => {
+    salon = open_salon()
+    tab = salon.grace.open_tab("/jobs/{salon.log()}/rate")
+    mark(tab, "4?4????")
+    tab.set_network(:lost_reply(5))
+    tab.click("Save rating")
+    wait(500ms)
+    tab.set_network(:ok)
+    tab.reload()
+    wait(10s)
+    expect tab.has_text(css("body"), "The form that you sent before this page loaded was saved.")
+    expect tab.stored_keys(:unsent).is_empty()
   })
 }
 
