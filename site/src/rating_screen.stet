@@ -6,13 +6,12 @@ import editing { Draft }
 import locale
 import router
 import ../../share/corrections { corrected_while_rating }
-import ../../share/head { Mark, Zone, braided_zones }
+import ../../share/head { braided_zones }
 import ../../src/jobs { LoggedJob }
-import ../../src/ratings { Begun, RatingForm, Sheet }
+import ../../src/ratings { Begun, RatingForm }
 import ./device_clock { device_clock }
-import ./head_map { HeadMap, Patch }
+import ./hold_picker { HoldPicker }
 import ./layout { Field, Shell }
-import ./wording { all_holds, hold_name }
 
 view RatingScreen(id: Text) at "/jobs/{id}/rate" in Shell {
   live shown = await Server.ratings.form_for(id)
@@ -94,19 +93,6 @@ view SheetForm(id: Text, shown: RatingForm, name: Text, on.overdue) {
   live begun = @draft.begun.value()
   live known_correction = if @begun is some(begun) { begun.job_corrected_at } else { @corrected_at }
 
-  live braided = braided_zones(shown.job.details.sections)
-  live all_marks = @draft.marks.filter_map(mark => mark.value())
-  live marks = @all_marks.filter(mark => @braided.has(mark.zone))
-
-  // The job may be corrected after she has marked a section, even while she's on another screen.
-  task clear_unbraided_sections {
-    restart on @braided, @all_marks
-
-    for mark in @all_marks.filter(it => it.hold is not none and not @braided.has(it.zone)) {
-      @draft.marks[Int(mark.zone)].hold.set(none)
-    }
-  }
-
   fn note_first_entry() {
     if @begun is none {
       @draft.begun.set(Begun { at: Clock.now(), job_corrected_at: @corrected_at })
@@ -162,7 +148,7 @@ view SheetForm(id: Text, shown: RatingForm, name: Text, on.overdue) {
       router.return_to("/jobs/{id}")
     }
   >
-    <HoldPicker sheet={edit @draft} marks={@marks}/>
+    <HoldPicker sheet={edit @draft} braided={braided_zones(shown.job.details.sections)}/>
     <div class="beside-head">
       <Field label="Client came back on" type="date" value={edit @draft.returned_on} required/>
       <div>
@@ -186,46 +172,4 @@ view SheetForm(id: Text, shown: RatingForm, name: Text, on.overdue) {
       <p class="muted">"After this, who braided what can't be changed."</p>
     </div>
   </form>
-}
-
-view HoldPicker(edit sheet: Draft<Sheet>, marks: List<Mark>) {
-  <div class="card beside-head">
-    <HeadMap patches={Zone.all.map(zone => patch_for(zone, marks))}/>
-    <fieldset name="marks" class="stack">
-      <hgroup><h2>"Rate each section"</h2><p role="status">{work_left(marks)}</p></hgroup>
-      <div class="choice-rows">
-        for mark in marks {
-          <div class="choice-row" role="radiogroup" aria-label={mark.zone.label}>
-            <span>{mark.zone.label}</span>
-            for hold in all_holds {
-              <label class="choice">
-                <input
-                  type="radio"
-                  name="hold-{mark.zone.name}"
-                  aria-label="{mark.zone.label}: {hold} {hold_name(hold)}"
-                  value={hold}
-                  checked={edit @sheet.marks[Int(mark.zone)].hold}
-                />
-                <b>"{hold}"</b>
-                <span>{hold_name(hold)}</span>
-              </label>
-            }
-          </div>
-        }
-      </div>
-    </fieldset>
-  </div>
-}
-
-fn work_left(marks: [Mark]) -> Text {
-  rated = marks.count(mark => mark.hold is not none)
-  if rated == marks.size { return "All {rated} are rated." }
-  "{rated} of {marks.size} rated. The job can't count until they all are."
-}
-
-pub fn patch_for(zone: Zone, marks: [Mark]) -> Patch {
-  mark = marks.first_where(it => it.zone == zone)
-    else return Patch { zone, tone: :bare, description: "not braided" }
-  hold = mark.hold else return Patch { zone, tone: :plain, description: "not rated" }
-  Patch { zone, tone: :chosen, description: hold_name(hold), text: "{hold}" }
 }

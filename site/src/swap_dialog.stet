@@ -1,10 +1,9 @@
 // Shows a rating's marks as they are and with left and right exchanged, for a senior to confirm.
 import calls { Seen }
 import widgets/dialog
-import ../../share/head { Hold, Mark, Zone, hold_at }
+import ../../share/head { Hold, hold_at }
 import ../../src/ratings { SwapPreview }
-import ./head_map { HeadMap }
-import ./rating_screen { patch_for }
+import ./marked_head { MarkedHead }
 
 // This doesn't follow the rating. If it did, a second press after someone else's swap would undo
 // it.
@@ -22,8 +21,8 @@ pub view SwapDialog(shown: SwapPreview, on.close) {
         <p>"The crown, the return date and the advice stay as they are."</p>
       </hgroup>
       <div class="both-ways">
-        <RatedHead title="Now" marks={shown.before}/>
-        <RatedHead title="After the swap" marks={shown.after}/>
+        <div><h3>"Now"</h3><MarkedHead marks={shown.before}/></div>
+        <div><h3>"After the swap"</h3><MarkedHead marks={shown.after}/></div>
       </div>
       <ul>
         for mark in shown.before {
@@ -39,10 +38,6 @@ pub view SwapDialog(shown: SwapPreview, on.close) {
       </footer>
     </form>
   </dialog.AlertDialog>
-}
-
-view RatedHead(title: Str, marks: List<Mark>) {
-  <div><h3>{title}</h3><HeadMap patches={Zone.all.map(zone => patch_for(zone, marks))}/></div>
 }
 
 fn hold_text(hold: Hold?) -> Text { hold.map(rated => "{rated}") else "not rated" }
