@@ -31,9 +31,6 @@ view NewJobScreen() at "/log" in Shell {
   <form
     edits={edit @draft}
     key={1}
-    on.pointerdown={@clock.catch_up()}
-    on.focusin={@clock.catch_up()}
-    on.keydown={@clock.catch_up()}
     on.submit={
       id = await Server.jobs.log(form)
       router.replace("/jobs/{id}")

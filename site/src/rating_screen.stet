@@ -119,9 +119,6 @@ view SheetForm(id: Text, shown: RatingForm, name: Text, on.overdue) {
   <form
     edits={edit @draft}
     key={id}
-    on.pointerdown={@clock.catch_up()}
-    on.focusin={@clock.catch_up()}
-    on.keydown={@clock.catch_up()}
     on.input={note_first_entry()}
     on.submit={
       // The device may only just have woken.
