@@ -3,7 +3,6 @@ import calls { Edit, Seen }
 import time { Date }
 import server/backend { Now, Tx, User }
 import server/private_rows { Private }
-import ../share/corrections { corrected_while_rating }
 import ../share/dates
 import ../share/head { Mark, Zone, are_mirrored, hold_at, mirrored }
 import ./access
@@ -193,7 +192,10 @@ export mutation save(
 
   id = seen.value.id
   job = access.job(db, user, id, :rate)
-  seen.check_unchanged(LoggedJob(id, job), message: corrected_while_rating)
+  seen.check_unchanged(
+    LoggedJob(id, job),
+    message: "This job was corrected while you were rating it. Check it, and then save again.",
+  )
 
   saved = visit_to_go_on_from(access.latest_rating(db, user, id), job, tx.now)
   sheet = change.over(sheet_of(saved)).as_saved()

@@ -3,10 +3,9 @@ import calls { Seen }
 import drafts
 import editing { Draft }
 import router
-import ../../share/corrections { corrected_while_rating }
 import ../../share/head { braided_zones }
-import ../../src/jobs { LoggedJob }
 import ../../src/ratings { Begun, RatingForm }
+import ./correction_watch { correction_watch }
 import ./device_clock { device_clock }
 import ./hold_picker { HoldPicker }
 import ./layout { Field }
@@ -19,23 +18,13 @@ pub view SheetForm(id: Text, shown: RatingForm, name: Text, on.overdue) {
     if shown.sheet.returned_on is none { new.returned_on.set(@clock.today) }
   })
 
-  // Until her first entry there's no draft to keep this in.
-  var corrected_at = shown.job.corrected_at
   live begun = @draft.begun.value()
-  live known_correction = if @begun is some(begun) { begun.job_corrected_at } else { @corrected_at }
-
   live deadline = save_deadline(@begun?.at, @clock, on.overdue: on.overdue())
+  live corrections = correction_watch(shown.job, @begun, on.told: @draft.begun.set(value))
 
   fn note_first_entry() {
     if @begun is none {
-      @draft.begun.set(Begun { at: Clock.now(), job_corrected_at: @corrected_at })
-    }
-  }
-
-  fn note_that_she_was_told(job: LoggedJob) {
-    @corrected_at = job.corrected_at
-    if @begun is some(begun) {
-      @draft.begun.set(Begun { ..begun, job_corrected_at: @corrected_at })
+      @draft.begun.set(Begun { at: Clock.now(), job_corrected_at: @corrections.known })
     }
   }
 
@@ -50,18 +39,11 @@ pub view SheetForm(id: Text, shown: RatingForm, name: Text, on.overdue) {
         return
       }
 
-      if @known_correction != shown.job.corrected_at {
-        note_that_she_was_told(shown.job)
-        fail calls.invalid(corrected_while_rating)
-      }
+      @corrections.stop_if_she_must_be_told()
 
-      // allow(unchecked-edit): the test above stops her if the job has changed since she began.
+      // allow(unchecked-edit): the line above stops her if the job has changed since she began.
       await Server.ratings.save(Seen.of(shown.job), form) catch e {
-        if e.message == corrected_while_rating {
-          latest = await Server.ratings.form_for(id)  // `shown` doesn't have this correction yet.
-          note_that_she_was_told(latest.job)
-        }
-
+        @corrections.hear_refusal(e)
         fail e
       }
 
