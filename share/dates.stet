@@ -13,7 +13,9 @@ pub fn is_too_old_to_log(day: Date, logged_at: Moment) -> Bool {
   days_between(day, time.date(logged_at)) > max_days_to_log
 }
 
-// By then an apprentice may have seen or heard how the head is holding.
+// After that, an apprentice may have seen or heard how the head is holding.
+const time_to_correct = 24h
+
 pub fn is_late_change(changed_at: Moment, logged_at: Moment) -> Bool {
-  changed_at - logged_at > 24h
+  changed_at - logged_at > time_to_correct
 }

@@ -98,8 +98,9 @@ pub spec fn verdict_on(db: State, id: Str, job: Job) -> Verdict? {
   (try finding_on(db, id, job)).verdict()
 }
 
-// The job is partly rated or too soon to tell, and has been for over 24 hours.
-pub spec fn is_left_unfinished(db: State, id: Str, now: Moment) -> Bool {
+// The job is partly rated or too soon to tell, and has been for over 24 hours. This spells out the
+// 24, so that a slip in lapse.stet can't change it too.
+pub spec fn has_lapsed(db: State, id: Str, now: Moment) -> Bool {
   db.jobs.row(id) is some(job)
     and finding_on(db, id, job) is some(:part_rated | :too_soon)
     and latest_rating(db, id) is some(latest)
