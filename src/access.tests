@@ -8,8 +8,9 @@ import ./account { joined, signed_in }
 import ./jobs { Details, LoggedJob }
 import ./main { play }
 import ./people { id_of, invited }
-import ./ratings { RatingForm, RatingSeen, Sheet }
+import ./ratings { RatingForm, RatingSeen }
 import ./salon { Salon, open_salon }
+import ./sheet { SheetDraft }
 import ./styles
 import ./home
 import ./progress
@@ -96,7 +97,7 @@ test "an apprentice can't tell another's style, sections, notes, day or senior" 
       },
       number: 2,
       style: "Box braids",
-      sheet: Sheet { returned_on: none, marks: marks_of("???????"), advice: "" },
+      sheet: SheetDraft { returned_on: none, marks: marks_of("???????"), advice: "" },
       late_correction: none,
       days_logged_late: none,
       counts_from: none,
@@ -157,7 +158,10 @@ fn pry(outsider: TestClient, apprentice_id: Str, shown: RatingForm) {
   })))
 
   _ = outsider.post_call(
-    Server.ratings.save(Seen.of(job), Edit.of(sheet, Sheet { ..sheet, marks: marks_of("5555555") }))
+    Server.ratings.save(
+      Seen.of(job),
+      Edit.of(sheet, SheetDraft { ..sheet, marks: marks_of("5555555") }),
+    )
   )
 }
 

@@ -4,8 +4,8 @@ import ../share/head { Zone, hold_at }
 import ./access
 import ./account { name_of }
 import ./jobs { LoggedJob }
-import ./ratings { Sheet, sheet_of }
 import ./rows { Job, Stamp }
+import ./sheet { Sheet, sheet_of }
 import ./specs
 import ./state { State }
 import ./summary { Summary, summarize }

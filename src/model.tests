@@ -1,6 +1,6 @@
 // Compares the server with a notebook that's kept by the rules in NOTES.md. The notebook calls none
 // of the server's code. Heads and holds are written as in share/head.tests.
-import calls { Edit, Seen }
+import calls { Edit }
 import random
 import extra/data_table { Query }
 import server/scenarios { TestClient, kill, start, wait }
@@ -14,7 +14,6 @@ import ./main { play }
 import ./notebook { Entry, counted, days_ago }
 import ./people { invited }
 import ./progress { Progress, ZoneRecord }
-import ./ratings
 import ./job_report
 import ./salon { Salon, open_salon, pick }
 
@@ -126,8 +125,7 @@ fn Season.rate(edit self, at: Int) {
 }
 
 fn Season.withdraw(edit self, at: Int) {
-  id = @notebook[at].id
-  @salon.grace.send(Server.ratings.withdraw(id, Seen.of(@salon.rating_form(id).sheet)))
+  @salon.withdraw(@notebook[at].id)
   @notebook[at].holds = none
 }
 

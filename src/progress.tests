@@ -1,11 +1,10 @@
 // These read back an apprentice's progress, and compare it with figures worked out by hand.
-import calls { Edit, Seen }
+import calls { Edit }
 import test_tabs { BrowserTab, css }
 import server/scenarios { becomes_true }
 import ./jobs
 import ./main { play }
 import ./people { invited }
-import ./ratings
 import ./salon { Salon, open_salon }
 import ./screens { all_seven, tones }
 import ./styles
@@ -136,7 +135,7 @@ test "a run goes by the day of braiding, and follows corrected and withdrawn rat
     expect comes_to_say(tab, "The latest job fell short.")
     salon.rate(same_day, "5555555")
     expect comes_to_say(tab, "The last 4 in a row held as well.")
-    salon.grace.send(Server.ratings.withdraw(same_day, Seen.of(salon.rating_form(same_day).sheet)))
+    salon.withdraw(same_day)
     expect comes_to_say(tab, "The last 3 in a row held as well.")
   })
 }

@@ -1,11 +1,9 @@
 // These rate jobs through the page. Each of a sheet's other rules has a file of its own:
 // sheet_warnings, corrected_sheet, lapsed_rating, overdue_sheet and form_dates.
-import calls { Seen }
 import test_tabs { css }
 import server/scenarios { wait }
 import ../share/head { marks_of }
 import ./main { play }
-import ./ratings
 import ./salon { open_salon }
 import ./screens { mark, tones }
 
@@ -54,7 +52,7 @@ test "a rating on the wrong job is withdrawn by a senior who has seen it, and th
     salon = open_salon()
     id = salon.log()
     salon.rate(id, "1115555")
-    withdrawing = Server.ratings.withdraw(id, Seen.of(salon.rating_form(id).sheet))
+    withdrawing = salon.withdrawal(id)
     expect salon.ama.send(withdrawing) fails e and e.kind is :forbidden
     salon.rate(id, "2225555")
     expect salon.owner.send(withdrawing) fails e and e.code == "changed_elsewhere"

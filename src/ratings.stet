@@ -10,46 +10,15 @@ import ../share/dates
 import ../share/head { Mark, Zone, are_mirrored, hold_at, mirrored }
 import ./access
 import ./job_rules
-import ./jobs { LoggedJob, Note }
+import ./jobs { LoggedJob }
 import ./lapse { count_lapses, has_lapsed, visit_to_go_on_from }
 import ./rows { Job, Rating, Stamp, Visit }
+import ./sheet { Sheet, SheetDraft, draft_of, sheet_of }
 import ./specs
 import ./state { State }
 import ./summary { finding_at }
 
 part ratings/form, ratings/swap
-
-// What a senior fills in. It has a mark for every zone, so that a correction of the job doesn't
-// change the sheet under her. One that wasn't braided has no hold.
-pub data Sheet { returned_on: Date?, marks: List<Mark>, advice: Note, begun: Begun? = none }
-
-// The page notes this at a sheet's first unsaved entry. It's in the sheet so that it goes wherever
-// her draft does, and it's never saved. `at` is by the device's clock, so only the page can judge
-// it.
-pub data Begun {
-  at: Moment,
-
-  // The job's latest correction that she knows of.
-  job_corrected_at: Moment?,
-}
-
-fn Sheet.as_saved(self) -> Sheet {
-  claim result.returned_on == @returned_on and result.marks == @marks and result.advice == @advice
-
-  Sheet { ..self, begun: none }
-}
-
-spec fn Sheet.is_blank(self) -> Bool {
-  @returned_on is none and @advice == "" and every mark in @marks { mark.hold is none }
-}
-
-pub fn sheet_of(saved: Visit?) -> Sheet {
-  Sheet {
-    returned_on: saved?.returned_on,
-    marks: Zone.all.map(zone => Mark { zone, hold: hold_at(saved?.marks else [], zone) }),
-    advice: saved?.advice else "",
-  }
-}
 
 // Saving fixes the job, so this refuses if it has been corrected since the senior saw it.
 export mutation save(
@@ -57,8 +26,8 @@ export mutation save(
   edit db: State,
   edit tx: Tx,
   seen: Seen<LoggedJob>,
-  change: Edit<Sheet>,
-) -> Sheet {
+  change: Edit<SheetDraft>,
+) -> SheetDraft {
   // The sheet that the senior gets back is the one that now counts.
   claim if succeeds and (old db).is_valid() {
     specs.latest_visit(db, seen.value.id) is some(latest)
@@ -72,9 +41,9 @@ export mutation save(
   claim if succeeds and (old db).is_valid() {
     if specs.has_lapsed(old db, seen.value.id, tx.now) {
       // She began with a blank sheet, so the lapsed rating has lent it nothing.
-      sheet_of(none).is_blank() and result == change.over(sheet_of(none)).as_saved()
+      draft_of(none).is_blank() and result == change.over(draft_of(none))
     } else {
-      result == change.over(sheet_of(specs.latest_visit(old db, seen.value.id))).as_saved()
+      result == change.over(draft_of(specs.latest_visit(old db, seen.value.id)))
     }
   }
 
@@ -92,7 +61,7 @@ export mutation save(
   )
 
   saved = visit_to_go_on_from(access.latest_rating(db, user, id), job, tx.now)
-  sheet = change.over(sheet_of(saved)).as_saved()
+  sheet = change.over(draft_of(saved))
   visit = checked_visit(sheet, job, tx.now)
   if saved != visit { add_rating(edit db, tx, id, job, visit) }
   sheet
@@ -108,7 +77,7 @@ export mutation withdraw(user: User, edit db: State, edit tx: Tx, id: Text, seen
   add_rating(edit db, tx, id, job, none)
 }
 
-fn checked_visit(sheet: Sheet, job: Job, now: Moment) -> Visit {
+fn checked_visit(sheet: SheetDraft, job: Job, now: Moment) -> Visit {
   returned_on = sheet.returned_on else fail wrong_day("Enter the day that the client came back.")
   if not dates.has_begun(returned_on, now) { fail wrong_day("That day hasn't come yet.") }
   if returned_on < job.braided_on { fail wrong_day("That's before this head was braided.") }

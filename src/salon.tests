@@ -8,8 +8,9 @@ import ../share/head { marks_of, sections_of }
 import ./account { signed_in }
 import ./jobs { Details }
 import ./people { invited }
-import ./ratings { RatingForm, RatingSeen, Sheet }
+import ./ratings { RatingForm, RatingSeen }
 import ./progress
+import ./sheet { SheetDraft }
 import ./sign_off_card { SignOffCard }
 import ./sign_offs
 import ./styles
@@ -80,9 +81,9 @@ pub fn Salon.rating(
   holds: Str,
   on: Str = "2027-03-01",
   advice: jobs.Note = "",
-) -> ExportCall<Sheet> {
+) -> ExportCall<SheetDraft> {
   shown = @rating_form(id)
-  sheet = Sheet { returned_on: day(on), marks: marks_of(holds), advice }
+  sheet = SheetDraft { returned_on: day(on), marks: marks_of(holds), advice }
   Server.ratings.save(Seen.of(shown.job), Edit.of(shown.sheet, sheet))
 }
 
@@ -151,10 +152,12 @@ pub fn Salon.card(self, apprentice_id: Str) -> SignOffCard {
   @owner.send(Server.progress.of_apprentice(apprentice_id)).styles[0].sign_off
 }
 
-pub fn Salon.withdraw(self, id: Str) {
-  shown = @grace.send(Server.job_report.get(id))
-  @grace.send(Server.ratings.withdraw(id, Seen.of(shown.sheet)))
+// The call that a job's screen which is opened now would send.
+pub fn Salon.withdrawal(self, id: Str) -> ExportCall<()> {
+  Server.ratings.withdraw(id, Seen.of(@grace.send(Server.job_report.get(id)).sheet))
 }
+
+pub fn Salon.withdraw(self, id: Str) { @grace.send(@withdrawal(id)) }
 
 // Each of the job's ratings, oldest first, written as in share/head.tests.
 pub fn Salon.saved_holds(self, id: Str) -> List<Text> {

@@ -6,9 +6,10 @@ import ../share/dates { day }
 import ../share/head { marks_of }
 import ./main { play }
 import ./people { invited }
-import ./ratings { Sheet }
 import ./salon { Salon, open_salon }
 import ./job_report
+import ./sheet { SheetDraft }
+import ./ratings
 
 with scenarios
 
@@ -38,7 +39,7 @@ test "a swap saves the marks that were shown, with the same day and advice" {
     expect shown.before == marks_of("3534445") and shown.after == marks_of("5344354")
     salon.owner.send(Server.ratings.swap(Seen.of(shown.rating)))
     expect salon.rating_form(id).sheet
-      == Sheet { returned_on: day("2027-02-22"), marks: shown.after, advice: "Smaller parts." }
+      == SheetDraft { returned_on: day("2027-02-22"), marks: shown.after, advice: "Smaller parts." }
     expect salon.saved_holds(id) == ["3534445", "5344354"]
   })
 }

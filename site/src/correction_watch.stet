@@ -1,7 +1,7 @@
 // Stops a senior once if a job is corrected under her sheet.
 import calls { CallError }
 import ../../src/jobs { LoggedJob }
-import ../../src/ratings { Begun }
+import ../../src/sheet { Begun }
 
 // `begun` is from her draft, and `on.told` gives what to keep there in its place.
 pub helper correction_watch(job: LoggedJob, begun: Begun?, on.told: Begun) {

@@ -1,11 +1,11 @@
 // The part of a sheet that says how well each section has held.
 import editing { Draft }
 import ../../share/head { Mark, Zone }
-import ../../src/ratings { Sheet }
+import ../../src/sheet { SheetDraft }
 import ./marked_head { MarkedHead }
 import ./wording { all_holds, hold_name }
 
-pub view HoldPicker(edit sheet: Draft<Sheet>, braided: List<Zone>) {
+pub view HoldPicker(edit sheet: Draft<SheetDraft>, braided: List<Zone>) {
   live all_marks = @sheet.marks.filter_map(mark => mark.value())
   live marks = @all_marks.filter(mark => braided.has(mark.zone))
 

@@ -4,7 +4,8 @@ import drafts
 import editing { Draft }
 import router
 import ../../share/head { braided_zones }
-import ../../src/ratings { Begun, RatingForm }
+import ../../src/ratings { RatingForm }
+import ../../src/sheet { Begun }
 import ./correction_watch { correction_watch }
 import ./device_clock { device_clock }
 import ./hold_picker { HoldPicker }

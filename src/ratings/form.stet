@@ -5,7 +5,7 @@ pub data RatingForm {
   job: LoggedJob,
   number: Int,
   style: Text,
-  sheet: Sheet,
+  sheet: SheetDraft,
   late_correction: Moment?,
 
   // How many days after its braiding the job was logged, if that's worth a warning.
@@ -26,7 +26,7 @@ export query form_for(user: User, db: State, now: Now, id: Text) -> RatingForm {
     if specs.has_lapsed(db, id, now) {
       result.sheet.is_blank() and result.lapsed_rating is not none
     } else {
-      result.sheet == sheet_of(specs.latest_visit(db, id)) and result.lapsed_rating is none
+      result.sheet == draft_of(specs.latest_visit(db, id)) and result.lapsed_rating is none
     }
   }
 
@@ -63,7 +63,7 @@ export query form_for(user: User, db: State, now: Now, id: Text) -> RatingForm {
     job: LoggedJob(id, job),
     number: job.number,
     style: access.style_name(db, job.style_id),
-    sheet: sheet_of(visit_to_go_on_from(latest, job, now)),
+    sheet: draft_of(visit_to_go_on_from(latest, job, now)),
     late_correction: if is_fixed { none } else { late_correction(job) },
     days_logged_late: if is_fixed { none } else { days_logged_late(job) },
     counts_from: counts_from(latest?.visit, job),

@@ -89,7 +89,7 @@ fn checked_swap(latest: Rating?, job: Job, now: Moment) -> (Visit, Visit) {
     )
   }
 
-  sheet = Sheet { returned_on: saved.returned_on, marks, advice: saved.advice }
+  sheet = SheetDraft { returned_on: saved.returned_on, marks, advice: saved.advice }
   swapped = checked_visit(sheet, job, now)
   prove every zone: Zone { hold_at(swapped.marks, zone) == hold_at(sheet.marks, zone) }
   (saved, swapped)
