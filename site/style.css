@@ -40,7 +40,6 @@ main.flow > form { max-width: none }
 .sign-in-again[open] { display: grid; gap: 1rem }
 .sign-in-again > .row { order: -1 }
 .sign-in-again::backdrop { background: var(--background) }
-fieldset[name=code] { display: contents }
 
 .by-apprentice { --braider: var(--apprentice); --on-braider: var(--on-apprentice) }
 .by-senior { --braider: var(--senior); --on-braider: var(--on-senior) }

@@ -4,7 +4,7 @@ import server/scenarios { TestClient, anonymous }
 import server/two_worlds
 import ../share/dates { day }
 import ../share/head { marks_of, sections_of }
-import ./account { joined, signed_in }
+import ./account { signed_in }
 import ./jobs { Details, LoggedJob }
 import ./main { play }
 import ./people { id_of, invited }
@@ -17,8 +17,7 @@ import ./progress
 import ./sign_offs
 
 // This fails if a user can see or change what's another's, or use what's only for staff. It finds
-// each export by itself, so keep it when you replace the example. If the app is meant to share
-// something, list that here.
+// each export by itself, so only those that are meant for everyone are listed.
 test "each route keeps users apart" with scenarios {
   set_time_limit(5m)
   access_test.run(play_with_a_senior, set_up_users, [
@@ -29,8 +28,8 @@ test "each route keeps users apart" with scenarios {
 }
 
 // The test above lets a `:shared` route send anything. This one plays a scene twice, changing only
-// a secret, and fails if any route then sends an outsider something different. Copy it for each
-// thing that your app hides, such as a private title or a bid.
+// a secret, and fails if any route then sends an outsider something different. The next three do
+// the same for an apprentice's ratings, jobs and sign-offs.
 test "only seniors can tell what an apprentice's email address is" with scenarios {
   set_time_limit(5m)
   two_worlds.run(play, worlds => {
@@ -187,7 +186,8 @@ fn play_with_a_senior(scene: fn()) {
 // This is called for each of two users, on one server. If the test can't make an export work, it
 // prints a line to add here, and a release waits for that.
 fn set_up_users(name: Str) -> Customer {
-  (user, signed_out, owner) = (joined(name), joined("old-{name}"), signed_in("owner"))
+  ((user, user_id), (signed_out, _)) = (invited(name), invited("old-{name}"))
+  owner = signed_in("owner")
   expect signed_out.post("/_calls/sign_out", "").status() == 204
   (senior, senior_id) = (signed_in("grace"), id_of(owner, "grace"))
   ((leaver, leaver_id), (gone, gone_id)) = (invited("left-{name}"), invited("gone-{name}", :senior))
@@ -204,7 +204,7 @@ fn set_up_users(name: Str) -> Customer {
   _ = user.send(Server.jobs.log(details))
   _ = leaver.send(Server.jobs.log(details))
   numbered = Details { ..details, number: jobs.JobNumber.of(name.size * 1_000_000) }
-  salon = Salon { owner, ama: user, ama_id: id_of(owner, name), grace: senior, grace_id: senior_id }
+  salon = Salon { owner, ama: user, ama_id: user_id, grace: senior, grace_id: senior_id }
   salon.rate(user.send(Server.jobs.log(numbered)), "345345-", advice: "Advice for {name}")
   mirrored = user.send(Server.jobs.log(Details { ..details, sections: sections_of("asassas") }))
   salon.rate(mirrored, "3534445", advice: "More advice for {name}")
