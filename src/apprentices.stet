@@ -6,13 +6,13 @@ import ../share/roles { Role }
 import ../share/standing { Tally }
 import ./access
 import ./account { name_of }
+import ./learner { Learner }
 import ./progress { jobs_and_styles, labels_in, tallies_in }
-import ./sign_off_card { has_moved_on }
 import ./sign_off_status { Label }
 import ./specs
 import ./state { State, database }
 
-// A former apprentice has been promoted, or has left.
+// learner.stet says what `is_former` and `is_current` mean.
 pub data Apprentice { key id: Text, name: Text, is_former: Bool, styles: List<StyleTally> }
 pub data StyleTally { key id: Text, name: Text, tally: Tally, label: Label?, is_current: Bool }
 
@@ -21,7 +21,7 @@ export query list(staff: Staff, now: Now) -> List<Apprentice> {
   claim if succeeds {
     any saved_state.Database<State>.state(_) returned db {
       if db.is_valid() {
-        every card in result { card.has_her_standings(db) }
+        every card in result { card.has_her_standings_and_labels(db) }
       }
     }
   }
@@ -32,7 +32,7 @@ export query list(staff: Staff, now: Now) -> List<Apprentice> {
 fn overview(db: State, user: User, now: Moment, everyone: [Member]) -> List<Apprentice> {
   claim if specs.is_senior(user) { succeeds }
   claim if succeeds and db.is_valid() {
-    every card in result { card.has_her_standings(db) }
+    every card in result { card.has_her_standings_and_labels(db) }
   }
 
   // Whoever has logged a job is listed, even if she has since been promoted or has left.
@@ -50,10 +50,12 @@ fn overview(db: State, user: User, now: Moment, everyone: [Member]) -> List<Appr
 
 fn card_for(db: State, user: User, now: Moment, member: Member) -> Apprentice {
   claim if specs.is_senior(user) { succeeds }
-  claim if succeeds and db.is_valid() { result.id == member.id and result.has_her_standings(db) }
+  claim if succeeds and db.is_valid() {
+    result.id == member.id and result.has_her_standings_and_labels(db)
+  }
 
-  is_former = has_moved_on(member)
-  (_, styles) = jobs_and_styles(db, user, now, member.id, is_former)
+  learner = Learner(member.id, member)
+  (_, styles) = jobs_and_styles(db, user, now, learner)
   tallies = styles.map(style => StyleTally {
     id: style.id,
     name: style.name,
@@ -64,10 +66,15 @@ fn card_for(db: State, user: User, now: Moment, member: Member) -> Apprentice {
 
   prove tallies.map(it => (it.id, it.name, it.tally)) == tallies_in(styles)
   prove tallies.map(it => (it.id, it.label, it.is_current)) == labels_in(styles)
-  Apprentice { id: member.id, name: name_of(db, member.id), is_former, styles: tallies }
+  Apprentice {
+    id: member.id,
+    name: name_of(db, member.id),
+    is_former: learner.is_former,
+    styles: tallies,
+  }
 }
 
-spec fn Apprentice.has_her_standings(self, db: State) -> Bool {
+spec fn Apprentice.has_her_standings_and_labels(self, db: State) -> Bool {
   specs.are_standings_of(@styles.map(it => (it.id, it.name, it.tally)), db, @id)
     and specs.are_labels_of(@styles.map(it => (it.id, it.label, it.is_current)), db, @id)
 }

@@ -6,6 +6,7 @@ import ../share/dates
 import ../share/status { weeks_to_return }
 import ./access
 import ./jobs { JobNumber }
+import ./learner { Learner }
 import ./progress { Progress, progress_of }
 import ./specs
 import ./state { State }
@@ -21,11 +22,12 @@ const expected_shown = 20
 export query get(user: User, db: State, now: Now) -> Home {
   claim succeeds == (specs.is_senior(user) or db.names.row(user.id) is not none)
   claim if succeeds and db.is_valid() and not specs.is_senior(user) {
-    result is :for_apprentice(hers) and hers.has_standings_of(db, user.id)
+    result is :for_apprentice(hers) and hers.has_standings_and_labels_of(db, user.id)
   }
 
   if access.is_apprentice(user) {
-    return :for_apprentice(progress_of(db, user, now, user.id, is_former: false))
+    herself = Learner { id: user.id, is_former: false }
+    return :for_apprentice(progress_of(db, user, now, herself))
   }
 
   ratable = access.jobs(db, user)

@@ -5,8 +5,9 @@ import server/saved_state
 import ../share/head { Zone, hold_at }
 import ../share/standing { Tally, tally_of }
 import ./access
+import ./learner { Learner }
 import ./rows { Visit }
-import ./sign_off_card { SignOffCard, has_moved_on, sign_off_card }
+import ./sign_off_card { SignOffCard, sign_off_card }
 import ./sign_off_status { Label }
 import ./specs
 import ./state { State, database }
@@ -22,8 +23,7 @@ pub data Progress {
   advice: List<Advice>,
 }
 
-// This covers the label beside each standing too.
-pub spec fn Progress.has_standings_of(self, db: State, apprentice_id: Str) -> Bool {
+pub spec fn Progress.has_standings_and_labels_of(self, db: State, apprentice_id: Str) -> Bool {
   specs.are_standings_of(tallies_in(@styles), db, apprentice_id)
     and specs.are_labels_of(labels_in(@styles), db, apprentice_id)
 }
@@ -57,29 +57,23 @@ const advice_shown = 3
 export query of_apprentice(user: User, now: Now, id: Text) -> Progress {
   claim any saved_state.Database<State>.state(_) returned db {
     succeeds == (specs.may_see(user, id) and db.names.row(id) is not none)
-      and if succeeds and db.is_valid() { result.has_standings_of(db, id) }
+      and if succeeds and db.is_valid() { result.has_standings_and_labels_of(db, id) }
   }
 
-  member = database.members().get(id)
-  progress_of(database.state(), user, now, id, is_former: has_moved_on(member))
+  learner = Learner(id, database.members().get(id))
+  progress_of(database.state(), user, now, learner)
 }
 
-pub fn progress_of(
-  db: State,
-  user: User,
-  now: Moment,
-  apprentice_id: Str,
-  is_former: Bool,
-) -> Progress {
-  claim succeeds == (specs.may_see(user, apprentice_id) and db.names.row(apprentice_id) is not none)
-  claim if succeeds and db.is_valid() { result.has_standings_of(db, apprentice_id) }
+pub fn progress_of(db: State, user: User, now: Moment, learner: Learner) -> Progress {
+  claim succeeds == (specs.may_see(user, learner.id) and db.names.row(learner.id) is not none)
+  claim if succeeds and db.is_valid() { result.has_standings_and_labels_of(db, learner.id) }
 
-  (her_jobs, styles) = jobs_and_styles(db, user, now, apprentice_id, is_former)
+  (her_jobs, styles) = jobs_and_styles(db, user, now, learner)
   returns = her_jobs.filter_map(job => Return { job, visit: try access.visit(db, user, job.id) })
   Progress {
-    id: apprentice_id,
-    name: db.names.get(apprentice_id) else fail calls.not_found("There's no such apprentice."),
-    may_decide: access.may_decide(user, apprentice_id),
+    id: learner.id,
+    name: db.names.get(learner.id) else fail calls.not_found("There's no such apprentice."),
+    may_decide: access.may_decide(user, learner.id),
     styles,
     zones: by_zone(returns),
     advice: latest_advice(returns),
@@ -91,34 +85,25 @@ pub fn jobs_and_styles(
   db: State,
   user: User,
   now: Moment,
-  apprentice_id: Str,
-  is_former: Bool,
+  learner: Learner,
 ) -> (List<Summary>, List<StyleProgress>) {
-  claim succeeds == specs.may_see(user, apprentice_id)
+  claim succeeds == specs.may_see(user, learner.id)
   claim if succeeds and db.is_valid() {
-    specs.are_standings_of(tallies_in(result.1), db, apprentice_id)
-      and specs.are_labels_of(labels_in(result.1), db, apprentice_id)
+    specs.are_standings_of(tallies_in(result.1), db, learner.id)
+      and specs.are_labels_of(labels_in(result.1), db, learner.id)
   }
 
-  work = access.jobs_of(db, user, apprentice_id)
+  work = access.jobs_of(db, user, learner.id)
   her_jobs = summarize_all(db, user, now, work)
-  styles = by_style(db, user, apprentice_id, is_former, her_jobs)
+  styles = by_style(db, user, learner, her_jobs)
   prove if db.is_valid() { specs.are_standings_in(tallies_in(styles), work, db) }
-  prove if db.is_valid() {
-    specs.are_labels_in(labels_in(styles), work, db, apprentice_id)
-  }
+  prove if db.is_valid() { specs.are_labels_in(labels_in(styles), work, db, learner.id) }
 
   (her_jobs, styles)
 }
 
 // `her_jobs` has the oldest first.
-fn by_style(
-  db: State,
-  user: User,
-  apprentice_id: Str,
-  is_former: Bool,
-  her_jobs: [Summary],
-) -> List<StyleProgress> {
+fn by_style(db: State, user: User, learner: Learner, her_jobs: [Summary]) -> List<StyleProgress> {
   claim result.all_distinct(style => style.id)
   claim every job in her_jobs {
     any style in result { style.id == job.style_id }
@@ -130,8 +115,8 @@ fn by_style(
 
   claim every style in result { style.tally == tally_of(verdicts_shown(style.id, her_jobs)) }
   claim every style in result {
-    if specs.may_see(user, apprentice_id) {
-      spec decisions = specs.decisions_on(db, apprentice_id, style.id)
+    if specs.may_see(user, learner.id) {
+      spec decisions = specs.decisions_on(db, learner.id, style.id)
       specs.is_her_label(
         style.sign_off.label,
         style.sign_off.is_current,
@@ -144,7 +129,7 @@ fn by_style(
   groups = her_jobs.group_by(job => job.style_id)
   var styles = groups.keys().map(id => {
     jobs = groups[id].map(job => job.evidence())
-    style_progress(id, groups[id], sign_off_card(db, user, apprentice_id, is_former, id, jobs))
+    style_progress(id, groups[id], sign_off_card(db, user, learner, id, jobs))
   })
 
   styles.sort_by(style => (Int(style.tally.standing()), -style.tally.run, style.name[..]))

@@ -1,17 +1,16 @@
 // What a style's card says about her braiding it alone.
 import server/backend { User }
-import server/members { Member }
 import ../share/readiness { Evidence, Gaps }
-import ../share/roles
 import ./access
 import ./account { name_of }
+import ./learner { Learner }
 import ./rows { Decision, Style }
 import ./sign_off_status { Fault, Label, faults_of, gaps_of, label_of }
 import ./specs
 import ./state { State }
 
 // `gaps` are what she lacks to be ready, and `faults` are why her sign-off is on hold.
-// `is_current` is false for a former apprentice or a retired style, which the seniors' lists omit.
+// `is_current` is from `Learner.is_current_in`.
 pub data SignOffCard {
   label: Label?,
   gaps: Gaps,
@@ -25,39 +24,32 @@ pub data Entry { who: Text, at: Moment, what: Decided }
 pub type Decided = signed_off(jobs: List<JobLink>, note: Text) | took_back(reason: Text)
 pub data JobLink { key id: Text, number: Int }
 
-// She has been promoted, or has left.
-pub fn has_moved_on(account: Member?) -> Bool {
-  member = account else return true
-  member.disabled or roles.is_senior(member.role)
-}
-
 // `jobs` has hers in this style, oldest first.
 pub fn sign_off_card(
   db: State,
   user: User,
-  apprentice_id: Str,
-  is_former: Bool,
+  learner: Learner,
   style_id: Str,
   jobs: [Evidence],
 ) -> SignOffCard {
-  claim if specs.may_see(user, apprentice_id) {
+  claim if specs.may_see(user, learner.id) {
     specs.is_her_label(
       result.label,
       result.is_current,
       jobs,
-      specs.decisions_on(db, apprentice_id, style_id),
+      specs.decisions_on(db, learner.id, style_id),
     )
   }
 
   style = db.styles.get(style_id) else panic("a job's style is never deleted")
-  decisions = access.decisions(db, user, apprentice_id, style_id)
+  decisions = access.decisions(db, user, learner.id, style_id)
   label = label_of(jobs, decisions)
-  can_be_signed_off = sign_off_refusal(is_former, style, jobs, decisions) is none
+  can_be_signed_off = sign_off_refusal(learner, style, jobs, decisions) is none
   SignOffCard {
     label: if label is some(:ready) and not can_be_signed_off { none } else { label },
     gaps: gaps_of(jobs, decisions),
     faults: faults_of(jobs, decisions),
-    is_current: not is_former and not style.is_retired,
+    is_current: learner.is_current_in(style),
     can_be_signed_off,
     history: decisions.map(decision => entry_for(db, decision)),
   }
@@ -65,18 +57,18 @@ pub fn sign_off_card(
 
 // Returns why she can't be signed off in this style, or none if she can.
 pub fn sign_off_refusal(
-  is_former: Bool,
+  learner: Learner,
   style: Style,
   jobs: [Evidence],
   decisions: [Decision],
 ) -> Literal? {
   claim (result is none)
-    == (not is_former
+    == (not learner.is_former
       and not style.is_retired
       and sign_off_status.is_ready(jobs, decisions)
       and label_of(jobs, decisions) != :signed_off)
 
-  if is_former {
+  if learner.is_former {
     return "She's no longer an apprentice here, so she can't be signed off."
   }
 

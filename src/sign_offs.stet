@@ -8,8 +8,9 @@ import ../share/readiness { Evidence, run_of }
 import ./access
 import ./account { name_of }
 import ./jobs { Note }
+import ./learner { Learner }
 import ./rows { Decision, Job, Ruling, Stamp, Support }
-import ./sign_off_card { has_moved_on, sign_off_refusal }
+import ./sign_off_card { sign_off_refusal }
 import ./sign_off_rules
 import ./sign_off_status { Label, label_of, sign_off_in_force, supports_of }
 import ./specs
@@ -45,7 +46,7 @@ export query confirmation(user: User, now: Now, id: Text, style_id: Text) -> Con
     apprentice: name_of(db, id),
     style: style.name,
     run: summaries.filter(job => in_run.has(job.id)),
-    refusal: sign_off_refusal(has_moved_on(member), style, jobs, decisions)
+    refusal: sign_off_refusal(Learner(id, member), style, jobs, decisions)
       .map(reason => "{reason}"),
   }
 }
@@ -95,7 +96,7 @@ fn checked_supports(db: State, user: User, tx: Tx, seen: Seen<Case>) -> List<Sup
     message: "Her run or her sign-off has changed since you saw them, so nothing was saved.",
   )
 
-  if sign_off_refusal(has_moved_on(member), style, jobs, decisions) is some(reason) {
+  if sign_off_refusal(Learner(apprentice_id, member), style, jobs, decisions) is some(reason) {
     fail calls.invalid(reason)
   }
 

@@ -92,7 +92,7 @@ pub fn summarize_all(db: State, user: User, now: Moment, jobs: [(Text, Job)]) ->
       verdicts_shown(style_id, result) == specs.verdicts_in(style_id, jobs, db)
     }
   } by {
-    summaries_keep_verdicts(result, db, now, jobs, style_id)
+    summaries_keep_verdicts_and_evidence(result, db, now, jobs, style_id)
   }
 
   claim every style_id: Text {
@@ -100,7 +100,7 @@ pub fn summarize_all(db: State, user: User, now: Moment, jobs: [(Text, Job)]) ->
       evidence_shown(style_id, result) == specs.evidence_in(style_id, jobs, db)
     }
   } by {
-    summaries_keep_verdicts(result, db, now, jobs, style_id)
+    summaries_keep_verdicts_and_evidence(result, db, now, jobs, style_id)
   }
 
   jobs.map(((id, job)) => summarize(db, user, now, id, job))
@@ -126,7 +126,7 @@ pub spec fn evidence_shown(style_id: Str, summaries: [Summary]) -> [Evidence] {
   summaries.filter(job => job.style_id == style_id).map(job => job.evidence())
 }
 
-proof fn summaries_keep_verdicts(
+proof fn summaries_keep_verdicts_and_evidence(
   summaries: [Summary],
   db: State,
   now: Moment,
@@ -139,6 +139,6 @@ proof fn summaries_keep_verdicts(
 
   last = jobs.size - 1
   if last >= 0 {
-    summaries_keep_verdicts(summaries[..last], db, now, jobs[..last], style_id)
+    summaries_keep_verdicts_and_evidence(summaries[..last], db, now, jobs[..last], style_id)
   }
 }
