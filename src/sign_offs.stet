@@ -3,6 +3,7 @@ import calls { Seen }
 import codec
 import sha256
 import server/backend { Now, Tx, User }
+import server/members { Member }
 import server/private_rows { Private }
 import ../share/readiness { Evidence, run_of }
 import ./access
@@ -35,19 +36,14 @@ pub data Confirmation {
 export query confirmation(user: User, now: Now, id: Text, style_id: Text) -> Confirmation {
   access.check_may_decide(user, id)
   db = database.state()
-  member = database.members().get(id) else fail calls.not_found("There's no such apprentice.")
-  style = access.style(db, style_id)
-  summaries = summarize_all(db, user, now, access.jobs_of(db, user, id))
-  jobs = evidence_in(style_id, summaries)
-  decisions = access.decisions(db, user, id, style_id)
-  in_run = Set.of(run_of(jobs).map(job => job.id))
+  review = review_of(db, user, now, id, database.members().get(id), style_id)
+  in_run = Set.of(run_of(review.jobs).map(job => job.id))
   Confirmation {
-    case: case_of(db, id, style_id, jobs, decisions),
+    case: review.case,
     apprentice: name_of(db, id),
-    style: style.name,
-    run: summaries.filter(job => in_run.has(job.id)),
-    refusal: sign_off_refusal(Learner(id, member), style, jobs, decisions)
-      .map(reason => "{reason}"),
+    style: review.style,
+    run: review.all_her_jobs.filter(job => in_run.has(job.id)),
+    refusal: review.refusal.map(reason => "{reason}"),
   }
 }
 
@@ -62,7 +58,14 @@ export mutation sign_off(user: User, edit db: State, edit tx: Tx, seen: Seen<Cas
 
   Case { apprentice_id, style_id, .. } = seen.value
   access.check_may_decide(user, apprentice_id)
-  rests_on = checked_supports(db, user, tx, seen)
+  review = review_of(db, user, tx.now, apprentice_id, tx.members.get(apprentice_id), style_id)
+  seen.check_unchanged(
+    review.case,
+    message: "Her run or her sign-off has changed since you saw them, so nothing was saved.",
+  )
+
+  if review.refusal is some(reason) { fail calls.invalid(reason) }
+  rests_on = supports_of(review.jobs)
   add_decision(edit db, user, tx, apprentice_id, style_id, :signed_off(rests_on, note))
 }
 
@@ -80,27 +83,55 @@ spec fn is_earned(case: Case, rests_on: [Support], db: State) -> Bool {
     }
 }
 
-// Returns what the sign-off rests on, or refuses it.
-fn checked_supports(db: State, user: User, tx: Tx, seen: Seen<Case>) -> List<Support> {
-  claim if succeeds and db.is_valid() { is_earned(seen.value, result, db) }
+// Where she stands for a sign-off. It's what a senior is shown, and what's checked again when she
+// confirms. `jobs` has hers in this style.
+data Review {
+  case: Case,
+  style: Text,
+  all_her_jobs: List<Summary>,
+  jobs: List<Evidence>,
+  refusal: Literal?,
+}
 
-  Case { apprentice_id, style_id, .. } = seen.value
-  member = tx.members.get(apprentice_id) else fail calls.not_found("There's no such apprentice.")
-  style = access.style(db, style_id)
-  work = access.jobs_of(db, user, apprentice_id)
-  jobs = evidence_in(style_id, summarize_all(db, user, tx.now, work))
-  prove if db.is_valid() { jobs == specs.evidence_in(style_id, work, db) }
-  decisions = access.decisions(db, user, apprentice_id, style_id)
-  seen.check_unchanged(
-    case_of(db, apprentice_id, style_id, jobs, decisions),
-    message: "Her run or her sign-off has changed since you saw them, so nothing was saved.",
-  )
-
-  if sign_off_refusal(Learner(apprentice_id, member), style, jobs, decisions) is some(reason) {
-    fail calls.invalid(reason)
+fn review_of(
+  db: State,
+  user: User,
+  now: Moment,
+  apprentice_id: Str,
+  account: Member?,
+  style_id: Str,
+) -> Review {
+  claim if succeeds and db.is_valid() and result.refusal is none {
+    is_earned(result.case, supports_of(result.jobs), db)
   }
 
-  supports_of(jobs)
+  if account is none { fail calls.not_found("There's no such apprentice.") }
+  style = access.style(db, style_id)
+  work = access.jobs_of(db, user, apprentice_id)
+  all_her_jobs = summarize_all(db, user, now, work)
+  jobs = evidence_in(style_id, all_her_jobs)
+  prove if db.is_valid() { jobs == specs.evidence_in(style_id, work, db) }
+  decisions = access.decisions(db, user, apprentice_id, style_id)
+  case = case_of(db, apprentice_id, style_id, jobs, decisions)
+  refusal = sign_off_refusal(Learner(apprentice_id, account), style, jobs, decisions)
+  Review { case, style: style.name, all_her_jobs, jobs, refusal }
+}
+
+fn case_of(
+  db: State,
+  apprentice_id: Str,
+  style_id: Str,
+  jobs: [Evidence],
+  decisions: [Decision],
+) -> Case {
+  run = run_of(jobs).map(job => "{job.id} {access.times_rated(db, job.id)}").join(" ")
+  Case {
+    apprentice_id,
+    style_id,
+    run: codec.hex(sha256.sha256(run)),
+    decided: decisions.size,
+    label: label_of(jobs, decisions),
+  }
 }
 
 // Decisions are only ever added, so their number says which sign-off the senior saw.
@@ -135,23 +166,6 @@ export mutation take_back(
   }
 
   add_decision(edit db, user, tx, apprentice_id, style_id, :took_back(reason))
-}
-
-fn case_of(
-  db: State,
-  apprentice_id: Str,
-  style_id: Str,
-  jobs: [Evidence],
-  decisions: [Decision],
-) -> Case {
-  run = run_of(jobs).map(job => "{job.id} {access.times_rated(db, job.id)}").join(" ")
-  Case {
-    apprentice_id,
-    style_id,
-    run: codec.hex(sha256.sha256(run)),
-    decided: decisions.size,
-    label: label_of(jobs, decisions),
-  }
 }
 
 fn add_decision(
