@@ -4,8 +4,8 @@ import ../share/head { Zone }
 import ../share/readiness { gaps_in, run_of }
 import ./access
 import ./account { name_of }
-import ./job_rules { is_working_senior }
 import ./jobs { Details, LoggedJob }
+import ./people_rules { is_working_senior }
 import ./rows { Job }
 import ./state { State, database }
 import ./summary { evidence_in, summarize_all }

@@ -1,10 +1,9 @@
-// The longer conditions in `State.rules`. Each tests one change, given the State before and after.
-import server/members { Member }
+// The conditions in `State.rules` and `State.invariants` on jobs, in the same order as there.
 import server/saved_state { Tx }
 import ../share/dates
-import ../share/head
 import ../share/roles { is_senior }
-import ./rows { Job, Stamp, Visit }
+import ./people_rules { is_signed, is_working_senior }
+import ./rows { Stamp }
 import ./state { State }
 
 pub fn belong_to_their_apprentices(before: State, after: State, tx: Tx) -> Bool {
@@ -59,74 +58,30 @@ pub fn have_possible_days(before: State, after: State, now: Moment) -> Bool {
   })
 }
 
+pub fn leave_no_day_overfull(before: State, after: State) -> Bool {
+  after.jobs.all_new_values(
+    before.jobs,
+    job => (job.apprentice_id, job.braided_on),
+    her_day => after.jobs.count_by(it => it.working_day, her_day) <= 40,
+  )
+}
+
 pub fn are_fixed_once_rated(before: State, after: State) -> Bool {
   after.jobs.all_changes(before.jobs, (id, old_job, _) => {
     old_job is none or after.ratings.count_under(id) == 0
   })
 }
 
-pub fn are_rated_by_seniors(before: State, after: State, tx: Tx) -> Bool {
-  after.ratings.all_changes(before.ratings, ((job_id, _), _, _) => {
-    is_senior(tx.role) and after.jobs.get(job_id) is some(job) and job.apprentice_id != tx.user_id
-  })
+pub fn have_working_seniors(before: State, after: State, tx: Tx) -> Bool {
+  after.jobs.all_new_values(
+    before.jobs,
+    job => job.senior_id,
+    id => is_working_senior(tx.members.get(id)),
+  )
 }
 
-pub fn new_ratings_go_last(before: State, after: State) -> Bool {
-  after.ratings.all_changes(before.ratings, ((job_id, number), old_rating, _) => {
-    old_rating is not none or number >= before.ratings.count_under(job_id)
-  })
-}
+// ## Invariants
 
-// This is why `access.visit` can find a job's latest rating by counting them.
-pub fn ratings_have_no_gap(before: State, after: State) -> Bool {
-  after.ratings.all_changes(before.ratings, ((job_id, number), _, new_rating) => {
-    new_rating is not none and is_in_sequence(after, job_id, number)
-  })
-}
-
-pub fn all_ratings_are_in_sequence(db: State) -> Bool {
-  claim if result { db.has_ratings_in_sequence() }
-
-  db.ratings.all().keys().all(((job_id, number)) => is_in_sequence(db, job_id, number))
-}
-
-fn is_in_sequence(db: State, job_id: Str, number: Int) -> Bool {
-  spec total = db.ratings.count_in(:under(job_id))
-  claim total <= Int.max_value()
-  claim result == (0 <= number < total and db.ratings.row((job_id, total - 1)) is not none)
-
-  count = db.ratings.count_under(job_id)
-  0 <= number < count and db.ratings.has((job_id, count - 1))
-}
-
-// Otherwise she couldn't open it, and would be shown a different standing than the seniors are.
-pub fn ratings_belong_to_their_apprentices(before: State, after: State) -> Bool {
-  are_hers = after.ratings.all_changes(before.ratings, ((job_id, _), _, new_rating) => {
-    rating = new_rating else return true
-    after.jobs.get(job_id)?.apprentice_id == rating.owner
-  })
-
-  stay_hers = after.jobs.all_changes(before.jobs, (id, old_job, new_job) => {
-    earlier = old_job else return true
-    new_job?.apprentice_id == earlier.apprentice_id or after.ratings.count_under(id) == 0
-  })
-
-  are_hers and stay_hers
-}
-
-// The time matters as well as the name, since a senior is warned of a correction that came late.
-pub fn is_signed(stamp: Stamp?, tx: Tx) -> Bool {
-  stamp?.user_id == tx.user_id and stamp?.at == tx.now
-}
-
-pub fn visit_fits(rated: Visit?, job: Job, now: Moment) -> Bool {
-  visit = rated else return true
-  job.braided_on <= visit.returned_on
-    and dates.has_begun(visit.returned_on, now)
-    and visit.marks.map(mark => mark.zone) == head.braided_zones(job.sections)
-}
-
-// Someone who is only invited doesn't count, since withdrawing an invitation removes the account.
-pub fn is_working_senior(account: Member?) -> Bool {
-  account is some(member) and is_senior(member.role) and not member.disabled and not member.invited
+pub fn have_listed_styles(before: State, after: State) -> Bool {
+  after.jobs.all_new_values(before.jobs, job => job.style_id, id => after.styles.has(id))
 }

@@ -5,7 +5,7 @@ import server/backend { Tx, User }
 import ../share/dates
 import ../share/head { Sections }
 import ./access
-import ./job_rules { is_working_senior }
+import ./people_rules { is_working_senior }
 import ./rows { Job, Stamp }
 import ./state { State }
 

@@ -9,9 +9,9 @@ import server/private_rows { Private }
 import ../share/dates
 import ../share/head { Mark, Zone, are_mirrored, hold_at, mirrored }
 import ./access
-import ./job_rules
 import ./jobs { LoggedJob }
 import ./lapse { count_lapses, has_lapsed, visit_to_go_on_from }
+import ./rating_rules
 import ./rows { Job, Rating, Stamp, Visit }
 import ./sheet { Sheet, SheetDraft, draft_of, sheet_of }
 import ./specs

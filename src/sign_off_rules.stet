@@ -1,8 +1,27 @@
-// The conditions in `State.rules` on one row of decisions, as it was before a change and after.
+// The conditions in `State.rules` on sign-offs and takings back.
 import server/private_rows { Private }
 import server/saved_state { Tx }
-import ./job_rules { is_signed }
+import ../share/roles { is_senior }
+import ./people_rules { is_signed }
 import ./rows { Decision }
+import ./state { State }
+
+pub fn are_never_changed(before: State, after: State) -> Bool {
+  after.decisions.all_changes(before.decisions, (_, old_row, new_row) => {
+    keeps_decisions(old_row, new_row)
+  })
+}
+
+pub fn are_decided_by_seniors(before: State, after: State, tx: Tx) -> Bool {
+  after.decisions.all_changes(before.decisions, ((apprentice_id, _), old_row, new_row) => {
+    is_senior(tx.role)
+      and apprentice_id != tx.user_id
+      and new_row?.owner == apprentice_id
+      and signs_new_decisions(old_row, new_row, tx)
+  })
+}
+
+// ## One row of decisions, as it was before a change and after
 
 type Row = Private<List<Decision>>
 

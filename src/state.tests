@@ -26,7 +26,7 @@ fn rating_by(
   on: Str = "2027-03-01",
   owner: Str = "ama",
 ) -> Private<Rating> {
-  visit = Visit { returned_on: day(on), marks: marks_of(holds), advice: "" }
+  visit = rows.Visit { returned_on: day(on), marks: marks_of(holds), advice: "" }
   Private(owner, Rating { saved: rows.Stamp { user_id, at: today() }, visit })
 }
 
@@ -58,6 +58,8 @@ fn broken_by(user_id: Str, role: Role, later: Duration = 0s, make_edit: fn(edit 
   saved_state.run_rules(before, after, edit tx)
   tx.broken_rule.map(rule => "{rule.text()}")
 }
+
+// ## People
 
 test "only a senior can set someone else's name" {
   expect broken_by("ama", :apprentice, db => db.names.put("ama", "Ama")) is none
@@ -92,6 +94,8 @@ test "no invitation is left open by someone who is disabled or demoted" {
     }
 }
 
+// ## Styles
+
 test "only a senior changes the styles, and nobody deletes one" {
   (id, locs) = (each("box", "new"), Style { name: "Faux locs" })
   expect broken_by("grace", :senior, db => db.styles.put(id, locs)) is none
@@ -99,6 +103,8 @@ test "only a senior changes the styles, and nobody deletes one" {
     == "only a senior changes the styles"
   expect broken_by("grace", :owner, db => db.styles.remove("box")) == "a style is never deleted"
 }
+
+// ## Jobs
 
 test "a job is logged by its apprentice, and stays hers" {
   rule = "a job is logged by its apprentice, and stays hers"
@@ -182,6 +188,15 @@ fn add_jobs(edit db: State, count: u8) {
   for i in 0..Int(count) { db.jobs.put("new {i}", amas_job(100 + i)) }
 }
 
+test "a job is fixed once a rating is saved" {
+  rule = "a job is fixed once a rating is saved"
+  corrected = Job { ..amas_job(9), sections: sections_of("sssaaa-") }
+  expect broken_by("ama", :apprentice, db => db.jobs.put("open", corrected)) is none
+  expect broken_by("ama", :apprentice, db => db.jobs.put("rated", corrected)) == rule
+  expect broken_by("grace", :owner, db => db.jobs.put("rated", amas_job(9, "grace"))) == rule
+  expect broken_by("grace", :owner, db => db.jobs.remove("rated")) == rule
+}
+
 // The sample has no accounts, so even Grace isn't a senior who works here.
 test "a job is shared with a senior braider who works here" {
   expect broken_by("ama", :apprentice, db => db.jobs.put("new", amas_job(9)))
@@ -194,14 +209,7 @@ test "a job's style is on the salon's list" {
     == "a job's style is on the salon's list"
 }
 
-test "a job is fixed once a rating is saved" {
-  rule = "a job is fixed once a rating is saved"
-  corrected = Job { ..amas_job(9), sections: sections_of("sssaaa-") }
-  expect broken_by("ama", :apprentice, db => db.jobs.put("open", corrected)) is none
-  expect broken_by("ama", :apprentice, db => db.jobs.put("rated", corrected)) == rule
-  expect broken_by("grace", :owner, db => db.jobs.put("rated", amas_job(9, "grace"))) == rule
-  expect broken_by("grace", :owner, db => db.jobs.remove("rated")) == rule
-}
+// ## Ratings
 
 test "a saved rating is never changed or lost" {
   rule = "a saved rating is never changed or lost"
@@ -230,30 +238,6 @@ fn add_ratings(edit db: State, numbers: [Int]) {
   for number in numbers { db.ratings.put(("open", number), rating_by("grace")) }
 }
 
-test "a start finds a gap among the stored ratings" {
-  var stored = sample_state()
-  add_ratings(edit stored, [0, 1])
-  expect job_rules.all_ratings_are_in_sequence(stored)
-  add_ratings(edit stored, [each(-1, 3)])
-  expect not job_rules.all_ratings_are_in_sequence(stored)
-}
-
-// In a change, an earlier rule refuses each of these first. A start has only this one.
-test "a rating belongs to its job's apprentice" {
-  expect keeps_owners(db => db.ratings.put(("open", 0), rating_by("grace")))
-  expect not keeps_owners(db => db.ratings.put(("open", 0), rating_by("grace", owner: "bisi")))
-  expect not keeps_owners(db => db.ratings.put(("missing", 0), rating_by("grace")))
-  expect not keeps_owners(db => db.jobs.put("rated", Job { ..amas_job(2), apprentice_id: "bisi" }))
-  expect not keeps_owners(db => db.jobs.remove("rated"))
-}
-
-fn keeps_owners(make_edit: fn(edit State)) -> Bool {
-  before = sample_state()
-  var after = copy before
-  make_edit(edit after)
-  job_rules.ratings_belong_to_their_apprentices(before, after)
-}
-
 test "a job is rated by a senior who wasn't its apprentice" {
   (rater, role) = each(("ama", Role.apprentice), ("bisi", Role.apprentice), ("ama", Role.owner))
   expect broken_by(rater, role, db => db.ratings.put(("open", 0), rating_by(rater)))
@@ -271,6 +255,32 @@ test "a rating is signed by its rater, and fits its job" {
   expect broken_by("grace", :senior, db => db.ratings.put(("open", 0), misfit))
     == "a rating is signed by its rater, and fits its job"
 }
+
+test "a start finds a gap among the stored ratings" {
+  var stored = sample_state()
+  add_ratings(edit stored, [0, 1])
+  expect rating_rules.all_are_in_sequence(stored)
+  add_ratings(edit stored, [each(-1, 3)])
+  expect not rating_rules.all_are_in_sequence(stored)
+}
+
+// In a change, an earlier rule refuses each of these first. A start has only this one.
+test "a rating belongs to its job's apprentice" {
+  expect keeps_owners(db => db.ratings.put(("open", 0), rating_by("grace")))
+  expect not keeps_owners(db => db.ratings.put(("open", 0), rating_by("grace", owner: "bisi")))
+  expect not keeps_owners(db => db.ratings.put(("missing", 0), rating_by("grace")))
+  expect not keeps_owners(db => db.jobs.put("rated", Job { ..amas_job(2), apprentice_id: "bisi" }))
+  expect not keeps_owners(db => db.jobs.remove("rated"))
+}
+
+fn keeps_owners(make_edit: fn(edit State)) -> Bool {
+  before = sample_state()
+  var after = copy before
+  make_edit(edit after)
+  rating_rules.belong_to_their_apprentices(before, after)
+}
+
+// ## Sign-offs
 
 // The sample has Lola's sign-off of Ama in box braids.
 fn set_decisions(edit db: State, style_id: Str, decisions: List<Decision>, owner: Str = "ama") {

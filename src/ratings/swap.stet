@@ -65,7 +65,7 @@ fn checked_swap(latest: Rating?, job: Job, now: Moment) -> (Visit, Visit) {
     latest?.visit == result.0
       and is_swap_of(result.1, result.0)
       and not has_lapsed(latest, job, now)
-      and job_rules.visit_fits(result.1, job, now)
+      and rating_rules.visit_fits(result.1, job, now)
   }
 
   saved = latest?.visit else fail calls.invalid("This job has no rating to swap.")
