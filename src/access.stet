@@ -106,7 +106,6 @@ pub type JobAction = see | correct | remove | rate
 
 // Returns the job if `user` may do `action` to it. Another apprentice can't tell that it exists.
 pub fn job(db: State, user: User, id: Str, action: JobAction) -> Job {
-  claim if succeeds and user.role == Role.apprentice.rank { result.apprentice_id == user.id }
   claim if succeeds {
     db.jobs.row(id) == result and specs.may_see(user, result.apprentice_id)
   }
@@ -130,7 +129,7 @@ pub fn job_refusal(db: State, user: User, id: Str, saved: Job, action: JobAction
     (result is none) == (user.role >= Role.senior.rank and saved.apprentice_id != user.id)
   }
 
-  job_rules(
+  reason_to_refuse(
     action,
     is_senior: roles.is_senior(user.role),
     is_hers: saved.apprentice_id == user.id,
@@ -150,7 +149,12 @@ pub fn check_may_refile(user: User, saved: Job, now: Moment) {
 pub fn is_fixed(db: State, job_id: Str) -> Bool { db.ratings.count_under(job_id) > 0 }
 
 // The first row that matches wins.
-table job_rules(action: JobAction, is_senior: Bool, is_hers: Bool, is_fixed: Bool) -> Literal? {
+table reason_to_refuse(
+  action: JobAction,
+  is_senior: Bool,
+  is_hers: Bool,
+  is_fixed: Bool,
+) -> Literal? {
   :rate    | false | _    | _    => "Only a senior braider can rate a job."
   :rate    | _     | true | _    => "You were the apprentice on this job, so you can't rate it."
   :correct | _     | _    | true => "This job has been rated, so who braided what is fixed."
