@@ -28,17 +28,17 @@ A *proved* rule holds for every input. A *checked* one is tested by the server o
 
 The proofs trust Stet's store and its sign-in, go by the dates that were entered, and don't rule out an internal error. They cover just what's named here, and stop at the server. So all that the page shows, keeps or sends is only tested, including that it reports truly what a senior saw. That the server accepts a valid request to save something is only tested too.
 
-**Jobs.** It's proved that a job is saved as it was sent, stays with the apprentice who logged it, and is fixed once it's rated. Only she or a senior corrects it, nobody hides another's correction, and only a senior removes it. After 24 hours she can't change its number, style or day, and she can't add a 41st job to a day. Only seniors change the styles. It's checked that numbers and styles' names are unique, and that a job has a senior who works here. That spacing alone can't set two styles apart is only tested.
+**Jobs.** It's proved that a job is saved as it was sent, stays with the apprentice who logged it, and is fixed once it's rated. Only she or a senior corrects it, nobody hides another's correction, and only a senior removes it. After 24 hours she can't change its number, style or day, and no job is added to a day on which she already has 40. Only seniors change the styles. It's checked that numbers and styles' names are unique, and that a new job's senior works here. That spacing alone can't set two styles apart is only tested.
 
-**Ratings.** It's proved that only a senior rates, under her own name and never on a job where she was the apprentice, and that no rating is changed or lost. An accepted sheet is the rating that then counts, and its job was still as the page had it. A withdrawn rating doesn't count. A rating that has been unfinished (partly rated or too soon to tell) for over 24 hours lends no marks to the next sheet that the server sends. The server sends a sheet's warnings exactly when they apply. A swap, for a head that was rated as in a mirror, exchanges left and right and nothing else, and is never accepted twice. It's only tested that an open sheet starts over, that old unsaved marks aren't saved, and that a senior is told once of a correction.
+**Ratings.** It's proved that only a senior rates, under her own name and never on a job where she was the apprentice, and that no rating is changed or lost. An accepted sheet is the rating that then counts, and its job was still as the page had it. A withdrawn rating doesn't count. A rating that has been unfinished (partly rated or too soon to tell) for over 24 hours lends no marks to the next sheet that the server sends. A sheet's warnings are sent whenever they apply. A swap, for a head that was rated as in a mirror, exchanges left and right and nothing else, and is never accepted twice. It's only tested that an open sheet starts over, that old unsaved marks aren't saved, and that a senior is told once of a correction.
 
 Most proofs about replies assume that each job's ratings are in order and belong to its apprentice. That's proved of what this release saves, and only checked of what an earlier one did.
 
-**Results.** It's proved that a fully rated job falls short exactly when the apprentice's worst section is below the senior's worst. A job that's unrated, partly rated, too worn or too soon makes no difference to her standing. No pass rests on under 7 days' wear, or on a head where a section of hers came out. A style "lasts as well" exactly when its last three counted jobs held as well. The outcomes and standings that the server sends come from just the right jobs, each by its latest rating. The weak spots, the bars, the advice, the number of jobs not counted, the lists of returns and a job's history are only tested. So are the order of the styles, where a job's number leads, and that the jobs table and the seniors' overview leave nothing out.
+**Results.** It's proved that a fully rated job falls short exactly when the apprentice's worst section is below the senior's worst. A job that's unrated, partly rated, too worn or too soon makes no difference to her standing. No pass rests on under 7 days' wear, or on a head where a section of hers came out. A style "lasts as well" exactly when its last three counted jobs held as well. The standings that the server sends, and the outcomes for a job's screen and the jobs table, come from just the right jobs, each by its latest rating. The weak spots, the bars, the advice, the number of jobs not counted, the lists of returns and a job's history are only tested. So are the order of the styles, where a job's number leads, and that the jobs table and the seniors' overview leave nothing out.
 
 **Sign-offs.** It's proved that only a senior signs off or takes back, never for herself, and that no such decision is changed or lost. Neither is accepted if another was made since she looked. An apprentice is only signed off when she's ready, and "ready" and "On hold" follow the rules in NOTES.md. So nobody shows as "Signed off" unless a senior decided so and she's still ready, and a later job never lifts a hold. It's only tested that her run is still the one that the senior saw, that a former apprentice is refused, and that "Ready to sign off" is hidden just for her or a retired style. The sections still to show, the jobs that a hold blames, and the lists on cards, confirmations and the seniors' screens are only tested too.
 
-**Privacy.** It's proved that an apprentice can't open, look up or list another's jobs, or read her progress, ratings or sign-offs. That nothing else gives another away, such as a count or a refusal, is only tested. Which job numbers are in use isn't secret, and nothing tests how long a reply takes.
+**Privacy.** It's proved that an apprentice can't open or look up another's job, find it in the jobs table, or read her progress, ratings or sign-offs. That nothing else gives another away, such as a count or a refusal, is only tested. Which job numbers are in use isn't secret, and nothing tests how long a reply takes.
 
 **Accounts and failures.** It's checked that no open invitation's sender has been disabled or demoted. That just her invitations end is only tested. So are accounts and roles, people acting at once, lost replies, crashes, restarts and a salon of 3,000 jobs.
 
